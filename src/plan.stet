@@ -1,0 +1,101 @@
+// What the organizer decides before a campaign starts.
+
+import time
+
+// Some identical prizes.
+pub data Lot { name: Text, quantity: u32 }
+
+// A stretch of time in which entries are accepted. It includes `opens`, but not `closes`.
+// `traffic` is the entries expected in an hour. Only its ratio to other periods' matters.
+pub data Period { opens: Moment, closes: Moment, traffic: u32 }
+
+// The periods that share one daily limit, in order. A limit of none means that there isn't one.
+pub data Day { date: time.Date, periods: List<Period>, max_wins: Size? = none }
+
+pub data Plan {
+  lots: List<Lot>,
+  days: List<Day>,
+  // The most that one person may win in the whole campaign, or none for no limit.
+  max_wins_per_person: Size?,
+  max_wins_per_person_per_day: Size? = none,
+  // A prize that nobody has taken this long after its moment gets a new one.
+  stale_after: Duration,
+  // No moment is drawn in this last part of the campaign, and nothing goes stale in it, so that
+  // the last prizes have time to find winners.
+  last_call: Duration,
+}
+
+pub type PlanError =
+  | no_days
+  | no_periods(time.Date)
+  | empty_period(time.Date)
+  | out_of_order(time.Date)
+  | stale_after_not_positive
+  | negative_last_call
+  | daily_limits_below_stock
+
+PlanError is Shown {
+  fn text(self) -> Text {
+    match self {
+      :no_days => "the plan has no days"
+      :no_periods(date) => "{date} has no opening hours"
+      :empty_period(date) => "a period on {date} doesn't close after it opens"
+      :out_of_order(date) => "{date} or one of its periods is out of order, or overlaps another"
+      :stale_after_not_positive => "stale_after must be more than zero"
+      :negative_last_call => "last_call can't be negative"
+      :daily_limits_below_stock => "the daily limits add up to less than the stock"
+    }
+  }
+}
+
+pub fn Day.is_open(self, at: Moment) -> Bool {
+  claim result == any period in @periods { period.opens <= at and at < period.closes }
+
+  @periods.any(period => period.opens <= at < period.closes)
+}
+
+pub fn Day.closes(self) -> Moment {
+  @periods.last()?.closes else panic("each day of a checked plan has a period")
+}
+
+pub fn Plan.closes(self) -> Moment {
+  last = @days.last() else panic("a checked plan has a day")
+  last.closes()
+}
+
+// Returns the number of prizes.
+pub fn Plan.stock(self) -> Int { @lots.sum(lot => Int(lot.quantity)) }
+
+// Returns the position of the day that accepts entries at this time, if there is one.
+pub fn Plan.open_day(self, at: Moment) -> Size? {
+  claim if result is some(day) { day < @days.size and @days[day].is_open(at) }
+
+  position = @days.partition_point(day => day.closes() <= at)
+  if (try @days.get(position)).is_open(at) { position } else { none }
+}
+
+pub fn check_plan(plan: Plan) fails PlanError {
+  if plan.stale_after <= 0s { fail :stale_after_not_positive }
+  if plan.last_call < 0s { fail :negative_last_call }
+  check_days(plan.days)
+
+  limits = plan.days.filter_map(day => day.max_wins)
+  if limits.size == plan.days.size and limits.sum(limit => i128(limit)) < plan.stock() {
+    fail :daily_limits_below_stock
+  }
+}
+
+fn check_days(days: [Day]) fails PlanError {
+  if days.is_empty() { fail :no_days }
+
+  var last_closed: Moment? = none
+  for at, day in days {
+    if day.periods.is_empty() { fail :no_periods(day.date) }
+    if at > 0 and day.date <= days[at - 1].date { fail :out_of_order(day.date) }
+    for period in day.periods {
+      if period.closes <= period.opens { fail :empty_period(day.date) }
+      if last_closed is some(closed) and period.opens < closed { fail :out_of_order(day.date) }
+      last_closed = period.closes
+    }
+  }
+}
