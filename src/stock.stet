@@ -1,0 +1,101 @@
+// Where each prize is: waiting for a winner, awarded, or expired.
+
+// Prizes are numbered from 0, in the order of the plan's lots.
+pub data Prize { number: Size, name: Text }
+
+// A prize, and the earliest time when it can be won.
+pub data Slot { prize: Prize, moment: Moment }
+
+pub type Stock {
+  pub readonly size: Size = 0,
+  pub readonly waiting: Heap<Slot> = Heap(),
+  // The key is the id of the entry that holds the prize.
+  pub readonly awarded: Map<Text, Prize> = Map(),
+  pub readonly expired: List<Prize> = [],
+}
+  claim @waiting.size + @awarded.size + @expired.size == @size
+  // Each prize is in exactly one place.
+  claim every number: Size {
+    @waiting.items().count(slot => slot.prize.number == number)
+        + @awarded.values().count(prize => prize.number == number)
+        + @expired.count(prize => prize.number == number)
+      == if number < @size { 1 } else { 0 }
+  }
+  claim is_heap(@waiting.items(), comes_first)
+
+// Ties are broken here, so that a replay doesn't depend on how a Heap breaks them.
+fn comes_first(a: Slot, b: Slot) -> Bool {
+  a.moment < b.moment or (a.moment == b.moment and a.prize.number < b.prize.number)
+}
+
+pub fn Stock.new() -> Stock { Stock {} }
+
+pub fn Stock.add(edit self, name: Str, moment: Moment) -> Slot {
+  slot = Slot { prize: Prize { number: @size, name }, moment }
+  @waiting.push(slot, comes_first)
+  @size += 1
+  slot
+}
+
+// Returns the earliest moment of a waiting prize.
+pub fn Stock.next_moment(self) -> Moment? {
+  claim (result is none) == (@waiting.size == 0)
+  claim if result is some(moment) {
+    any slot in @waiting.items() { slot.moment == moment }
+  }
+
+  claim if result is some(moment) {
+    every slot in @waiting.items() { moment <= slot.moment }
+  }
+
+  @waiting.peek()?.moment
+}
+
+// Gives an entry the prize that has been due for longest, if any is due.
+pub fn Stock.award(edit self, entry_id: Str, now: Moment) -> Slot? {
+  require not @awarded.has(entry_id)
+
+  claim (result is not none) == any slot in (old @waiting).items() { slot.moment <= now }
+  claim if result is some(won) { won.moment <= now and (old @waiting).items().has(won) }
+  claim if result is some(won) {
+    every slot in (old @waiting).items() { won.moment <= slot.moment }
+  }
+
+  claim if result is some(won) { @awarded.get(entry_id) == won.prize }
+  claim if result is none { identical(self, old self) }
+
+  if (try @next_moment()) > now { return none }
+  slot = try @waiting.pop(comes_first)
+  @awarded[entry_id] = slot.prize
+  slot
+}
+
+// Gives the earliest waiting prize a new moment.
+pub fn Stock.move_next(edit self, moment: Moment) -> Slot {
+  require @waiting.size > 0
+
+  earliest = @waiting.pop(comes_first) else panic("a prize is waiting")
+  slot = Slot { prize: earliest.prize, moment }
+  @waiting.push(slot, comes_first)
+  slot
+}
+
+// Takes back the prize that an entry holds. It waits for the new moment, or with none, it expires.
+pub fn Stock.take_back(edit self, entry_id: Str, new_moment: Moment?) -> Prize {
+  require @awarded.has(entry_id)
+
+  prize = @awarded.swap_remove(entry_id) else panic("the entry holds a prize")
+  match new_moment {
+    some(moment) => @waiting.push(Slot { prize, moment }, comes_first)
+    none => @expired.push(prize)
+  }
+
+  prize
+}
+
+// Expires the earliest waiting prize, if there is one.
+pub fn Stock.expire_next(edit self) -> Prize? {
+  slot = try @waiting.pop(comes_first)
+  @expired.push(slot.prize)
+  slot.prize
+}
