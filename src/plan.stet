@@ -1,6 +1,7 @@
 // What the organizer decides before a campaign starts.
 
 import time
+import ./dice
 
 // Some identical prizes.
 pub data Lot { name: Text, quantity: u32 }
@@ -25,6 +26,7 @@ pub data Plan {
   last_call: Duration,
 }
 
+// Why a campaign can't start.
 pub type PlanError =
   | no_days
   | no_periods(time.Date)
@@ -33,6 +35,8 @@ pub type PlanError =
   | stale_after_not_positive
   | negative_last_call
   | daily_limits_below_stock
+  | no_traffic
+  | short_secret
 
 PlanError is Shown {
   fn text(self) -> Text {
@@ -44,6 +48,8 @@ PlanError is Shown {
       :stale_after_not_positive => "stale_after must be more than zero"
       :negative_last_call => "last_call can't be negative"
       :daily_limits_below_stock => "the daily limits add up to less than the stock"
+      :no_traffic => "no traffic is expected before the last call, on any day that allows wins"
+      :short_secret => "the secret must have at least {dice.min_secret_size} random bytes"
     }
   }
 }

@@ -2,6 +2,9 @@
 
 import time
 import ./plan { Day, Lot, Period, Plan }
+import ./winners { Entry }
+
+pub const sample_secret = "a secret for tests"
 
 // Day 0 is Monday, 1 March 2027.
 pub fn date(day: Int) -> time.Date {
@@ -23,4 +26,8 @@ pub fn sample_plan(mugs: u32, days: Size) -> Plan {
     stale_after: 24h * 1000,
     last_call: 0s,
   }
+}
+
+pub fn entry_by(person: Str, time_of_entry: Moment) -> Entry {
+  Entry { id: "{person} {time_of_entry}", person, at: time_of_entry }
 }

@@ -1,0 +1,160 @@
+// A running giveaway. It reads no clock and no random numbers, so the same plan, secret and calls
+// always give the same decisions.
+
+import ./dice { Dice, min_secret_size }
+import ./plan { Plan, PlanError, check_plan }
+import ./scheduler { Scheduler }
+import ./stock { Prize, Slot, Stock }
+import ./winners {
+  Entry, Limit, Win, Winners, is_eligible, is_within, wins_by, wins_by_on, wins_on,
+}
+
+pub type Outcome = won(Prize) | nothing_due | over_limit(Limit) | closed
+
+pub data Tally { awarded: Size, waiting: Size, expired: Size }
+
+// Why a call was refused. A refused call changes nothing.
+pub type Refusal = earlier_than(Moment) | id_reused
+
+Refusal is Shown {
+  fn text(self) -> Text {
+    match self {
+      :earlier_than(latest) => "the campaign has already reached {latest}"
+      :id_reused => "another person's entry has that id"
+    }
+  }
+}
+
+data Receipt { person: Text, outcome: Outcome }
+
+pub type Campaign {
+  pub readonly plan: Plan,
+  // The latest time that a call has given.
+  pub readonly latest: Moment? = none,
+  scheduler: Scheduler,
+  stock: Stock,
+  winners: Winners,
+  receipts: Map<Text, Receipt> = Map(),
+}
+  claim @stock.size == @plan.lots.sum(lot => Int(lot.quantity))
+
+  // Each win came at or after its prize's moment, in the hours of the day that it counts toward.
+  claim every win in @winners.wins {
+    win.moment <= win.entry.at
+      and win.day < @plan.days.size
+      and @plan.days[win.day].is_open(win.entry.at)
+  }
+
+  claim every person: Text {
+    is_within(wins_by(@winners.wins, person), @plan.max_wins_per_person)
+  }
+  claim every at, day in @plan.days { is_within(wins_on(@winners.wins, at), day.max_wins) }
+  claim every person: Text {
+    every day: Size {
+      is_within(wins_by_on(@winners.wins, person, day), @plan.max_wins_per_person_per_day)
+    }
+  }
+
+  // No call changes the plan, or an answer that has been given.
+  claim every pub method {
+    identical(@plan, old @plan)
+      and every id, receipt in old @receipts { @receipts.get(id) == receipt }
+  }
+
+// Draws a moment for each prize. Anyone who has the secret and the plan can work them all out.
+pub fn Campaign.new(take plan: Plan, secret: [u8]) -> Campaign fails PlanError {
+  claim if succeeds {
+    result.plan == old plan and result.stock.waiting.size == result.stock.size
+  }
+
+  if secret.size < min_secret_size { fail :short_secret }
+  check_plan(plan)
+
+  opens = plan.days[0].periods[0].opens
+  var scheduler = Scheduler.new(plan, Dice.new(secret))
+  if not scheduler.can_draw(opens) { fail :no_traffic }
+
+  moments = scheduler.scatter(plan.stock(), opens)
+  var stock = Stock.new()
+  for lot in plan.lots {
+    for _ in 0..lot.quantity { _ = stock.add(lot.name, moments[stock.size]) }
+  }
+
+  Campaign { plan, scheduler, stock, winners: Winners.new() }
+}
+
+// Decides an entry. One that was submitted before gets its first answer, whatever its time is now.
+pub fn Campaign.enter(edit self, entry: Entry) -> Outcome fails Refusal {
+  claim if fails or (old @receipts).has(entry.id) { identical(self, old self) }
+  claim if (old @receipts).get(entry.id) is some(first) and first.person == entry.person {
+    succeeds and result == first.outcome
+  }
+
+  claim if succeeds {
+    @receipts.get(entry.id) == Receipt { person: entry.person, outcome: result }
+  }
+
+  // The wins that the type's claims speak of are exactly those that callers were told of.
+  claim if succeeds and not (old @receipts).has(entry.id) {
+    is_logged(entry, result, old @winners.wins, @winners.wins)
+  }
+
+  if @receipts.get(entry.id) is some(receipt) {
+    if receipt.person != entry.person { fail :id_reused }
+    return receipt.outcome
+  }
+
+  @advance(entry.at)
+  outcome = @decide(entry)
+  @receipts[entry.id] = Receipt { person: entry.person, outcome }
+  outcome
+}
+
+spec fn is_logged(entry: Entry, outcome: Outcome, before: [Win], after: [Win]) -> Bool {
+  :won(prize) = outcome else return after == before
+  after.last() is some(win)
+    and win.entry == entry
+    and win.prize == prize
+    and after == before + [win]
+}
+
+fn Campaign.decide(edit self, entry: Entry) -> Outcome {
+  claim is_logged(entry, result, old @winners.wins, @winners.wins)
+
+  day = @plan.open_day(entry.at) else return :closed
+
+  // Limits come first, so that someone who can't win learns nothing about whether a prize is due.
+  if @winners.limit_reached(@plan, entry.person, day) is some(limit) { return :over_limit(limit) }
+  slot = @stock.award(entry.id, entry.at) else return :nothing_due
+
+  @winners.add(Win { entry, prize: slot.prize, moment: slot.moment, day })
+  @scheduler.release(slot.moment)
+  @scheduler.book(entry.at)
+  :won(slot.prize)
+}
+
+// Brings the campaign up to this time. From closing on, that expires every waiting prize.
+pub fn Campaign.advance(edit self, now: Moment) fails Refusal {
+  claim if fails { identical(self, old self) }
+
+  if @latest is some(latest) and now < latest { fail :earlier_than(latest) }
+  @latest = now
+  if now >= @plan.closes() {
+    while @stock.expire_next() is not none {}
+  }
+}
+
+// Counts the prizes as of the latest call.
+pub fn Campaign.tally(self) -> Tally {
+  claim result.awarded + result.waiting + result.expired == @plan.lots.sum(lot => Int(lot.quantity))
+
+  Tally { awarded: @stock.awarded.size, waiting: @stock.waiting.size, expired: @stock.expired.size }
+}
+
+// Returns every win in order.
+pub fn Campaign.wins(self) -> [Win] { @winners.wins }
+
+// Returns the waiting prizes, earliest first. Anyone who sees this knows when to enter.
+pub fn Campaign.secret_schedule(self) -> List<Slot> {
+  @stock.waiting.unordered().sorted_by(slot => (slot.moment, slot.prize.number))
+}

@@ -1,0 +1,81 @@
+import ./plan { Lot }
+import ./samples { at, entry_by, sample_plan, sample_secret }
+
+fn start(plan: Plan) -> Campaign { Campaign.new(plan, sample_secret) }
+
+fn Campaign.first_moment(self) -> Moment { @secret_schedule()[0].moment }
+
+// Every moment falls between 9 and 10 on the first of two days.
+fn early_plan(mugs: u32) -> Plan { Plan { ..sample_plan(mugs, 2), last_call: 31h } }
+
+test "a campaign needs a sound plan, a long secret and a time to draw from" {
+  expect start(sample_plan(1, 0)) fails :no_days
+  expect Campaign.new(sample_plan(1, 1), "fifteen bytes..") fails :short_secret
+  expect start(Plan { ..sample_plan(1, 1), last_call: 8h }) fails :no_traffic
+}
+
+test "each prize of each lot gets a moment, which depends on the secret" {
+  var plan = sample_plan(2, 5)
+  plan.lots.extend([Lot { name: "hat", quantity: 0 }, Lot { name: "bike", quantity: 1 }])
+  schedule = start(plan).secret_schedule()
+
+  in_order = schedule.sorted_by(slot => slot.prize.number)
+  expect in_order.map(slot => slot.prize.name) == ["mug", "mug", "bike"]
+  expect schedule == start(plan).secret_schedule()
+  expect schedule != Campaign.new(plan, "a different secret").secret_schedule()
+}
+
+test "the first entry from a prize's moment on takes it" {
+  var campaign = start(sample_plan(1, 1))
+  moment = campaign.first_moment()
+  expect campaign.enter(entry_by("ann", moment - 1us)) == :nothing_due
+  expect campaign.enter(entry_by("bob", moment)) == :won(Prize { number: 0, name: "mug" })
+  expect campaign.enter(entry_by("cat", moment)) == :nothing_due
+  expect campaign.tally() == Tally { awarded: 1, waiting: 0, expired: 0 }
+}
+
+test "an entry that isn't eligible leaves the prize for the next" {
+  var plan = Plan { ..early_plan(3), max_wins_per_person: 1 }
+  plan.days[0].max_wins = 2
+  var campaign = start(plan)
+  expect campaign.enter(entry_by("ann", at(0, 8))) == :closed
+  expect campaign.enter(entry_by("ann", at(0, 10))) is :won(_)
+  expect campaign.enter(entry_by("ann", at(0, 11))) == :over_limit(:per_person)
+  expect campaign.enter(entry_by("bob", at(0, 11))) is :won(_)
+  expect campaign.enter(entry_by("cat", at(0, 12))) == :over_limit(:per_day)
+  expect campaign.enter(entry_by("cat", at(1, 8))) == :closed
+  expect campaign.enter(entry_by("cat", at(1, 9))) is :won(_)
+
+  // The answer is the same now that nothing is due.
+  expect campaign.enter(entry_by("ann", at(1, 9))) == :over_limit(:per_person)
+}
+
+test "a repeated entry gets its first answer, even with another time" {
+  var campaign = start(early_plan(2))
+  loser = entry_by("ann", at(0, 9))
+  winner = entry_by("bob", at(0, 10))
+  expect campaign.enter(loser) == :nothing_due
+  won = campaign.enter(winner)
+
+  retried_at = each(at(0, 9), at(0, 11), at(9, 0))
+  expect campaign.enter(Entry { ..loser, at: retried_at }) == :nothing_due
+  expect campaign.enter(Entry { ..winner, at: retried_at }) == won
+  expect campaign.enter(Entry { ..winner, person: "eve" }) fails :id_reused
+  expect campaign.tally() == Tally { awarded: 1, waiting: 1, expired: 0 }
+}
+
+test "time can't go back, and an entry that's refused can be sent again" {
+  var campaign = start(early_plan(1))
+  campaign.advance(at(0, 12))
+  late = entry_by("ann", at(0, 11))
+  expect campaign.advance(late.at) fails :earlier_than(_)
+  expect campaign.enter(late) fails :earlier_than(_)
+  expect campaign.enter(Entry { ..late, at: at(0, 12) }) is :won(_)
+}
+
+test "prizes that are still waiting expire at closing" {
+  var campaign = start(early_plan(3))
+  expect campaign.enter(entry_by("ann", at(1, 17) - 1us)) is :won(_)
+  expect campaign.enter(entry_by("bob", at(1, 17))) == :closed
+  expect campaign.tally() == Tally { awarded: 1, waiting: 0, expired: 2 }
+}
