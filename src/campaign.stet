@@ -36,6 +36,7 @@ pub type Campaign {
   winners: Winners,
   receipts: Map<Text, Receipt> = Map(),
 }
+  claim @plan.stale_after > 0s
   claim @stock.size == @plan.lots.sum(lot => Int(lot.quantity))
 
   // Each win came at or after its prize's moment, in the hours of the day that it counts toward.
@@ -99,6 +100,14 @@ pub fn Campaign.enter(edit self, entry: Entry) -> Outcome fails Refusal {
     is_logged(entry, result, old @winners.wins, @winners.wins)
   }
 
+  // Nobody wins a prize whose moment, as it stood before the call, was still to come.
+  claim if succeeds and not (old @receipts).has(entry.id) and result is :won(prize) {
+    is_due(old @stock, prize, entry.at)
+  }
+
+  // An eligible entry never misses a prize that's due and not yet stale.
+  claim if (old self).deserves_to_win(entry) { succeeds and result is :won(_) }
+
   if @receipts.get(entry.id) is some(receipt) {
     if receipt.person != entry.person { fail :id_reused }
     return receipt.outcome
@@ -108,6 +117,27 @@ pub fn Campaign.enter(edit self, entry: Entry) -> Outcome fails Refusal {
   outcome = @decide(entry)
   @receipts[entry.id] = Receipt { person: entry.person, outcome }
   outcome
+}
+
+spec fn Campaign.deserves_to_win(self, entry: Entry) -> Bool {
+  not @receipts.has(entry.id)
+    and (@latest is not some(latest) or latest <= entry.at)
+    and entry.at < @plan.closes()
+    and @plan.open_day(entry.at) is some(day)
+    and is_eligible(@winners.wins, @plan, entry.person, day)
+    and @has_fresh_prize(entry.at)
+}
+
+spec fn Campaign.has_fresh_prize(self, now: Moment) -> Bool {
+  any slot in @stock.waiting.items() { slot.moment <= now < slot.moment + @plan.stale_after }
+}
+
+spec fn is_due(stock: Stock, prize: Prize, now: Moment) -> Bool {
+  any slot in stock.waiting.items() { slot.prize == prize and slot.moment <= now }
+}
+
+spec fn nothing_came_due(before: Stock, after: Stock, now: Moment) -> Bool {
+  every slot in after.waiting.items() { slot.moment > now or is_due(before, slot.prize, now) }
 }
 
 spec fn is_logged(entry: Entry, outcome: Outcome, before: [Win], after: [Win]) -> Bool {
@@ -133,14 +163,34 @@ fn Campaign.decide(edit self, entry: Entry) -> Outcome {
   :won(slot.prize)
 }
 
-// Brings the campaign up to this time. From closing on, that expires every waiting prize.
+// Brings the campaign up to this time: stale prizes get new moments, and at closing the waiting
+// ones expire. The other calls do this too, so how often it's called never changes who wins.
 pub fn Campaign.advance(edit self, now: Moment) fails Refusal {
   claim if fails { identical(self, old self) }
+  claim nothing_came_due(old @stock, @stock, now)
 
   if @latest is some(latest) and now < latest { fail :earlier_than(latest) }
   @latest = now
+  @redraw_stale(now)
   if now >= @plan.closes() {
     while @stock.expire_next() is not none {}
+  }
+}
+
+// A new moment is drawn from when the prize went stale, and not from now. Otherwise, where entries
+// are rare, each one would push every prize ahead of itself.
+fn Campaign.redraw_stale(edit self, now: Moment) {
+  claim if (old self).has_fresh_prize(now) { @has_fresh_prize(now) }
+  claim nothing_came_due(old @stock, @stock, now)
+
+  while @stock.next_moment() is some(moment) {
+    invariant if (old self).has_fresh_prize(now) { @has_fresh_prize(now) }
+    invariant nothing_came_due(old @stock, @stock, now)
+
+    stale_at = moment + @plan.stale_after
+    if stale_at > now or not @scheduler.can_draw(stale_at) { return }
+    @scheduler.release(moment)
+    _ = @stock.move_next(@scheduler.draw(stale_at))
   }
 }
 

@@ -79,3 +79,43 @@ test "prizes that are still waiting expire at closing" {
   expect campaign.enter(entry_by("bob", at(1, 17))) == :closed
   expect campaign.tally() == Tally { awarded: 1, waiting: 0, expired: 2 }
 }
+
+test "a prize can be taken until it goes stale, and then waits for a new moment" {
+  var campaign = start(Plan { ..sample_plan(1, 30), stale_after: 1s })
+  stale_at = campaign.first_moment() + 1s
+
+  var in_time = copy campaign
+  expect in_time.enter(entry_by("ann", stale_at - 1us)) is :won(_)
+
+  expect campaign.enter(entry_by("ann", stale_at)) == :nothing_due
+  expect campaign.first_moment() > stale_at
+  expect campaign.enter(entry_by("bob", campaign.first_moment())) is :won(_)
+}
+
+test "a quiet day's prizes are spread out, and don't go to the next morning's first entries" {
+  var campaign = start(Plan { ..sample_plan(400, 4), stale_after: 30m })
+  expect campaign.enter(entry_by("ann", at(1, 9))) == :nothing_due
+
+  schedule = campaign.secret_schedule()
+  for day in 1..4 {
+    expect 100 < schedule.count(slot => campaign.plan.open_day(slot.moment) == day) < 166
+  }
+}
+
+test "how often a campaign is advanced doesn't change its moments" {
+  var often = start(Plan { ..sample_plan(50, 4), stale_after: 30m })
+  var once = copy often
+  for hour in 0..=60 { often.advance(at(0, hour)) }
+  once.advance(at(0, 60))
+  expect often.secret_schedule() == once.secret_schedule()
+}
+
+test "in the last call every waiting prize is due, however quickly prizes go stale" {
+  var campaign = start(Plan { ..sample_plan(20, 3), stale_after: each(1us, 30m), last_call: 1h })
+  arrival = each(at(2, 16), at(2, 17) - 1us)
+  for person in 0..20 {
+    expect campaign.enter(entry_by("{person}", arrival)) is :won(_)
+  }
+
+  expect campaign.tally() == Tally { awarded: 20, waiting: 0, expired: 0 }
+}

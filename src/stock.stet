@@ -74,6 +74,11 @@ pub fn Stock.award(edit self, entry_id: Str, now: Moment) -> Slot? {
 pub fn Stock.move_next(edit self, moment: Moment) -> Slot {
   require @waiting.size > 0
 
+  spec before = (old @waiting).items()
+  claim result.prize == before[0].prize and result.moment == moment
+  claim every slot in @waiting.items() { slot == result or before.has(slot) }
+  claim every slot in before { slot == before[0] or @waiting.items().has(slot) }
+
   earliest = @waiting.pop(comes_first) else panic("a prize is waiting")
   slot = Slot { prize: earliest.prize, moment }
   @waiting.push(slot, comes_first)
