@@ -14,13 +14,14 @@ pub type Outcome = won(Prize) | nothing_due | over_limit(Limit) | closed
 pub data Tally { awarded: Size, waiting: Size, expired: Size }
 
 // Why a call was refused. A refused call changes nothing.
-pub type Refusal = earlier_than(Moment) | id_reused
+pub type Refusal = earlier_than(Moment) | id_reused | not_a_winner
 
 Refusal is Shown {
   fn text(self) -> Text {
     match self {
       :earlier_than(latest) => "the campaign has already reached {latest}"
       :id_reused => "another person's entry has that id"
+      :not_a_winner => "no winning entry has that id"
     }
   }
 }
@@ -55,6 +56,14 @@ pub type Campaign {
       is_within(wins_by_on(@winners.wins, person, day), @plan.max_wins_per_person_per_day)
     }
   }
+
+  // Only an entry that was told it won a prize holds it, and it keeps it unless it forfeits.
+  claim every id, prize in @stock.awarded { @receipts.get(id)?.outcome == :won(prize) }
+  claim every pub method except [forfeit] {
+    every id, prize in old @stock.awarded { @stock.awarded.get(id) == prize }
+  }
+
+  claim every pub method except [enter] { @winners.wins == old @winners.wins }
 
   // No call changes the plan, or an answer that has been given.
   claim every pub method {
@@ -102,7 +111,7 @@ pub fn Campaign.enter(edit self, entry: Entry) -> Outcome fails Refusal {
 
   // Nobody wins a prize whose moment, as it stood before the call, was still to come.
   claim if succeeds and not (old @receipts).has(entry.id) and result is :won(prize) {
-    is_due(old @stock, prize, entry.at)
+    is_due(old @stock, prize, entry.at) and @prize_held_by(entry.id) == prize
   }
 
   // An eligible entry never misses a prize that's due and not yet stale.
@@ -114,7 +123,7 @@ pub fn Campaign.enter(edit self, entry: Entry) -> Outcome fails Refusal {
   }
 
   @advance(entry.at)
-  outcome = @decide(entry)
+  outcome = decide(entry, @plan, edit @stock, edit @winners, edit @scheduler)
   @receipts[entry.id] = Receipt { person: entry.person, outcome }
   outcome
 }
@@ -148,19 +157,42 @@ spec fn is_logged(entry: Entry, outcome: Outcome, before: [Win], after: [Win]) -
     and after == before + [win]
 }
 
-fn Campaign.decide(edit self, entry: Entry) -> Outcome {
-  claim is_logged(entry, result, old @winners.wins, @winners.wins)
+fn decide(
+  entry: Entry,
+  plan: Plan,
+  edit stock: Stock,
+  edit winners: Winners,
+  edit scheduler: Scheduler,
+) -> Outcome {
+  claim is_logged(entry, result, old winners.wins, winners.wins)
 
-  day = @plan.open_day(entry.at) else return :closed
+  day = plan.open_day(entry.at) else return :closed
 
   // Limits come first, so that someone who can't win learns nothing about whether a prize is due.
-  if @winners.limit_reached(@plan, entry.person, day) is some(limit) { return :over_limit(limit) }
-  slot = @stock.award(entry.id, entry.at) else return :nothing_due
+  if winners.limit_reached(plan, entry.person, day) is some(limit) { return :over_limit(limit) }
+  slot = stock.award(entry.id, entry.at) else return :nothing_due
 
-  @winners.add(Win { entry, prize: slot.prize, moment: slot.moment, day })
-  @scheduler.release(slot.moment)
-  @scheduler.book(entry.at)
+  winners.add(Win { entry, prize: slot.prize, moment: slot.moment, day })
+  scheduler.release(slot.moment)
+  scheduler.book(entry.at)
   :won(slot.prize)
+}
+
+// Takes back a winning entry's prize, which gets a new moment, or expires if the campaign has
+// closed. The win still counts toward every limit. Forfeiting it again changes nothing.
+pub fn Campaign.forfeit(edit self, entry_id: Str, now: Moment) fails Refusal {
+  claim if fails or (old self).prize_held_by(entry_id) is none { identical(self, old self) }
+  claim if succeeds { @prize_held_by(entry_id) is none }
+  claim every other: Text {
+    other == entry_id or @prize_held_by(other) == (old self).prize_held_by(other)
+  }
+
+  if @receipts.get(entry_id)?.outcome is not some(:won(_)) { fail :not_a_winner }
+  if not @stock.awarded.has(entry_id) { return }
+
+  @advance(now)
+  new_moment: Moment? = if now < @plan.closes() { @scheduler.draw(now) } else { none }
+  _ = @stock.take_back(entry_id, new_moment)
 }
 
 // Brings the campaign up to this time: stale prizes get new moments, and at closing the waiting
@@ -201,7 +233,10 @@ pub fn Campaign.tally(self) -> Tally {
   Tally { awarded: @stock.awarded.size, waiting: @stock.waiting.size, expired: @stock.expired.size }
 }
 
-// Returns every win in order.
+// Returns the prize that an entry won, unless it has been forfeited.
+pub fn Campaign.prize_held_by(self, entry_id: Str) -> Prize? { @stock.awarded.get(entry_id) }
+
+// Returns every win in order, including those that were later forfeited.
 pub fn Campaign.wins(self) -> [Win] { @winners.wins }
 
 // Returns the waiting prizes, earliest first. Anyone who sees this knows when to enter.

@@ -1,5 +1,5 @@
 import ./plan { Lot }
-import ./samples { at, entry_by, sample_plan, sample_secret }
+import ./samples { at, entry_by, period, sample_plan, sample_secret }
 
 fn start(plan: Plan) -> Campaign { Campaign.new(plan, sample_secret) }
 
@@ -118,4 +118,62 @@ test "in the last call every waiting prize is due, however quickly prizes go sta
   }
 
   expect campaign.tally() == Tally { awarded: 20, waiting: 0, expired: 0 }
+}
+
+// Ann has won the only prize, at 10 on the first day, with the entry "first".
+fn after_anns_win(plan: Plan) -> Campaign {
+  var weighted = copy plan
+  weighted.days[0].periods = [period(0, 9, 10, traffic: 1_000_000), period(0, 10, 17)]
+  var campaign = start(weighted)
+  outcome = campaign.enter(Entry { id: "first", person: "ann", at: at(0, 10) })
+  if outcome is not :won(_) { panic("the moment is in the busy hour") }
+  campaign
+}
+
+test "a forfeited prize gets a new moment, and goes to someone else" {
+  var campaign = after_anns_win(Plan { ..sample_plan(1, 3), max_wins_per_person: 1 })
+  mug = Prize { number: 0, name: "mug" }
+  campaign.forfeit("first", at(1, 12))
+  moment = campaign.first_moment()
+  expect moment > at(1, 12)
+  expect campaign.enter(entry_by("bob", moment - 1us)) == :nothing_due
+  expect campaign.enter(entry_by("ann", moment)) == :over_limit(:per_person)
+
+  // Ann's entry still gets its first answer, but not the prize.
+  expect campaign.enter(Entry { id: "first", person: "ann", at: moment }) == :won(mug)
+  expect campaign.prize_held_by("first") is none
+
+  // Forfeiting it again doesn't take the prize from its new holder.
+  expect campaign.enter(Entry { id: "second", person: "bob", at: moment }) == :won(mug)
+  campaign.forfeit("first", moment)
+  expect campaign.prize_held_by("second") == mug
+}
+
+test "a forfeited win still counts toward its day's limit" {
+  var plan = sample_plan(1, 2)
+  plan.days[0].max_wins = 1
+  var campaign = after_anns_win(plan)
+  campaign.forfeit("first", at(0, 10))
+  expect campaign.first_moment() >= at(1, 9)
+  expect campaign.enter(entry_by("bob", at(0, 16))) == :over_limit(:per_day)
+}
+
+test "a prize that's forfeited in the last call is due at once" {
+  var campaign = after_anns_win(Plan { ..sample_plan(1, 1), last_call: 2h })
+  campaign.forfeit("first", at(0, 16))
+  expect campaign.enter(entry_by("bob", at(0, 16))) is :won(_)
+}
+
+test "a prize that's forfeited from closing on expires" {
+  var campaign = after_anns_win(sample_plan(1, 1))
+  campaign.forfeit("first", each(at(0, 17), at(90, 0)))
+  expect campaign.tally() == Tally { awarded: 0, waiting: 0, expired: 1 }
+}
+
+test "only a winning entry can forfeit, and not in the past" {
+  var campaign = after_anns_win(sample_plan(1, 1))
+  expect campaign.enter(Entry { id: "loser", person: "bob", at: at(0, 11) }) == :nothing_due
+  expect campaign.forfeit(each("loser", "unknown"), at(0, 12)) fails :not_a_winner
+  expect campaign.forfeit("first", at(0, 10)) fails :earlier_than(_)
+  expect campaign.tally().awarded == 1
 }
