@@ -7,6 +7,7 @@ pub module
 
 import ./src/campaign
 import ./src/plan
+import ./src/record
 import ./src/stock
 import ./src/winners
 
@@ -20,10 +21,15 @@ pub type PlanError = plan.PlanError
 // Running a campaign.
 pub type Campaign = campaign.Campaign
 pub type Entry = winners.Entry
-pub type Outcome = campaign.Outcome
+pub type Outcome = record.Outcome
 pub type Limit = winners.Limit
 pub type Refusal = campaign.Refusal
 pub type Prize = stock.Prize
 pub type Slot = stock.Slot
 pub type Win = winners.Win
 pub type Tally = campaign.Tally
+
+// Its record.
+pub type Step = record.Step
+pub type Action = record.Action
+pub type Change = record.Change

@@ -3,13 +3,12 @@
 
 import ./dice { Dice, min_secret_size }
 import ./plan { Plan, PlanError, check_plan }
+import ./record { Change, Outcome, Step }
 import ./scheduler { Scheduler }
 import ./stock { Prize, Slot, Stock }
 import ./winners {
   Entry, Limit, Win, Winners, is_eligible, is_within, wins_by, wins_by_on, wins_on,
 }
-
-pub type Outcome = won(Prize) | nothing_due | over_limit(Limit) | closed
 
 pub data Tally { awarded: Size, waiting: Size, expired: Size }
 
@@ -36,6 +35,8 @@ pub type Campaign {
   stock: Stock,
   winners: Winners,
   receipts: Map<Text, Receipt> = Map(),
+  // Every decision so far. It shows the moments to come, so keep it private until closing.
+  pub readonly record: List<Step>,
 }
   claim @plan.stale_after > 0s
   claim @stock.size == @plan.lots.sum(lot => Int(lot.quantity))
@@ -65,10 +66,13 @@ pub type Campaign {
 
   claim every pub method except [enter] { @winners.wins == old @winners.wins }
 
-  // No call changes the plan, or an answer that has been given.
+  // No call changes the plan, an answer that has been given, or a step that has been recorded.
   claim every pub method {
     identical(@plan, old @plan)
       and every id, receipt in old @receipts { @receipts.get(id) == receipt }
+  }
+  claim every pub method {
+    every at, step in old @record { identical(@record.get(at), some(step)) }
   }
 
 // Draws a moment for each prize. Anyone who has the secret and the plan can work them all out.
@@ -85,12 +89,15 @@ pub fn Campaign.new(take plan: Plan, secret: [u8]) -> Campaign fails PlanError {
   if not scheduler.can_draw(opens) { fail :no_traffic }
 
   moments = scheduler.scatter(plan.stock(), opens)
-  var stock = Stock.new()
+  var stock = Stock.new(), changes = List<Change>()
   for lot in plan.lots {
-    for _ in 0..lot.quantity { _ = stock.add(lot.name, moments[stock.size]) }
+    for _ in 0..lot.quantity {
+      changes.push(:drawn(stock.add(lot.name, moments[stock.size])))
+    }
   }
 
-  Campaign { plan, scheduler, stock, winners: Winners.new() }
+  first_step = Step { action: :started(plan), changes }
+  Campaign { plan, scheduler, stock, winners: Winners.new(), record: [first_step] }
 }
 
 // Decides an entry. One that was submitted before gets its first answer, whatever its time is now.
@@ -109,6 +116,10 @@ pub fn Campaign.enter(edit self, entry: Entry) -> Outcome fails Refusal {
     is_logged(entry, result, old @winners.wins, @winners.wins)
   }
 
+  claim if succeeds and not (old @receipts).has(entry.id) {
+    @record.size == old @record.size + 1 and @record.last()?.action == :entered(entry, result)
+  }
+
   // Nobody wins a prize whose moment, as it stood before the call, was still to come.
   claim if succeeds and not (old @receipts).has(entry.id) and result is :won(prize) {
     is_due(old @stock, prize, entry.at) and @prize_held_by(entry.id) == prize
@@ -122,9 +133,10 @@ pub fn Campaign.enter(edit self, entry: Entry) -> Outcome fails Refusal {
     return receipt.outcome
   }
 
-  @advance(entry.at)
+  changes = @catch_up(entry.at)
   outcome = decide(entry, @plan, edit @stock, edit @winners, edit @scheduler)
   @receipts[entry.id] = Receipt { person: entry.person, outcome }
+  @record.push(Step { action: :entered(entry, outcome), changes })
   outcome
 }
 
@@ -190,40 +202,58 @@ pub fn Campaign.forfeit(edit self, entry_id: Str, now: Moment) fails Refusal {
   if @receipts.get(entry_id)?.outcome is not some(:won(_)) { fail :not_a_winner }
   if not @stock.awarded.has(entry_id) { return }
 
-  @advance(now)
-  new_moment: Moment? = if now < @plan.closes() { @scheduler.draw(now) } else { none }
-  _ = @stock.take_back(entry_id, new_moment)
+  var changes = @catch_up(now)
+  if now < @plan.closes() {
+    moment = @scheduler.draw(now)
+    changes.push(:redrawn_forfeited(Slot { prize: @stock.take_back(entry_id, moment), moment }))
+  } else {
+    changes.push(:expired(@stock.take_back(entry_id, none)))
+  }
+
+  @record.push(Step { action: :forfeited(entry_id, now), changes })
 }
 
 // Brings the campaign up to this time: stale prizes get new moments, and at closing the waiting
 // ones expire. The other calls do this too, so how often it's called never changes who wins.
 pub fn Campaign.advance(edit self, now: Moment) fails Refusal {
   claim if fails { identical(self, old self) }
+
+  if @latest == now { return }
+  changes = @catch_up(now)
+  @record.push(Step { action: :advanced(now), changes })
+}
+
+fn Campaign.catch_up(edit self, now: Moment) -> List<Change> fails Refusal {
   claim nothing_came_due(old @stock, @stock, now)
 
   if @latest is some(latest) and now < latest { fail :earlier_than(latest) }
   @latest = now
-  @redraw_stale(now)
+  var changes = @redraw_stale(now)
   if now >= @plan.closes() {
-    while @stock.expire_next() is not none {}
+    while @stock.expire_next() is some(prize) { changes.push(:expired(prize)) }
   }
+
+  changes
 }
 
 // A new moment is drawn from when the prize went stale, and not from now. Otherwise, where entries
 // are rare, each one would push every prize ahead of itself.
-fn Campaign.redraw_stale(edit self, now: Moment) {
+fn Campaign.redraw_stale(edit self, now: Moment) -> List<Change> {
   claim if (old self).has_fresh_prize(now) { @has_fresh_prize(now) }
   claim nothing_came_due(old @stock, @stock, now)
 
+  var changes = List<Change>()
   while @stock.next_moment() is some(moment) {
     invariant if (old self).has_fresh_prize(now) { @has_fresh_prize(now) }
     invariant nothing_came_due(old @stock, @stock, now)
 
     stale_at = moment + @plan.stale_after
-    if stale_at > now or not @scheduler.can_draw(stale_at) { return }
+    if stale_at > now or not @scheduler.can_draw(stale_at) { break }
     @scheduler.release(moment)
-    _ = @stock.move_next(@scheduler.draw(stale_at))
+    changes.push(:redrawn_stale(@stock.move_next(@scheduler.draw(stale_at))))
   }
+
+  changes
 }
 
 // Counts the prizes as of the latest call.

@@ -177,3 +177,26 @@ test "only a winning entry can forfeit, and not in the past" {
   expect campaign.forfeit("first", at(0, 10)) fails :earlier_than(_)
   expect campaign.tally().awarded == 1
 }
+
+test "the record tells a prize's whole story, and leaves out calls that changed nothing" {
+  plan = Plan { ..sample_plan(1, 30), stale_after: 1s }
+  var campaign = start(plan)
+  first = campaign.secret_schedule()[0]
+  for _ in 0..2 { campaign.advance(first.moment + 1s) }
+  second = campaign.secret_schedule()[0]
+  entry = entry_by("ann", second.moment)
+  for _ in 0..2 { _ = campaign.enter(entry) }
+  for _ in 0..2 { campaign.forfeit(entry.id, entry.at) }
+  third = campaign.secret_schedule()[0]
+  expect campaign.advance(at(0, 0)) fails :earlier_than(_)
+
+  expect campaign.record == [
+    Step { action: :started(plan), changes: [:drawn(first)] },
+    Step { action: :advanced(first.moment + 1s), changes: [:redrawn_stale(second)] },
+    Step { action: :entered(entry, :won(first.prize)), changes: [] },
+    Step { action: :forfeited(entry.id, entry.at), changes: [:redrawn_forfeited(third)] },
+  ]
+
+  campaign.advance(plan.closes())
+  expect campaign.record[4].changes.last() == :expired(first.prize)
+}

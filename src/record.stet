@@ -1,0 +1,21 @@
+// The record of a campaign's decisions. A call adds at most one step, so a step that has been
+// saved is a whole call.
+
+import ./plan { Plan }
+import ./stock { Prize, Slot }
+import ./winners { Entry, Limit }
+
+// What an entry is told.
+pub type Outcome = won(Prize) | nothing_due | over_limit(Limit) | closed
+
+pub type Action =
+  | started(Plan)
+  | entered(Entry, Outcome)
+  | forfeited(entry_id: Text, at: Moment)
+  | advanced(Moment)
+
+// A moment that was given to a prize, with the reason, or the end of its wait.
+pub type Change = drawn(Slot) | redrawn_stale(Slot) | redrawn_forfeited(Slot) | expired(Prize)
+
+// The changes are in the order they were made. An entry is decided after its step's changes.
+pub data Step { action: Action, changes: List<Change> }
