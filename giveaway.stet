@@ -8,6 +8,7 @@ pub module
 import ./src/campaign
 import ./src/plan
 import ./src/record
+import ./src/replay as replaying
 import ./src/stock
 import ./src/winners
 
@@ -33,3 +34,10 @@ pub type Tally = campaign.Tally
 pub type Step = record.Step
 pub type Action = record.Action
 pub type Change = record.Change
+pub type ReplayError = replaying.ReplayError
+
+// Rebuilds a campaign from its record and its secret, to carry on after a restart or to audit it.
+// It fails unless every recorded decision comes out the same.
+pub fn replay(steps: [Step], secret: [u8]) -> Campaign fails ReplayError {
+  replaying.replay(steps, secret)
+}

@@ -20,10 +20,10 @@ pub data Plan {
   max_wins_per_person: Size?,
   max_wins_per_person_per_day: Size? = none,
   // A prize that nobody has taken this long after its moment gets a new one.
-  stale_after: Duration,
+  stale_after: time.Seconds,
   // No moment is drawn in this last part of the campaign, and nothing goes stale in it, so that
   // the last prizes have time to find winners.
-  last_call: Duration,
+  last_call: time.Seconds,
 }
 
 // Why a campaign can't start.

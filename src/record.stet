@@ -1,6 +1,7 @@
 // The record of a campaign's decisions. A call adds at most one step, so a step that has been
 // saved is a whole call.
 
+import json { Json }
 import ./plan { Plan }
 import ./stock { Prize, Slot }
 import ./winners { Entry, Limit }
@@ -19,3 +20,5 @@ pub type Change = drawn(Slot) | redrawn_stale(Slot) | redrawn_forfeited(Slot) | 
 
 // The changes are in the order they were made. An entry is decided after its step's changes.
 pub data Step { action: Action, changes: List<Change> }
+
+pub Step is Json

@@ -1,0 +1,48 @@
+// Rebuilds a campaign from its record, to carry on after a restart or to audit it.
+
+import ./campaign { Campaign }
+import ./plan { PlanError }
+import ./record { Step }
+
+// `differs` has the position of the first step that the campaign wouldn't have recorded.
+pub type ReplayError = no_start | cannot_start(PlanError) | differs(Size)
+
+ReplayError is Shown {
+  fn text(self) -> Text {
+    match self {
+      :no_start => "the record doesn't begin with the start of a campaign"
+      :cannot_start(reason) => "the recorded campaign can't start: {reason}"
+      :differs(0) => "the first moments differ, so the secret is wrong or step 0 was altered"
+      :differs(step) => "step {step} of the record isn't what the campaign decides"
+    }
+  }
+}
+
+// Makes each recorded call again, and fails unless every decision comes out the same.
+pub fn replay(record: [Step], secret: [u8]) -> Campaign fails ReplayError {
+  claim if succeeds { result.record == record }
+
+  some(:started(plan)) = record.first()?.action else fail :no_start
+  var campaign = Campaign.new(plan, secret) catch reason { fail :cannot_start(reason) }
+  for position, step in record {
+    invariant campaign.record.size == max(position, 1)
+    invariant every earlier in 0..position { campaign.record[earlier] == record[earlier] }
+
+    {
+      match step.action {
+        :started(_) => {}
+        :entered(entry, _) => _ = campaign.enter(entry)
+        :forfeited(entry_id, at) => campaign.forfeit(entry_id, at)
+        :advanced(at) => campaign.advance(at)
+      }
+    } catch _ {
+      fail :differs(position)
+    }
+
+    if campaign.record.size != position + 1 or campaign.record[position] != step {
+      fail :differs(position)
+    }
+  }
+
+  campaign
+}

@@ -1,0 +1,76 @@
+import json
+import ./plan { Plan }
+import ./samples { at, entry_by, sample_plan, sample_secret }
+import ./stock { Prize }
+
+// It's halfway through, and has had wins, stale prizes and a forfeit.
+fn busy_campaign() -> Campaign {
+  var plan = Plan { ..sample_plan(20, 4), stale_after: 20m, max_wins_per_person: 1 }
+  for edit day in plan.days { day.max_wins = 7 }
+  var campaign = Campaign.new(plan, sample_secret)
+  for hour in 0..44 {
+    _ = campaign.enter(entry_by("person {hour % 9}", at(0, hour)))
+  }
+
+  campaign.forfeit(campaign.wins()[0].entry.id, at(0, 43))
+  campaign.advance(at(0, 44))
+  campaign
+}
+
+test "a campaign that's saved as JSON and replayed carries on as the original does" {
+  var original = busy_campaign()
+  saved = original.record.map(step => json.encode(step))
+  var restored = replay(saved.map(line => json.decode<Step>(line)), sample_secret)
+
+  for hour in 0..96 {
+    entry = entry_by("person {hour % 9}", at(0, hour))
+    expect restored.enter(entry) == original.enter(entry)
+  }
+
+  expect restored.record == original.record
+}
+
+test "a record that stops after any step can be replayed" {
+  record = busy_campaign().record
+  for size in 1..=record.size {
+    expect replay(record[..size], sample_secret).record.size == size
+  }
+}
+
+test "a record needs its start, and the right secret" {
+  record = busy_campaign().record
+  expect replay([], sample_secret) fails :no_start
+  expect replay(record[1..], sample_secret) fails :no_start
+  expect replay(record, "short") fails :cannot_start(:short_secret)
+  expect replay(record, "a different secret") fails :differs(0)
+}
+
+fn first_difference(record: [Step]) -> Size? {
+  _ = replay(record, sample_secret) catch :differs(position) { return position }
+  none
+}
+
+test "an altered outcome or change is found, in any step" {
+  var record = busy_campaign().record
+  position = each(0..record.size)
+  bike = Prize { number: 0, name: "bike" }
+  if each(true, false) and record[position].action is :entered(entry, _) {
+    record[position].action = :entered(entry, :won(bike))
+  } else {
+    _ = record[position].changes.pop()
+    record[position].changes.push(:expired(bike))
+  }
+
+  expect first_difference(record) == position
+}
+
+test "a step that's repeated or out of order is found" {
+  var record = busy_campaign().record
+  position = each(0..record.size)
+  var repeated = copy record
+  repeated.insert(position, record[position])
+  expect first_difference(repeated) == position + 1
+
+  record.swap(1, 2)
+  expect first_difference(record) == 2
+}
