@@ -40,14 +40,9 @@ pub type Campaign {
 }
   claim @plan.stale_after > 0s
   claim @stock.size == @plan.lots.sum(lot => Int(lot.quantity))
+  claim are_timely(@winners.wins, @plan)
 
-  // Each win came at or after its prize's moment, in the hours of the day that it counts toward.
-  claim every win in @winners.wins {
-    win.moment <= win.entry.at
-      and win.day < @plan.days.size
-      and @plan.days[win.day].is_open(win.entry.at)
-  }
-
+  // Nobody has won beyond a limit.
   claim every person: Text {
     is_within(wins_by(@winners.wins, person), @plan.max_wins_per_person)
   }
@@ -161,6 +156,15 @@ spec fn nothing_came_due(before: Stock, after: Stock, now: Moment) -> Bool {
   every slot in after.waiting.items() { slot.moment > now or is_due(before, slot.prize, now) }
 }
 
+// Each win came at or after its prize's moment, in the hours of the day that it counts toward.
+spec fn are_timely(wins: [Win], plan: Plan) -> Bool {
+  every win in wins {
+    win.moment <= win.entry.at
+      and win.day < plan.days.size
+      and plan.days[win.day].is_open(win.entry.at)
+  }
+}
+
 spec fn is_logged(entry: Entry, outcome: Outcome, before: [Win], after: [Win]) -> Bool {
   :won(prize) = outcome else return after == before
   after.last() is some(win)
@@ -177,6 +181,7 @@ fn decide(
   edit scheduler: Scheduler,
 ) -> Outcome {
   claim is_logged(entry, result, old winners.wins, winners.wins)
+  claim if are_timely(old winners.wins, plan) { are_timely(winners.wins, plan) }
 
   day = plan.open_day(entry.at) else return :closed
 
