@@ -6,6 +6,7 @@
 pub module
 
 import ./src/campaign
+import ./src/hours
 import ./src/plan
 import ./src/record
 import ./src/replay as replaying
@@ -17,6 +18,9 @@ pub type Plan = plan.Plan
 pub type Lot = plan.Lot
 pub type Day = plan.Day
 pub type Period = plan.Period
+pub type Calendar = hours.Calendar
+pub type Hours = hours.Hours
+pub type Weekday = hours.Weekday
 pub type PlanError = plan.PlanError
 
 // Running a campaign.

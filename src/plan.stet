@@ -32,6 +32,7 @@ pub type PlanError =
   | no_periods(time.Date)
   | empty_period(time.Date)
   | out_of_order(time.Date)
+  | hours_out_of_range(time.Date)
   | stale_after_not_positive
   | negative_last_call
   | daily_limits_below_stock
@@ -45,6 +46,7 @@ PlanError is Shown {
       :no_periods(date) => "{date} has no opening hours"
       :empty_period(date) => "a period on {date} doesn't close after it opens"
       :out_of_order(date) => "{date} or one of its periods is out of order, or overlaps another"
+      :hours_out_of_range(date) => "the hours of {date} are outside the years 0 to 9999"
       :stale_after_not_positive => "stale_after must be more than zero"
       :negative_last_call => "last_call can't be negative"
       :daily_limits_below_stock => "the daily limits add up to less than the stock"
