@@ -200,3 +200,25 @@ test "the record tells a prize's whole story, and leaves out calls that changed 
   campaign.advance(plan.closes())
   expect campaign.record[4].changes.last() == :expired(first.prize)
 }
+
+test "where the other days are full, a stale prize keeps its place in its own" {
+  var plan = Plan { ..sample_plan(60, 30), stale_after: 1s }
+  for edit day in plan.days { day.max_wins = 2 }
+  var campaign = start(plan)
+  expect campaign.enter(entry_by("ann", campaign.first_moment())) is :won(_)
+  moment = campaign.first_moment()
+  campaign.advance(moment + 1s)
+  expect moment < campaign.first_moment() < at(0, 17)
+}
+
+test "a prize that's won a day late uses up the room of the day it's won" {
+  var plan = sample_plan(1, 3)
+  plan.days[0].periods[0].traffic = 1_000_000
+  plan.days[1].periods[0].traffic = 1000
+  plan.days[1].max_wins = 1
+  var campaign = start(plan)
+  entry = entry_by("ann", at(1, 9))
+  expect campaign.enter(entry) is :won(_)
+  campaign.forfeit(entry.id, entry.at)
+  expect campaign.first_moment() >= at(2, 9)
+}

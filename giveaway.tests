@@ -1,0 +1,33 @@
+import tasks
+import ./src/samples { at, entry_by, sample_plan, sample_secret }
+
+test "the whole stock is handed out over all the weeks, whether few people enter or many" {
+  var four_weeks = Plan { ..sample_plan(200, 28), stale_after: 1h, last_call: 4h }
+  for edit day in four_weeks.days { day.max_wins = 15 }
+  var running = Campaign.new(four_weeks, sample_secret)
+  gap = each(10m, 30s)
+  for day in 0..28 {
+    for turn in 0..8h / gap { _ = running.enter(entry_by("ann", at(day, 9) + gap * turn)) }
+  }
+
+  expect running.tally() == Tally { awarded: 200, waiting: 0, expired: 0 }
+  for week in 0..4 {
+    expect 30 < running.wins().count(win => win.day / 7 == week) < 70
+  }
+}
+
+shared port Desk = Campaign { enter, tally }
+
+test "tasks that race to submit the same entries get one answer for each" {
+  one_each = Plan { ..sample_plan(5, 1), max_wins_per_person: 1, last_call: 7h }
+  entries = List.filled_by(12, n => Entry { id: "{n % 6}", person: "{n % 3}", at: at(0, 10) })
+  with Desk = Campaign.new(one_each, sample_secret) {
+    simulate(() => {
+      outcomes = tasks.map(entries, entry => Desk.enter(entry))
+      expect outcomes[..6] == outcomes[6..]
+      expect outcomes[..6].count(outcome => outcome is :won(_)) == 3
+    })
+
+    expect Desk.tally() == Tally { awarded: 3, waiting: 2, expired: 0 }
+  }
+}
