@@ -12,3 +12,16 @@
 4. Submitting the same entry again returns the same result, and awards nothing more.
 5. The first eligible entry after a prize's moment takes it.
 6. Replaying the record gives the same campaign, and a record whose decisions were altered is refused.
+
+## Other rules
+- An entry wins at most one prize: the one with the earliest moment, or in a tie the lowest number.
+- A prize is due from its exact moment, and stale from exactly `stale_after` later. Closed hours count toward that time.
+- A stale prize's new moment is drawn from when it went stale. If no moment can fall from then on, it stays due until closing.
+- A prize that's forfeited when no moment can fall any more, but before closing, is due at once.
+- A moment goes to a day whose wins and waiting prizes are below its limit. If no such day is left, it goes to any remaining day that allows wins.
+- A plan whose daily limits add up to less than its stock is refused, and so is one with no time for a moment to fall in.
+- An entry that's over a limit is told so whether or not a prize is due.
+- An entry outside the opening hours uses up its id, and is always answered `closed`.
+- Forfeiting an entry twice changes nothing. Forfeiting one that never won is refused.
+- Hours that run past midnight count toward the day that they're listed for.
+- When the clocks change, an opening or closing time means the first instant when the clock shows that time or a later one.
