@@ -80,6 +80,8 @@ What's still waiting at closing expires. To hand out the whole stock, give `last
 | `record` | Has one `Step` for each call that changed anything. |
 | `replay(steps, secret)` | Makes the recorded calls again, and returns the campaign, or names the first step that differs. |
 
+A `Plan`, an `Outcome` and a `Step` can be written and read as JSON. Read a plan with `json.decode_strict`, so that a misspelled limit is refused.
+
 ## Running it for real
 
 - **Save before you answer.** After each call, append the record's new step to your storage, and only then tell the entrant. If that fails, or after a restart, replay what was saved.

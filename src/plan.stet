@@ -1,5 +1,6 @@
 // What the organizer decides before a campaign starts.
 
+import json { Json }
 import time
 import ./dice
 
@@ -25,6 +26,8 @@ pub data Plan {
   // the last prizes have time to find winners.
   last_call: time.Seconds,
 }
+
+pub Plan is Json
 
 // Why a campaign can't start.
 pub type PlanError =

@@ -9,6 +9,8 @@ import ./winners { Entry, Limit }
 // What an entry is told.
 pub type Outcome = won(Prize) | nothing_due | over_limit(Limit) | closed
 
+pub Outcome is Json
+
 pub type Action =
   | started(Plan)
   | entered(Entry, Outcome)
