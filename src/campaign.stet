@@ -41,17 +41,7 @@ pub type Campaign {
   claim @plan.stale_after > 0s
   claim @stock.size == @plan.lots.sum(lot => Int(lot.quantity))
   claim are_timely(@winners.wins, @plan)
-
-  // Nobody has won beyond a limit.
-  claim every person: Text {
-    is_within(wins_by(@winners.wins, person), @plan.max_wins_per_person)
-  }
-  claim every at, day in @plan.days { is_within(wins_on(@winners.wins, at), day.max_wins) }
-  claim every person: Text {
-    every day: Size {
-      is_within(wins_by_on(@winners.wins, person, day), @plan.max_wins_per_person_per_day)
-    }
-  }
+  claim are_within_limits(@winners.wins, @plan)
 
   // Only an entry that was told it won a prize holds it, and it keeps it unless it forfeits.
   claim every id, prize in @stock.awarded { @receipts.get(id)?.outcome == :won(prize) }
@@ -165,6 +155,16 @@ spec fn are_timely(wins: [Win], plan: Plan) -> Bool {
   }
 }
 
+spec fn are_within_limits(wins: [Win], plan: Plan) -> Bool {
+  (every person: Text { is_within(wins_by(wins, person), plan.max_wins_per_person) })
+    and (every at, day in plan.days { is_within(wins_on(wins, at), day.max_wins) })
+    and every person: Text {
+      every day: Size {
+        is_within(wins_by_on(wins, person, day), plan.max_wins_per_person_per_day)
+      }
+    }
+}
+
 spec fn is_logged(entry: Entry, outcome: Outcome, before: [Win], after: [Win]) -> Bool {
   :won(prize) = outcome else return after == before
   after.last() is some(win)
@@ -182,6 +182,7 @@ fn decide(
 ) -> Outcome {
   claim is_logged(entry, result, old winners.wins, winners.wins)
   claim if are_timely(old winners.wins, plan) { are_timely(winners.wins, plan) }
+  claim if are_within_limits(old winners.wins, plan) { are_within_limits(winners.wins, plan) }
 
   day = plan.open_day(entry.at) else return :closed
 
