@@ -184,6 +184,12 @@ fn decide(
   claim if are_timely(old winners.wins, plan) { are_timely(winners.wins, plan) }
   claim if are_within_limits(old winners.wins, plan) { are_within_limits(winners.wins, plan) }
 
+  // The win has the moment that its prize was waiting for.
+  claim if result is :won(prize) {
+    winners.wins.last() is some(win)
+      and (old stock).waiting.items().has(Slot { prize, moment: win.moment })
+  }
+
   day = plan.open_day(entry.at) else return :closed
 
   // Limits come first, so that someone who can't win learns nothing about whether a prize is due.

@@ -92,6 +92,18 @@ test "a prize can be taken until it goes stale, and then waits for a new moment"
   expect campaign.enter(entry_by("bob", campaign.first_moment())) is :won(_)
 }
 
+test "a win is listed with its prize's latest moment, and not with the entry's time" {
+  var campaign = start(Plan { ..sample_plan(1, 30), stale_after: 1s })
+  var ahead = copy campaign
+  ahead.advance(campaign.first_moment() + 1s)
+  slot = ahead.secret_schedule()[0]
+
+  // One call both redraws the prize and awards it.
+  entry = entry_by("ann", slot.moment + 1ms)
+  expect campaign.enter(entry) == :won(slot.prize)
+  expect campaign.wins().map(win => (win.entry, win.moment)) == [(entry, slot.moment)]
+}
+
 test "a quiet day's prizes are spread out, and don't go to the next morning's first entries" {
   var campaign = start(Plan { ..sample_plan(400, 4), stale_after: 30m })
   expect campaign.enter(entry_by("ann", at(1, 9))) == :nothing_due

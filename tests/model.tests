@@ -1,7 +1,7 @@
 // Compares the package with a slow model of the spec. The model takes each random moment from the
 // record, once it has checked that the moment is allowed, and works out everything else by itself.
 
-import giveaway { Campaign, Change, Day, Entry, Lot, Outcome, Plan, Prize, Slot, Step, Tally }
+import giveaway { Campaign, Change, Day, Entry, Lot, Outcome, Plan, Prize, Slot, Step, Tally, Win }
 import json
 import ../src/samples { at, date, period }
 
@@ -51,7 +51,7 @@ type Model {
   waiting: List<Slot> = [],
   held: List<(Text, Prize)> = [],
   expired: Size = 0,
-  wins: List<(Text, Int)> = [],
+  wins: List<Win> = [],
   answers: List<(Entry, Outcome)> = [],
 }
 
@@ -107,13 +107,13 @@ fn Model.enter(edit self, entry: Entry) -> Outcome {
     day => day.periods.any(part => part.opens <= entry.at < part.closes)
   ) else return :closed
 
-  own = @wins.filter(win => win.0 == entry.person)
+  own = @wins.filter(win => win.entry.person == entry.person)
   if @plan.max_wins_per_person == own.size { return :over_limit(:per_person) }
-  if @plan.max_wins_per_person_per_day == own.count(win => win.1 == today) {
+  if @plan.max_wins_per_person_per_day == own.count(win => win.day == today) {
     return :over_limit(:per_person_per_day)
   }
 
-  if @plan.days[today].max_wins == @wins.count(win => win.1 == today) {
+  if @plan.days[today].max_wins == @wins.count(win => win.day == today) {
     return :over_limit(:per_day)
   }
 
@@ -121,7 +121,7 @@ fn Model.enter(edit self, entry: Entry) -> Outcome {
   oldest = due.min_by(slot => (slot.moment, slot.prize.number)) else return :nothing_due
   _ = @take_waiting(oldest.prize)
   @held.push((entry.id, oldest.prize))
-  @wins.push((entry.person, today))
+  @wins.push(Win { entry, prize: oldest.prize, moment: oldest.moment, day: today })
   :won(oldest.prize)
 }
 
@@ -202,6 +202,9 @@ test "a campaign agrees with the model, and replays" (setting: Setting, calls: L
       expect campaign.tally()
         == Tally { awarded: model.held.size, waiting: model.waiting.size, expired: model.expired }
       expect model.held.all(((entry_id, prize)) => campaign.prize_held_by(entry_id) == prize)
+      expect campaign.wins() == model.wins
+      expect campaign.secret_schedule()
+        == model.waiting.sorted_by(slot => (slot.moment, slot.prize.number))
     }
   }
 
