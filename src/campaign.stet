@@ -38,7 +38,7 @@ pub type Campaign {
   // Every decision so far. It shows the moments to come, so keep it private until closing.
   pub readonly record: List<Step>,
 }
-  claim @plan.stale_after > 0s
+  claim @plan.is_sound()
   claim @stock.size == @plan.lots.sum(lot => Int(lot.quantity))
   claim are_timely(@winners.wins, @plan)
   claim are_within_limits(@winners.wins, @plan)
@@ -128,10 +128,15 @@ pub fn Campaign.enter(edit self, entry: Entry) -> Outcome fails Refusal {
 spec fn Campaign.deserves_to_win(self, entry: Entry) -> Bool {
   not @receipts.has(entry.id)
     and (@latest is not some(latest) or latest <= entry.at)
-    and entry.at < @plan.closes()
-    and @plan.open_day(entry.at) is some(day)
-    and is_eligible(@winners.wins, @plan, entry.person, day)
+    and may_win(entry, @winners.wins, @plan)
     and @has_fresh_prize(entry.at)
+}
+
+// The entry comes in the hours of a day on which a win would break no limit.
+spec fn may_win(entry: Entry, wins: [Win], plan: Plan) -> Bool {
+  any position, day in plan.days {
+    day.is_open(entry.at) and is_eligible(wins, plan, entry.person, position)
+  }
 }
 
 spec fn Campaign.has_fresh_prize(self, now: Moment) -> Bool {
@@ -279,7 +284,29 @@ pub fn Campaign.tally(self) -> Tally {
 pub fn Campaign.prize_held_by(self, entry_id: Str) -> Prize? { @stock.awarded.get(entry_id) }
 
 // Returns every win in order, including those that were later forfeited.
-pub fn Campaign.wins(self) -> [Win] { @winners.wins }
+pub fn Campaign.wins(self) -> [Win] {
+  claim result == @winners.wins
+
+  // The daily limits also hold for someone who counts the wins by their times alone.
+  claim every day in @plan.days {
+    is_within(result.count(win => day.is_open(win.entry.at)), day.max_wins)
+  }
+
+  claim every day in @plan.days {
+    every person: Text {
+      is_within(
+        result.count(win => win.entry.person == person and day.is_open(win.entry.at)),
+        @plan.max_wins_per_person_per_day,
+      )
+    }
+  }
+
+  prove every position, day in @plan.days {
+    every win in @winners.wins { day.is_open(win.entry.at) == (win.day == position) }
+  }
+
+  @winners.wins
+}
 
 // Returns the waiting prizes, earliest first. Anyone who sees this knows when to enter.
 pub fn Campaign.secret_schedule(self) -> List<Slot> {

@@ -59,6 +59,31 @@ PlanError is Shown {
   }
 }
 
+// No period is empty, and each is over before any later one opens.
+pub spec fn run_forward(periods: [Period]) -> Bool {
+  (every period in periods { period.opens < period.closes }) and every later, period in periods {
+    every earlier in 0..later { periods[earlier].closes <= period.opens }
+  }
+}
+
+// This day has an earlier date than the other, and is over before that one opens.
+pub spec fn Day.is_before(self, other: Day) -> Bool {
+  @date < other.date and every first in @periods {
+    every second in other.periods { first.closes <= second.opens }
+  }
+}
+
+pub spec fn are_in_order(days: [Day]) -> Bool {
+  (every day in days { day.periods.size > 0 and run_forward(day.periods) })
+    and every later, day in days {
+      every earlier in 0..later { days[earlier].is_before(day) }
+    }
+}
+
+pub spec fn Plan.is_sound(self) -> Bool {
+  @stale_after > 0s and @last_call >= 0s and @days.size > 0 and are_in_order(@days)
+}
+
 pub fn Day.is_open(self, at: Moment) -> Bool {
   claim result == any period in @periods { period.opens <= at and at < period.closes }
 
@@ -66,10 +91,22 @@ pub fn Day.is_open(self, at: Moment) -> Bool {
 }
 
 pub fn Day.closes(self) -> Moment {
+  claim if run_forward(@periods) {
+    every period in @periods { period.closes <= result }
+  }
+
   @periods.last()?.closes else panic("each day of a checked plan has a period")
 }
 
 pub fn Plan.closes(self) -> Moment {
+  claim if are_in_order(@days) {
+    every day in @days {
+      every period in day.periods { period.closes <= result }
+    }
+  }
+
+  claim result == @days.last()?.periods.last()?.closes
+
   last = @days.last() else panic("a checked plan has a day")
   last.closes()
 }
@@ -80,12 +117,20 @@ pub fn Plan.stock(self) -> Int { @lots.sum(lot => Int(lot.quantity)) }
 // Returns the position of the day that accepts entries at this time, if there is one.
 pub fn Plan.open_day(self, at: Moment) -> Size? {
   claim if result is some(day) { day < @days.size and @days[day].is_open(at) }
+  claim if are_in_order(@days) {
+    every position, day in @days {
+      if day.is_open(at) { result == position }
+    }
+  }
 
   position = @days.partition_point(day => day.closes() <= at)
   if (try @days.get(position)).is_open(at) { position } else { none }
 }
 
 pub fn check_plan(plan: Plan) fails PlanError {
+  claim if succeeds { plan.is_sound() }
+  claim if plan.is_sound() { succeeds or fails :daily_limits_below_stock }
+
   if plan.stale_after <= 0s { fail :stale_after_not_positive }
   if plan.last_call < 0s { fail :negative_last_call }
   check_days(plan.days)
@@ -97,13 +142,25 @@ pub fn check_plan(plan: Plan) fails PlanError {
 }
 
 fn check_days(days: [Day]) fails PlanError {
+  claim succeeds == (days.size > 0 and are_in_order(days))
+
   if days.is_empty() { fail :no_days }
 
   var last_closed: Moment? = none
   for at, day in days {
+    invariant are_in_order(days[..at])
+    invariant last_closed == days[..at].last()?.periods.last()?.closes
+
     if day.periods.is_empty() { fail :no_periods(day.date) }
     if at > 0 and day.date <= days[at - 1].date { fail :out_of_order(day.date) }
-    for period in day.periods {
+    spec day_before_closed = last_closed
+    for position, period in day.periods {
+      invariant last_closed == (day.periods[..position].last()?.closes else day_before_closed)
+      invariant run_forward(day.periods[..position])
+      invariant if day_before_closed is some(closed) {
+        every done in day.periods[..position] { closed <= done.opens }
+      }
+
       if period.closes <= period.opens { fail :empty_period(day.date) }
       if last_closed is some(closed) and period.opens < closed { fail :out_of_order(day.date) }
       last_closed = period.closes
