@@ -42,6 +42,7 @@ pub type Campaign {
   claim @stock.size == @plan.lots.sum(lot => Int(lot.quantity))
   claim are_timely(@winners.wins, @plan)
   claim are_within_limits(@winners.wins, @plan)
+  claim expires_at_closing(@stock, @plan, @latest)
 
   // Only an entry that was told it won a prize holds it, and it keeps it unless it forfeits.
   claim every id, prize in @stock.awarded { @receipts.get(id)?.outcome == :won(prize) }
@@ -66,6 +67,14 @@ pub fn Campaign.new(take plan: Plan, secret: [u8]) -> Campaign fails PlanError {
     result.plan == old plan and result.stock.waiting.size == result.stock.size
   }
 
+  claim if succeeds {
+    result.record.size == 1 and result.record[0].action == :started(old plan)
+  }
+
+  claim if succeeds {
+    result.latest is none and result.receipts.size == 0 and result.winners.wins.size == 0
+  }
+
   if secret.size < min_secret_size { fail :short_secret }
   check_plan(plan)
 
@@ -87,6 +96,7 @@ pub fn Campaign.new(take plan: Plan, secret: [u8]) -> Campaign fails PlanError {
 
 // Decides an entry. One that was submitted before gets its first answer, whatever its time is now.
 pub fn Campaign.enter(edit self, entry: Entry) -> Outcome fails Refusal {
+  claim succeeds == (old self).accepts(entry)
   claim if fails or (old @receipts).has(entry.id) { identical(self, old self) }
   claim if (old @receipts).get(entry.id) is some(first) and first.person == entry.person {
     succeeds and result == first.outcome
@@ -102,7 +112,21 @@ pub fn Campaign.enter(edit self, entry: Entry) -> Outcome fails Refusal {
   }
 
   claim if succeeds and not (old @receipts).has(entry.id) {
-    @record.size == old @record.size + 1 and @record.last()?.action == :entered(entry, result)
+    @record.size == old @record.size + 1
+      and @record.last()?.action == :entered(entry, result)
+      and @latest == entry.at
+  }
+
+  // An entry is only turned away for a reason that's true.
+  claim if succeeds and not (old @receipts).has(entry.id) {
+    match result {
+      :closed => not @plan.days.any(day => day.is_open(entry.at))
+      :over_limit(_) => @plan.days.any(day => day.is_open(entry.at))
+        and not may_win(entry, old @winners.wins, @plan)
+      :nothing_due => may_win(entry, old @winners.wins, @plan)
+        and every slot in @stock.waiting.items() { entry.at < slot.moment }
+      :won(_) => may_win(entry, old @winners.wins, @plan)
+    }
   }
 
   // Nobody wins a prize whose moment, as it stood before the call, was still to come.
@@ -125,9 +149,16 @@ pub fn Campaign.enter(edit self, entry: Entry) -> Outcome fails Refusal {
   outcome
 }
 
+spec fn Campaign.has_passed(self, at: Moment) -> Bool { @latest is some(latest) and at < latest }
+
+spec fn Campaign.accepts(self, entry: Entry) -> Bool {
+  first = @receipts.get(entry.id) else return not @has_passed(entry.at)
+  first.person == entry.person
+}
+
 spec fn Campaign.deserves_to_win(self, entry: Entry) -> Bool {
   not @receipts.has(entry.id)
-    and (@latest is not some(latest) or latest <= entry.at)
+    and not @has_passed(entry.at)
     and may_win(entry, @winners.wins, @plan)
     and @has_fresh_prize(entry.at)
 }
@@ -149,6 +180,15 @@ spec fn is_due(stock: Stock, prize: Prize, now: Moment) -> Bool {
 
 spec fn nothing_came_due(before: Stock, after: Stock, now: Moment) -> Bool {
   every slot in after.waiting.items() { slot.moment > now or is_due(before, slot.prize, now) }
+}
+
+// Nothing expires before closing, and nothing is left waiting from then on.
+spec fn expires_at_closing(stock: Stock, plan: Plan, latest: Moment?) -> Bool {
+  if latest is some(now) and now >= plan.closes() {
+    stock.waiting.size == 0
+  } else {
+    stock.expired.size == 0
+  }
 }
 
 // Each win came at or after its prize's moment, in the hours of the day that it counts toward.
@@ -211,6 +251,20 @@ fn decide(
 // closed. The win still counts toward every limit. Forfeiting it again changes nothing.
 pub fn Campaign.forfeit(edit self, entry_id: Str, now: Moment) fails Refusal {
   claim if fails or (old self).prize_held_by(entry_id) is none { identical(self, old self) }
+  claim if (old self).prize_held_by(entry_id) is not none {
+    succeeds == not (old self).has_passed(now)
+  } else {
+    succeeds == ((old @receipts).get(entry_id)?.outcome is some(:won(_)))
+  }
+
+  claim if succeeds and (old self).prize_held_by(entry_id) is not none {
+    @record.size == old @record.size + 1
+      and @record.last()?.action is some(:forfeited(id, at))
+      and id == entry_id
+      and at == now
+      and @latest == now
+  }
+
   claim if succeeds { @prize_held_by(entry_id) is none }
   claim every other: Text {
     other == entry_id or @prize_held_by(other) == (old self).prize_held_by(other)
@@ -233,7 +287,14 @@ pub fn Campaign.forfeit(edit self, entry_id: Str, now: Moment) fails Refusal {
 // Brings the campaign up to this time: stale prizes get new moments, and at closing the waiting
 // ones expire. The other calls do this too, so how often it's called never changes who wins.
 pub fn Campaign.advance(edit self, now: Moment) fails Refusal {
-  claim if fails { identical(self, old self) }
+  claim fails == (old self).has_passed(now)
+  claim if fails or old @latest == now {
+    identical(self, old self)
+  } else {
+    @record.size == old @record.size + 1
+      and @record.last()?.action == :advanced(now)
+      and @latest == now
+  }
 
   if @latest == now { return }
   changes = @catch_up(now)
@@ -241,15 +302,19 @@ pub fn Campaign.advance(edit self, now: Moment) fails Refusal {
 }
 
 fn Campaign.catch_up(edit self, now: Moment) -> List<Change> fails Refusal {
+  claim fails == (old self).has_passed(now)
+  claim if fails { identical(self, old self) } else { @latest == now }
+  claim identical(@stock.awarded, old @stock.awarded)
+  claim if now < @plan.closes() and (old self).has_fresh_prize(now) { @has_fresh_prize(now) }
   claim nothing_came_due(old @stock, @stock, now)
 
   if @latest is some(latest) and now < latest { fail :earlier_than(latest) }
-  @latest = now
   var changes = @redraw_stale(now)
   if now >= @plan.closes() {
     while @stock.expire_next() is some(prize) { changes.push(:expired(prize)) }
   }
 
+  @latest = now
   changes
 }
 
