@@ -38,7 +38,7 @@ pub type Campaign {
   // Every decision so far. It shows the moments to come, so keep it private until closing.
   pub readonly record: List<Step>,
 }
-  claim @plan.is_sound()
+  claim @plan.is_sound() and identical(@scheduler.plan, @plan)
   claim @stock.size == @plan.lots.sum(lot => Int(lot.quantity))
   claim are_timely(@winners.wins, @plan)
   claim are_within_limits(@winners.wins, @plan)
@@ -184,7 +184,7 @@ spec fn nothing_came_due(before: Stock, after: Stock, now: Moment) -> Bool {
 
 // Nothing expires before closing, and nothing is left waiting from then on.
 spec fn expires_at_closing(stock: Stock, plan: Plan, latest: Moment?) -> Bool {
-  if latest is some(now) and now >= plan.closes() {
+  if latest is some(now) and plan.has_closed(now) {
     stock.waiting.size == 0
   } else {
     stock.expired.size == 0
@@ -265,6 +265,16 @@ pub fn Campaign.forfeit(edit self, entry_id: Str, now: Moment) fails Refusal {
       and @latest == now
   }
 
+  claim if succeeds and (old self).prize_held_by(entry_id) is some(prize) {
+    if not @plan.has_closed(now) {
+      any slot in @stock.waiting.items() {
+        slot.prize == prize and now <= slot.moment and not @plan.has_closed(slot.moment)
+      }
+    } else {
+      @stock.expired.has(prize)
+    }
+  }
+
   claim if succeeds { @prize_held_by(entry_id) is none }
   claim every other: Text {
     other == entry_id or @prize_held_by(other) == (old self).prize_held_by(other)
@@ -305,7 +315,7 @@ fn Campaign.catch_up(edit self, now: Moment) -> List<Change> fails Refusal {
   claim fails == (old self).has_passed(now)
   claim if fails { identical(self, old self) } else { @latest == now }
   claim identical(@stock.awarded, old @stock.awarded)
-  claim if now < @plan.closes() and (old self).has_fresh_prize(now) { @has_fresh_prize(now) }
+  claim if not @plan.has_closed(now) and (old self).has_fresh_prize(now) { @has_fresh_prize(now) }
   claim nothing_came_due(old @stock, @stock, now)
 
   if @latest is some(latest) and now < latest { fail :earlier_than(latest) }

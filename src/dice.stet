@@ -22,6 +22,8 @@ pub fn Dice.new(secret: [u8]) -> Dice {
 pub fn Dice.below(edit self, limit: i128) -> i128 {
   require limit > 0
 
+  claim 0 <= result < limit
+
   var hmac = copy @keyed
   hmac.add(@rolls.be_bytes())
   @rolls += 1

@@ -84,6 +84,30 @@ pub spec fn Plan.is_sound(self) -> Bool {
   @stale_after > 0s and @last_call >= 0s and @days.size > 0 and are_in_order(@days)
 }
 
+pub spec fn Plan.has_closed(self, at: Moment) -> Bool {
+  @days.last()?.periods.last() is some(last) and at >= last.closes
+}
+
+// A moment may fall where traffic is expected, before the last call, on a day that allows wins.
+pub spec fn Plan.allows_moment(self, at: Moment) -> Bool {
+  @days.last()?.periods.last() is some(last)
+    and at < last.closes - @last_call
+    and any day in @days { day.max_wins != 0 and expect_traffic(day.periods, at) }
+}
+
+pub spec fn Plan.has_time_left(self, from: Moment) -> Bool {
+  any at: Moment { from <= at and @allows_moment(at) }
+}
+
+// A prize that needs a moment at the time `from` may be given this one.
+pub spec fn Plan.allows_draw(self, from: Moment, moment: Moment) -> Bool {
+  if @has_time_left(from) { from <= moment and @allows_moment(moment) } else { moment == from }
+}
+
+pub spec fn expect_traffic(periods: [Period], at: Moment) -> Bool {
+  any period in periods { period.traffic > 0 and period.opens <= at < period.closes }
+}
+
 pub fn Day.is_open(self, at: Moment) -> Bool {
   claim result == any period in @periods { period.opens <= at and at < period.closes }
 

@@ -14,9 +14,19 @@ fn DayLoad.tickets_on_offer(self, passed: i128) -> i128 {
   if @has_room() { max(@end_ticket - max(@first_ticket, passed), 0) } else { 0 }
 }
 
-pub type Scheduler { traffic: Traffic, days: List<DayLoad>, dice: Dice }
+pub type Scheduler {
+  traffic: Traffic,
+  days: List<DayLoad>,
+  dice: Dice,
+  pub readonly plan: ProofOnly<Plan>,
+}
+  claim @traffic.follows(@plan)
 
 pub fn Scheduler.new(plan: Plan, take dice: Dice) -> Scheduler {
+  proved require plan.is_sound()
+
+  claim identical(result.plan, plan)
+
   traffic = Traffic.new(plan)
   var days = List<DayLoad>(), first_ticket = i128(0)
   for day in plan.days {
@@ -26,17 +36,21 @@ pub fn Scheduler.new(plan: Plan, take dice: Dice) -> Scheduler {
     first_ticket = end_ticket
   }
 
-  Scheduler { traffic, days, dice }
+  Scheduler { traffic, days, dice, plan: proof_only(plan) }
 }
 
 // Says whether a moment could fall at this time or later.
 pub fn Scheduler.can_draw(self, from: Moment) -> Bool {
-  @traffic.tickets_before(from) < @traffic.tickets
+  claim result == @plan.has_time_left(from)
+
+  @traffic.has_tickets_from(from)
 }
 
 // Draws a moment at or after `from`, and books it. If there's no time left to draw from, it's
 // `from` itself, which gives the prize its best chance.
 pub fn Scheduler.draw(edit self, from: Moment) -> Moment {
+  claim @plan.allows_draw(from, result)
+
   moment = if @can_draw(from) {
     ticket = @draw_ticket(@traffic.tickets_before(from))
     @traffic.moment_of(ticket)
@@ -51,6 +65,7 @@ pub fn Scheduler.draw(edit self, from: Moment) -> Moment {
 // Draws the first moment of each prize.
 pub fn Scheduler.scatter(edit self, count: Size, from: Moment) -> List<Moment> {
   claim result.size == count
+  claim every moment in result { @plan.allows_draw(from, moment) }
 
   var moments = List<Moment>()
   for _ in 0..count { moments.push(@draw(from)) }
@@ -61,6 +76,8 @@ pub fn Scheduler.scatter(edit self, count: Size, from: Moment) -> List<Moment> {
 }
 
 fn Scheduler.draw_ticket(edit self, passed: i128) -> i128 {
+  claim result >= passed
+
   on_offer = @days.sum(day => day.tickets_on_offer(passed))
 
   // With every day full, the prize still needs a hidden moment. If it stayed due, it would go to
@@ -69,6 +86,8 @@ fn Scheduler.draw_ticket(edit self, passed: i128) -> i128 {
 
   var rest = @dice.below(on_offer)
   for day in @days {
+    invariant rest >= 0
+
     rest -= day.tickets_on_offer(passed)
     if rest < 0 { return day.end_ticket + rest }
   }
