@@ -1,11 +1,12 @@
 // A running giveaway. It reads no clock and no random numbers, so the same plan, secret and calls
 // always give the same decisions.
 
+import ./audit { after_changes, places_in }
 import ./dice { Dice, min_secret_size }
 import ./plan { Plan, PlanError, check_plan }
 import ./record { Change, Outcome, Step }
 import ./scheduler { Scheduler }
-import ./stock { Prize, Slot, Stock }
+import ./stock { Places, Prize, Slot, Stock }
 import ./winners {
   Entry, Limit, Win, Winners, is_eligible, is_within, wins_by, wins_by_on, wins_on,
 }
@@ -43,6 +44,9 @@ pub type Campaign {
   claim are_timely(@winners.wins, @plan)
   claim are_within_limits(@winners.wins, @plan)
   claim expires_at_closing(@stock, @plan, @latest)
+
+  // Each prize is where the record says, so its changes are exactly those made to the stock.
+  claim identical(@stock.places, places_in(@record))
 
   // Only an entry that was told it won a prize holds it, and it keeps it unless it forfeits.
   claim every id, prize in @stock.awarded { @receipts.get(id)?.outcome == :won(prize) }
@@ -85,7 +89,11 @@ pub fn Campaign.new(take plan: Plan, secret: [u8]) -> Campaign fails PlanError {
   moments = scheduler.scatter(plan.stock(), opens)
   var stock = Stock.new(), changes = List<Change>()
   for lot in plan.lots {
+    invariant identical(stock.places, after_changes(Places.new(), changes))
+
     for _ in 0..lot.quantity {
+      invariant identical(stock.places, after_changes(Places.new(), changes))
+
       changes.push(:drawn(stock.add(lot.name, moments[stock.size])))
     }
   }
@@ -142,25 +150,25 @@ pub fn Campaign.enter(edit self, entry: Entry) -> Outcome fails Refusal {
     return receipt.outcome
   }
 
-  changes = @catch_up(entry.at)
+  changes = catch_up(entry.at, @plan, edit @latest, edit @stock, edit @scheduler)
   outcome = decide(entry, @plan, edit @stock, edit @winners, edit @scheduler)
   @receipts[entry.id] = Receipt { person: entry.person, outcome }
   @record.push(Step { action: :entered(entry, outcome), changes })
   outcome
 }
 
-spec fn Campaign.has_passed(self, at: Moment) -> Bool { @latest is some(latest) and at < latest }
+spec fn is_past(at: Moment, latest: Moment?) -> Bool { latest is some(now) and at < now }
 
 spec fn Campaign.accepts(self, entry: Entry) -> Bool {
-  first = @receipts.get(entry.id) else return not @has_passed(entry.at)
+  first = @receipts.get(entry.id) else return not is_past(entry.at, @latest)
   first.person == entry.person
 }
 
 spec fn Campaign.deserves_to_win(self, entry: Entry) -> Bool {
   not @receipts.has(entry.id)
-    and not @has_passed(entry.at)
+    and not is_past(entry.at, @latest)
     and may_win(entry, @winners.wins, @plan)
-    and @has_fresh_prize(entry.at)
+    and has_fresh_prize(@stock, @plan, entry.at)
 }
 
 // The entry comes in the hours of a day on which a win would break no limit.
@@ -170,8 +178,8 @@ spec fn may_win(entry: Entry, wins: [Win], plan: Plan) -> Bool {
   }
 }
 
-spec fn Campaign.has_fresh_prize(self, now: Moment) -> Bool {
-  any slot in @stock.waiting.items() { slot.moment <= now < slot.moment + @plan.stale_after }
+spec fn has_fresh_prize(stock: Stock, plan: Plan, now: Moment) -> Bool {
+  any slot in stock.waiting.items() { slot.moment <= now < slot.moment + plan.stale_after }
 }
 
 spec fn is_due(stock: Stock, prize: Prize, now: Moment) -> Bool {
@@ -229,6 +237,12 @@ fn decide(
   claim if are_timely(old winners.wins, plan) { are_timely(winners.wins, plan) }
   claim if are_within_limits(old winners.wins, plan) { are_within_limits(winners.wins, plan) }
 
+  claim if result is :won(prize) {
+    identical(stock.places, (old stock).places.with_entry(prize, :held(entry.id)))
+  } else {
+    identical(stock, old stock)
+  }
+
   // The win has the moment that its prize was waiting for.
   claim if result is :won(prize) {
     winners.wins.last() is some(win)
@@ -252,7 +266,7 @@ fn decide(
 pub fn Campaign.forfeit(edit self, entry_id: Str, now: Moment) fails Refusal {
   claim if fails or (old self).prize_held_by(entry_id) is none { identical(self, old self) }
   claim if (old self).prize_held_by(entry_id) is not none {
-    succeeds == not (old self).has_passed(now)
+    succeeds == not is_past(now, old @latest)
   } else {
     succeeds == ((old @receipts).get(entry_id)?.outcome is some(:won(_)))
   }
@@ -283,7 +297,7 @@ pub fn Campaign.forfeit(edit self, entry_id: Str, now: Moment) fails Refusal {
   if @receipts.get(entry_id)?.outcome is not some(:won(_)) { fail :not_a_winner }
   if not @stock.awarded.has(entry_id) { return }
 
-  var changes = @catch_up(now)
+  var changes = catch_up(now, @plan, edit @latest, edit @stock, edit @scheduler)
   if now < @plan.closes() {
     moment = @scheduler.draw(now)
     changes.push(:redrawn_forfeited(Slot { prize: @stock.take_back(entry_id, moment), moment }))
@@ -297,7 +311,7 @@ pub fn Campaign.forfeit(edit self, entry_id: Str, now: Moment) fails Refusal {
 // Brings the campaign up to this time: stale prizes get new moments, and at closing the waiting
 // ones expire. The other calls do this too, so how often it's called never changes who wins.
 pub fn Campaign.advance(edit self, now: Moment) fails Refusal {
-  claim fails == (old self).has_passed(now)
+  claim fails == is_past(now, old @latest)
   claim if fails or old @latest == now {
     identical(self, old self)
   } else {
@@ -307,42 +321,76 @@ pub fn Campaign.advance(edit self, now: Moment) fails Refusal {
   }
 
   if @latest == now { return }
-  changes = @catch_up(now)
+  changes = catch_up(now, @plan, edit @latest, edit @stock, edit @scheduler)
   @record.push(Step { action: :advanced(now), changes })
 }
 
-fn Campaign.catch_up(edit self, now: Moment) -> List<Change> fails Refusal {
-  claim fails == (old self).has_passed(now)
-  claim if fails { identical(self, old self) } else { @latest == now }
-  claim identical(@stock.awarded, old @stock.awarded)
-  claim if not @plan.has_closed(now) and (old self).has_fresh_prize(now) { @has_fresh_prize(now) }
-  claim nothing_came_due(old @stock, @stock, now)
+// This takes a campaign's fields, since the record is behind until the caller adds its step.
+fn catch_up(
+  now: Moment,
+  plan: Plan,
+  edit latest: Moment?,
+  edit stock: Stock,
+  edit scheduler: Scheduler,
+) -> List<Change> fails Refusal {
+  proved require plan.is_sound() and identical(scheduler.plan, plan)
 
-  if @latest is some(latest) and now < latest { fail :earlier_than(latest) }
-  var changes = @redraw_stale(now)
-  if now >= @plan.closes() {
-    while @stock.expire_next() is some(prize) { changes.push(:expired(prize)) }
+  claim fails == is_past(now, old latest)
+  claim if fails {
+    latest == old latest and identical(stock, old stock) and identical(scheduler, old scheduler)
+  } else {
+    latest == now and identical(stock.places, after_changes(old stock.places, result))
   }
 
-  @latest = now
+  claim identical(stock.awarded, old stock.awarded)
+  claim if expires_at_closing(old stock, plan, old latest) {
+    expires_at_closing(stock, plan, latest)
+  }
+
+  claim if not plan.has_closed(now) and has_fresh_prize(old stock, plan, now) {
+    has_fresh_prize(stock, plan, now)
+  }
+
+  claim nothing_came_due(old stock, stock, now)
+
+  if latest is some(reached) and now < reached { fail :earlier_than(reached) }
+  latest = now
+  var changes = redraw_stale(now, plan, edit stock, edit scheduler)
+  if now >= plan.closes() {
+    while stock.expire_next() is some(prize) {
+      invariant identical(stock.places, after_changes(old stock.places, changes))
+
+      changes.push(:expired(prize))
+    }
+  }
+
   changes
 }
 
 // A new moment is drawn from when the prize went stale, and not from now. Otherwise, where entries
 // are rare, each one would push every prize ahead of itself.
-fn Campaign.redraw_stale(edit self, now: Moment) -> List<Change> {
-  claim if (old self).has_fresh_prize(now) { @has_fresh_prize(now) }
-  claim nothing_came_due(old @stock, @stock, now)
+fn redraw_stale(
+  now: Moment,
+  plan: Plan,
+  edit stock: Stock,
+  edit scheduler: Scheduler,
+) -> List<Change> {
+  proved require plan.is_sound() and identical(scheduler.plan, plan)
+
+  claim identical(stock.places, after_changes(old stock.places, result))
+  claim if has_fresh_prize(old stock, plan, now) { has_fresh_prize(stock, plan, now) }
+  claim nothing_came_due(old stock, stock, now)
 
   var changes = List<Change>()
-  while @stock.next_moment() is some(moment) {
-    invariant if (old self).has_fresh_prize(now) { @has_fresh_prize(now) }
-    invariant nothing_came_due(old @stock, @stock, now)
+  while stock.next_moment() is some(moment) {
+    invariant identical(stock.places, after_changes(old stock.places, changes))
+    invariant if has_fresh_prize(old stock, plan, now) { has_fresh_prize(stock, plan, now) }
+    invariant nothing_came_due(old stock, stock, now)
 
-    stale_at = moment + @plan.stale_after
-    if stale_at > now or not @scheduler.can_draw(stale_at) { break }
-    @scheduler.release(moment)
-    changes.push(:redrawn_stale(@stock.move_next(@scheduler.draw(stale_at))))
+    stale_at = moment + plan.stale_after
+    if stale_at > now or not scheduler.can_draw(stale_at) { break }
+    scheduler.release(moment)
+    changes.push(:redrawn_stale(stock.move_next(scheduler.draw(stale_at))))
   }
 
   changes

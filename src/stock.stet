@@ -6,12 +6,18 @@ pub data Prize { number: Size, name: Text }
 // A prize, and the earliest time when it can be won.
 pub data Slot { prize: Prize, moment: Moment }
 
+// `held` has the id of the entry that holds the prize.
+pub type Place = waiting(Moment) | held(Text) | expired
+pub type Places = SpecMap<Prize, Place>
+
 pub type Stock {
   pub readonly size: Size = 0,
   pub readonly waiting: Heap<Slot> = Heap(),
   // The key is the id of the entry that holds the prize.
   pub readonly awarded: Map<Text, Prize> = Map(),
   pub readonly expired: List<Prize> = [],
+  // The three fields above as one map, in which a claim can say just what has changed.
+  pub readonly places: ProofOnly<Places> = proof_only(Places.new()),
 }
   claim @waiting.size + @awarded.size + @expired.size == @size
   // Each prize is in exactly one place.
@@ -22,6 +28,17 @@ pub type Stock {
       == if number < @size { 1 } else { 0 }
   }
   claim is_heap(@waiting.items(), comes_first)
+  claim every slot in @waiting.items() { @places.get(slot.prize) == :waiting(slot.moment) }
+  claim every id, prize in @awarded { @places.get(prize) == :held(id) }
+  claim every prize in @expired { @places.get(prize) == :expired }
+  claim every prize: Prize {
+    match @places.get(prize) {
+      some(:waiting(moment)) => @waiting.items().has(Slot { prize, moment })
+      some(:held(id)) => @awarded.get(id) == prize
+      some(:expired) => @expired.has(prize)
+      none => true
+    }
+  }
 
 // Ties are broken here, so that a replay doesn't depend on how a Heap breaks them.
 fn comes_first(a: Slot, b: Slot) -> Bool {
@@ -31,9 +48,13 @@ fn comes_first(a: Slot, b: Slot) -> Bool {
 pub fn Stock.new() -> Stock { Stock {} }
 
 pub fn Stock.add(edit self, name: Str, moment: Moment) -> Slot {
+  claim result.prize.number == old @size and result.prize.name == name and result.moment == moment
+  claim identical(@places, (old @places).with_entry(result.prize, :waiting(moment)))
+
   slot = Slot { prize: Prize { number: @size, name }, moment }
   @waiting.push(slot, comes_first)
   @size += 1
+  @places = proof_only(@places.with_entry(slot.prize, :waiting(moment)))
   slot
 }
 
@@ -62,11 +83,17 @@ pub fn Stock.award(edit self, entry_id: Str, now: Moment) -> Slot? {
   }
 
   claim if result is some(won) { @awarded.get(entry_id) == won.prize }
+  claim if result is some(won) {
+    identical(@places, (old @places).with_entry(won.prize, :held(entry_id)))
+  }
+
   claim if result is none { identical(self, old self) }
 
   if (try @next_moment()) > now { return none }
   slot = try @waiting.pop(comes_first)
+  prove @waiting.items().count(other => other.prize.number == slot.prize.number) == 0
   @awarded[entry_id] = slot.prize
+  @places = proof_only(@places.with_entry(slot.prize, :held(entry_id)))
   slot
 }
 
@@ -78,10 +105,18 @@ pub fn Stock.move_next(edit self, moment: Moment) -> Slot {
   claim result.prize == before[0].prize and result.moment == moment
   claim every slot in @waiting.items() { slot == result or before.has(slot) }
   claim every slot in before { slot == before[0] or @waiting.items().has(slot) }
+  claim identical(@places, (old @places).with_entry(result.prize, :waiting(moment)))
 
   earliest = @waiting.pop(comes_first) else panic("a prize is waiting")
+  prove @waiting.items().count(other => other.prize.number == earliest.prize.number) == 0
   slot = Slot { prize: earliest.prize, moment }
   @waiting.push(slot, comes_first)
+  prove every number: Size {
+    @waiting.items().count(each => each.prize.number == number)
+      == before.count(each => each.prize.number == number)
+  }
+
+  @places = proof_only(@places.with_entry(slot.prize, :waiting(moment)))
   slot
 }
 
@@ -89,18 +124,33 @@ pub fn Stock.move_next(edit self, moment: Moment) -> Slot {
 pub fn Stock.take_back(edit self, entry_id: Str, new_moment: Moment?) -> Prize {
   require @awarded.has(entry_id)
 
+  spec place = if new_moment is some(moment) { Place.waiting(moment) } else { Place.expired }
+  claim (old @awarded).get(entry_id) == result
+  claim identical(@places, (old @places).with_entry(result, place))
+
   prize = @awarded.swap_remove(entry_id) else panic("the entry holds a prize")
   match new_moment {
     some(moment) => @waiting.push(Slot { prize, moment }, comes_first)
     none => @expired.push(prize)
   }
 
+  @places = proof_only(@places.with_entry(prize, place))
   prize
 }
 
 // Expires the earliest waiting prize, if there is one.
 pub fn Stock.expire_next(edit self) -> Prize? {
+  claim (result is none) == (old @waiting.size == 0)
+  claim if result is some(prize) {
+    (old @places).get(prize) is some(:waiting(_))
+      and identical(@places, (old @places).with_entry(prize, :expired))
+  } else {
+    identical(self, old self)
+  }
+
   slot = try @waiting.pop(comes_first)
+  prove @waiting.items().count(other => other.prize.number == slot.prize.number) == 0
   @expired.push(slot.prize)
+  @places = proof_only(@places.with_entry(slot.prize, :expired))
   slot.prize
 }
