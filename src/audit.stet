@@ -1,7 +1,10 @@
-// What a record says to someone who reads it without the secret. This is only for claims.
+// What a record says to someone who reads it without the secret, and the rules that they would hold
+// it to. This is only for claims.
 
+import ./plan { Plan }
 import ./record { Change, Step }
-import ./stock { Places }
+import ./stock { Places, Prize }
+import ./winners { Win }
 
 pub spec fn after_change(places: Places, change: Change) -> Places {
   match change {
@@ -26,4 +29,93 @@ pub spec fn after_step(places: Places, step: Step) -> Places {
 pub spec fn places_in(record: [Step]) -> Places {
   last = record.last() else return Places.new()
   after_step(places_in(record[..record.size - 1]), last)
+}
+
+// A waiting prize only moves once it's stale, to a moment from when it went stale onward, and only
+// expires from closing on.
+pub spec fn time_explains(change: Change, places: Places, plan: Plan, now: Moment) -> Bool {
+  match change {
+    :redrawn_stale(slot) => places.get(slot.prize) is some(:waiting(moment))
+      and moment + plan.stale_after <= now
+      and moment + plan.stale_after <= slot.moment
+      and plan.allows_moment(slot.moment)
+    :expired(prize) => places.get(prize) is some(:waiting(_)) and plan.has_closed(now)
+    :drawn(_) | :redrawn_forfeited(_) => false
+  }
+}
+
+pub spec fn time_explains_all(changes: [Change], places: Places, plan: Plan, now: Moment) -> Bool {
+  last = changes.last() else return true
+  earlier = changes[..changes.size - 1]
+  time_explains_all(earlier, places, plan, now)
+    and time_explains(last, after_changes(places, earlier), plan, now)
+}
+
+// The entry's own prize gets a moment from now until closing, or after closing it expires.
+pub spec fn forfeit_explains(
+  change: Change,
+  entry_id: Text,
+  places: Places,
+  plan: Plan,
+  now: Moment,
+) -> Bool {
+  match change {
+    :redrawn_forfeited(slot) => places.get(slot.prize) == :held(entry_id)
+      and plan.allows_draw(now, slot.moment)
+      and not plan.has_closed(slot.moment)
+    :expired(prize) => places.get(prize) == :held(entry_id) and plan.has_closed(now)
+    :drawn(_) | :redrawn_stale(_) => false
+  }
+}
+
+pub spec fn are_first_draws(changes: [Change], plan: Plan) -> Bool {
+  every number, change in changes {
+    change is :drawn(slot) and slot.prize.number == number and plan.allows_moment(slot.moment)
+  }
+}
+
+// The moment that a prize waits for when this step's entry is decided.
+pub spec fn moment_at(step: Step, prize: Prize, places: Places) -> Moment? {
+  some(:waiting(moment)) = after_changes(places, step.changes).get(prize) else return none
+  moment
+}
+
+// This step may follow those that left the prizes in these places.
+pub spec fn is_fair_step(step: Step, places: Places, plan: Plan) -> Bool {
+  match step.action {
+    :started(_) => false
+    :advanced(now) => time_explains_all(step.changes, places, plan, now)
+    :entered(entry, outcome) => time_explains_all(step.changes, places, plan, entry.at)
+      and (outcome is not :won(prize)
+        or (moment_at(step, prize, places) is some(moment) and moment <= entry.at))
+    :forfeited(entry_id, now) => {
+      last = step.changes.last() else return false
+      earlier = step.changes[..step.changes.size - 1]
+      time_explains_all(earlier, places, plan, now)
+        and forfeit_explains(last, entry_id, after_changes(places, earlier), plan, now)
+    }
+  }
+}
+
+pub spec fn is_fair(record: [Step], plan: Plan) -> Bool {
+  last = record.last() else return false
+  earlier = record[..record.size - 1]
+  if earlier.size == 0 {
+    return last.action == :started(plan) and are_first_draws(last.changes, plan)
+  }
+
+  is_fair(earlier, plan) and is_fair_step(last, places_in(earlier), plan)
+}
+
+// The wins are the record's winning entries in order, each with the moment that the record last
+// gave its prize.
+pub spec fn are_wins_of(record: [Step], wins: [Win]) -> Bool {
+  step = record.last() else return wins.size == 0
+  earlier = record[..record.size - 1]
+  :entered(entry, :won(prize)) = step.action else return are_wins_of(earlier, wins)
+  wins.last() is some(win)
+    and win.entry == entry
+    and win.prize == prize
+    and moment_at(step, prize, places_in(earlier)) == win.moment
+    and are_wins_of(earlier, wins[..wins.size - 1])
 }

@@ -1,7 +1,9 @@
 // A running giveaway. It reads no clock and no random numbers, so the same plan, secret and calls
 // always give the same decisions.
 
-import ./audit { after_changes, places_in }
+import ./audit {
+  after_changes, are_first_draws, are_wins_of, is_fair, places_in, time_explains_all,
+}
 import ./dice { Dice, min_secret_size }
 import ./plan { Plan, PlanError, check_plan }
 import ./record { Change, Outcome, Step }
@@ -44,9 +46,12 @@ pub type Campaign {
   claim are_timely(@winners.wins, @plan)
   claim are_within_limits(@winners.wins, @plan)
   claim expires_at_closing(@stock, @plan, @latest)
+  claim none_left_stale(@stock, @plan, @latest)
 
   // Each prize is where the record says, so its changes are exactly those made to the stock.
   claim identical(@stock.places, places_in(@record))
+  claim are_wins_of(@record, @winners.wins)
+  claim is_fair(@record, @plan)
 
   // Only an entry that was told it won a prize holds it, and it keeps it unless it forfeits.
   claim every id, prize in @stock.awarded { @receipts.get(id)?.outcome == :won(prize) }
@@ -90,9 +95,11 @@ pub fn Campaign.new(take plan: Plan, secret: [u8]) -> Campaign fails PlanError {
   var stock = Stock.new(), changes = List<Change>()
   for lot in plan.lots {
     invariant identical(stock.places, after_changes(Places.new(), changes))
+    invariant are_first_draws(changes, plan) and changes.size == stock.size
 
     for _ in 0..lot.quantity {
       invariant identical(stock.places, after_changes(Places.new(), changes))
+      invariant are_first_draws(changes, plan) and changes.size == stock.size
 
       changes.push(:drawn(stock.add(lot.name, moments[stock.size])))
     }
@@ -196,6 +203,14 @@ spec fn expires_at_closing(stock: Stock, plan: Plan, latest: Moment?) -> Bool {
     stock.waiting.size == 0
   } else {
     stock.expired.size == 0
+  }
+}
+
+// A stale prize only keeps its moment if there was no time left to draw another from.
+spec fn none_left_stale(stock: Stock, plan: Plan, latest: Moment?) -> Bool {
+  now = latest else return true
+  every slot in stock.waiting.items() {
+    now < slot.moment + plan.stale_after or not plan.has_time_left(slot.moment + plan.stale_after)
   }
 }
 
@@ -342,6 +357,10 @@ fn catch_up(
     latest == now and identical(stock.places, after_changes(old stock.places, result))
   }
 
+  claim if succeeds {
+    time_explains_all(result, old stock.places, plan, now) and none_left_stale(stock, plan, now)
+  }
+
   claim identical(stock.awarded, old stock.awarded)
   claim if expires_at_closing(old stock, plan, old latest) {
     expires_at_closing(stock, plan, latest)
@@ -359,6 +378,7 @@ fn catch_up(
   if now >= plan.closes() {
     while stock.expire_next() is some(prize) {
       invariant identical(stock.places, after_changes(old stock.places, changes))
+      invariant time_explains_all(changes, old stock.places, plan, now)
 
       changes.push(:expired(prize))
     }
@@ -378,12 +398,15 @@ fn redraw_stale(
   proved require plan.is_sound() and identical(scheduler.plan, plan)
 
   claim identical(stock.places, after_changes(old stock.places, result))
+  claim time_explains_all(result, old stock.places, plan, now)
+  claim none_left_stale(stock, plan, now)
   claim if has_fresh_prize(old stock, plan, now) { has_fresh_prize(stock, plan, now) }
   claim nothing_came_due(old stock, stock, now)
 
   var changes = List<Change>()
   while stock.next_moment() is some(moment) {
     invariant identical(stock.places, after_changes(old stock.places, changes))
+    invariant time_explains_all(changes, old stock.places, plan, now)
     invariant if has_fresh_prize(old stock, plan, now) { has_fresh_prize(stock, plan, now) }
     invariant nothing_came_due(old stock, stock, now)
 
@@ -408,7 +431,7 @@ pub fn Campaign.prize_held_by(self, entry_id: Str) -> Prize? { @stock.awarded.ge
 
 // Returns every win in order, including those that were later forfeited.
 pub fn Campaign.wins(self) -> [Win] {
-  claim result == @winners.wins
+  claim are_wins_of(@record, result) and are_timely(result, @plan)
 
   // The daily limits also hold for someone who counts the wins by their times alone.
   claim every day in @plan.days {
