@@ -234,3 +234,18 @@ test "a prize that's won a day late uses up the room of the day it's won" {
   campaign.forfeit(entry.id, entry.at)
   expect campaign.first_moment() >= at(2, 9)
 }
+
+test "a win at exactly midnight uses up the room of the day that it starts" {
+  var plan = sample_plan(1, 3)
+  for day, traffic in [1_000_000, 1000, 1] {
+    plan.days[day].periods = [period(day, 0, 24, u32(traffic))]
+  }
+
+  plan.days[1].max_wins = 1
+  (won_at, next_day) = each((at(1, 0) - 1us, 1), (at(1, 0), 2))
+  var campaign = start(plan)
+  entry = entry_by("ann", won_at)
+  expect campaign.enter(entry) is :won(_)
+  campaign.forfeit(entry.id, won_at)
+  expect plan.days[next_day].is_open(campaign.first_moment())
+}

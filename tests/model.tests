@@ -22,7 +22,12 @@ data Setting {
 }
 
 type Call = enter(person: Few) | repeat(Size) | forfeit(Size) | advance
-type Wait = minutes(Minutes) | until_due(offset: Few) | until_stale(offset: Few)
+
+type Wait =
+  | minutes(Minutes)
+  | until_due(offset: Few)
+  | until_stale(offset: Few)
+  | until_next_day(offset: Few)
 
 // The days start six hours apart, so that a short run of calls can reach the end.
 fn Setting.plan(self) -> Plan {
@@ -64,8 +69,22 @@ fn Model.allows_moment(self, moment: Moment) -> Bool {
   })
 }
 
-fn Model.has_time_left(self, from: Moment) -> Bool {
-  @plan.days.any(day => day.periods.any(part => @allows_moment(max(from, part.opens))))
+fn is_open(day: Day, now: Moment) -> Bool {
+  day.periods.any(part => part.opens <= now < part.closes)
+}
+
+fn Model.days_left(self, from: Moment) -> List<Day> {
+  @plan.days.filter(
+    day => day.periods.any(part => from < part.closes and @allows_moment(max(from, part.opens)))
+  )
+}
+
+fn Model.has_time_left(self, from: Moment) -> Bool { not @days_left(from).is_empty() }
+
+fn Model.has_room(self, day: Day) -> Bool {
+  limit = day.max_wins else return true
+  @wins.count(win => is_open(day, win.entry.at)) + @waiting.count(slot => is_open(day, slot.moment))
+    < limit
 }
 
 fn Model.is_stale(self, slot: Slot, now: Moment) -> Bool {
@@ -79,7 +98,19 @@ fn Model.take_waiting(edit self, prize: Prize) -> Slot {
 fn Model.schedule(edit self, slot: Slot, from: Moment) {
   expect slot.moment >= from
   expect if @has_time_left(from) { @allows_moment(slot.moment) } else { slot.moment == from }
+
+  with_room = @days_left(from).filter(day => @has_room(day))
+  expect with_room.is_empty() or with_room.any(day => is_open(day, slot.moment))
   @waiting.push(slot)
+}
+
+// The first moments are shuffled once they're drawn, so they only have to fit in some order.
+fn Model.scatter(edit self, take slots: List<Slot>, from: Moment) {
+  while not slots.is_empty() {
+    next =
+      slots.find_where(slot => @plan.days.any(day => is_open(day, slot.moment) and @has_room(day)))
+    @schedule(slots.remove(next else 0), from)
+  }
 }
 
 fn Model.pass_time(edit self, now: Moment, changes: [Change]) {
@@ -103,9 +134,7 @@ fn Model.pass_time(edit self, now: Moment, changes: [Change]) {
 }
 
 fn Model.enter(edit self, entry: Entry) -> Outcome {
-  today = @plan.days.find_where(
-    day => day.periods.any(part => part.opens <= entry.at < part.closes)
-  ) else return :closed
+  today = @plan.days.find_where(day => is_open(day, entry.at)) else return :closed
 
   own = @wins.filter(win => win.entry.person == entry.person)
   if @plan.max_wins_per_person == own.size { return :over_limit(:per_person) }
@@ -144,6 +173,10 @@ fn Model.time_after(self, now: Moment, wait: Wait) -> Moment {
     :minutes(count) => now + 1m * count
     :until_due(offset) => max(now, next + 1us * (offset - 1))
     :until_stale(offset) => max(now, next + @plan.stale_after + 1us * (offset - 1))
+    :until_next_day(offset) => {
+      tomorrow = @plan.days.first_where(day => day.periods[0].opens > now) else return now
+      tomorrow.periods[0].opens + 1us * (offset - 1)
+    }
   }
 }
 
@@ -177,7 +210,7 @@ fn call_both(edit campaign: Campaign, edit model: Model, call: Call, now: Moment
   }
 }
 
-test "a campaign agrees with the model, and replays" (setting: Setting, calls: List<(Wait, Call)>) {
+fn compare(setting: Setting, calls: [(Wait, Call)]) {
   var model = Model { plan: setting.plan() }, now = at(0, -1)
   secret = "a secret for tests {setting.seed}"
   stock = setting.mugs + setting.hats
@@ -188,11 +221,14 @@ test "a campaign agrees with the model, and replays" (setting: Setting, calls: L
   }
 
   expect is_possible and last_changes(campaign).size == stock
+  var first_slots = List<Slot>()
   for number, change in last_changes(campaign) {
     :drawn(slot) = change else panic("a campaign starts by drawing")
     expect slot.prize == Prize { number, name: if number < setting.mugs { "mug" } else { "hat" } }
-    model.schedule(slot, now)
+    first_slots.push(slot)
   }
+
+  model.scatter(first_slots, now)
 
   // Going through the calls several times takes even a short list deep into the campaign.
   for _ in 0..4 {
@@ -212,4 +248,31 @@ test "a campaign agrees with the model, and replays" (setting: Setting, calls: L
   restored = giveaway.replay(saved, secret)
   expect restored.record == campaign.record and restored.wins() == campaign.wins()
   expect restored.secret_schedule() == campaign.secret_schedule()
+}
+
+test "a campaign agrees with the model, and replays" (setting: Setting, calls: List<(Wait, Call)>) {
+  compare(setting, calls)
+}
+
+// Generated campaigns seldom have tight limits, days that touch, and a win just as one starts.
+test "a campaign agrees with the model where one day meets the next" (seed: u8) {
+  touching = DayShape { max_wins: 2, morning_traffic: 1, evening_traffic: 1, break_hours: 3 }
+  setting = Setting {
+    seed,
+    mugs: 3,
+    hats: 1,
+    days: [touching; 3],
+    per_person: none,
+    per_person_per_day: none,
+    stale_minutes: 150,
+    last_call_hours: 0,
+  }
+
+  for offset in 0..3 {
+    compare(setting, [
+      (:until_next_day(1), :advance),
+      (:until_next_day(offset), :enter(0)),
+      (:minutes(0), :forfeit(0)),
+    ])
+  }
 }
