@@ -47,6 +47,8 @@ pub type Campaign {
   claim are_within_limits(@winners.wins, @plan)
   claim expires_at_closing(@stock, @plan, @latest)
   claim none_left_stale(@stock, @plan, @latest)
+  claim (@latest is some(now) and @plan.has_closed(now))
+    or are_booked(@plan, @scheduler, @stock, @winners.wins)
 
   // Each prize is where the record says, so its changes are exactly those made to the stock.
   claim identical(@stock.places, places_in(@record))
@@ -95,11 +97,23 @@ pub fn Campaign.new(take plan: Plan, secret: [u8]) -> Campaign fails PlanError {
   var stock = Stock.new(), changes = List<Change>()
   for lot in plan.lots {
     invariant identical(stock.places, after_changes(Places.new(), changes))
-    invariant are_first_draws(changes, plan) and changes.size == stock.size
+    invariant are_first_draws(changes, plan)
+      and changes.size == stock.size
+      and stock.size <= moments.size
+    invariant every day in 0..plan.days.size {
+      stock.waiting.items().count(slot => plan.falls_on(day, slot.moment))
+        == moments[..stock.size].count(moment => plan.falls_on(day, moment))
+    }
 
     for _ in 0..lot.quantity {
       invariant identical(stock.places, after_changes(Places.new(), changes))
-      invariant are_first_draws(changes, plan) and changes.size == stock.size
+      invariant are_first_draws(changes, plan)
+        and changes.size == stock.size
+        and stock.size <= moments.size
+      invariant every day in 0..plan.days.size {
+        stock.waiting.items().count(slot => plan.falls_on(day, slot.moment))
+          == moments[..stock.size].count(moment => plan.falls_on(day, moment))
+      }
 
       changes.push(:drawn(stock.add(lot.name, moments[stock.size])))
     }
@@ -214,6 +228,18 @@ spec fn none_left_stale(stock: Stock, plan: Plan, latest: Moment?) -> Bool {
   }
 }
 
+// The scheduler judges a day's room by the wins and the waiting prizes that it really has.
+spec fn are_booked(plan: Plan, scheduler: Scheduler, stock: Stock, wins: [Win]) -> Bool {
+  every day in 0..plan.days.size {
+    wins_booked(plan, scheduler, stock, day) == wins_on(wins, day)
+  }
+}
+
+// The bookings on a day that aren't for waiting prizes.
+spec fn wins_booked(plan: Plan, scheduler: Scheduler, stock: Stock, day: Int) -> Int {
+  scheduler.booked_on(day) - stock.waiting.items().count(slot => plan.falls_on(day, slot.moment))
+}
+
 // Each win came at or after its prize's moment, in the hours of the day that it counts toward.
 spec fn are_timely(wins: [Win], plan: Plan) -> Bool {
   every win in wins {
@@ -248,6 +274,12 @@ fn decide(
   edit winners: Winners,
   edit scheduler: Scheduler,
 ) -> Outcome {
+  proved require identical(scheduler.plan, plan)
+
+  claim if are_booked(plan, old scheduler, old stock, old winners.wins) {
+    are_booked(plan, scheduler, stock, winners.wins)
+  }
+
   claim is_logged(entry, result, old winners.wins, winners.wins)
   claim if are_timely(old winners.wins, plan) { are_timely(winners.wins, plan) }
   claim if are_within_limits(old winners.wins, plan) { are_within_limits(winners.wins, plan) }
@@ -361,6 +393,10 @@ fn catch_up(
     time_explains_all(result, old stock.places, plan, now) and none_left_stale(stock, plan, now)
   }
 
+  claim plan.has_closed(now) or every day in 0..plan.days.size {
+    wins_booked(plan, scheduler, stock, day) == wins_booked(plan, old scheduler, old stock, day)
+  }
+
   claim identical(stock.awarded, old stock.awarded)
   claim if expires_at_closing(old stock, plan, old latest) {
     expires_at_closing(stock, plan, latest)
@@ -400,6 +436,10 @@ fn redraw_stale(
   claim identical(stock.places, after_changes(old stock.places, result))
   claim time_explains_all(result, old stock.places, plan, now)
   claim none_left_stale(stock, plan, now)
+  claim every day in 0..plan.days.size {
+    wins_booked(plan, scheduler, stock, day) == wins_booked(plan, old scheduler, old stock, day)
+  }
+
   claim if has_fresh_prize(old stock, plan, now) { has_fresh_prize(stock, plan, now) }
   claim nothing_came_due(old stock, stock, now)
 
@@ -409,6 +449,9 @@ fn redraw_stale(
     invariant time_explains_all(changes, old stock.places, plan, now)
     invariant if has_fresh_prize(old stock, plan, now) { has_fresh_prize(stock, plan, now) }
     invariant nothing_came_due(old stock, stock, now)
+    invariant every day in 0..plan.days.size {
+      wins_booked(plan, scheduler, stock, day) == wins_booked(plan, old scheduler, old stock, day)
+    }
 
     stale_at = moment + plan.stale_after
     if stale_at > now or not scheduler.can_draw(stale_at) { break }

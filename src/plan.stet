@@ -84,8 +84,25 @@ pub spec fn Plan.is_sound(self) -> Bool {
   @stale_after > 0s and @last_call >= 0s and @days.size > 0 and are_in_order(@days)
 }
 
+pub spec fn Day.has_closed(self, at: Moment) -> Bool {
+  @periods.last() is some(last) and at >= last.closes
+}
+
 pub spec fn Plan.has_closed(self, at: Moment) -> Bool {
-  @days.last()?.periods.last() is some(last) and at >= last.closes
+  @days.last() is some(last) and last.has_closed(at)
+}
+
+// A time counts toward the first day that hasn't closed by then.
+pub spec fn Plan.falls_on(self, day: Int, at: Moment) -> Bool {
+  claim if are_in_order(@days) {
+    every position, each in @days {
+      if each.is_open(at) { result == (day == position) }
+    }
+  }
+
+  0 <= day < @days.size
+    and not @days[day].has_closed(at)
+    and (day == 0 or @days[day - 1].has_closed(at))
 }
 
 // A moment may fall where traffic is expected, before the last call, on a day that allows wins.

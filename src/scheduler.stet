@@ -2,7 +2,7 @@
 
 import ./dice { Dice }
 import ./plan { Plan }
-import ./traffic { Traffic }
+import ./traffic { Traffic, total_grows }
 
 // A day holds the tickets from `first_ticket` up to `end_ticket`. `booked` counts its wins, and the
 // waiting prizes whose moments fall in it.
@@ -21,15 +21,53 @@ pub type Scheduler {
   pub readonly plan: ProofOnly<Plan>,
 }
   claim @traffic.follows(@plan)
+  claim @plan.is_sound() and @days.size == @plan.days.size and match_days(@days, @plan, @traffic)
+
+// Each load has its day's closing time and limit, and the tickets since the day before closed.
+spec fn match_days(loads: [DayLoad], plan: Plan, traffic: Traffic) -> Bool {
+  every at, load in loads {
+    plan.days.get(at) is some(day)
+      and day.periods.last()?.closes == load.closes
+      and day.max_wins == load.max_wins
+      and traffic.splits(load.end_ticket, load.closes)
+      and load.first_ticket == if at == 0 { 0 } else { loads[at - 1].end_ticket }
+  }
+}
+
+pub spec fn Scheduler.booked_on(self, day: Int) -> Int { @days.get(day)?.booked else 0 }
+
+// This time falls on a day whose bookings are below its limit.
+spec fn Scheduler.has_room_at(self, at: Moment) -> Bool {
+  any position, day in @plan.days {
+    @plan.falls_on(position, at)
+      and (day.max_wins is not some(limit) or @booked_on(position) < limit)
+  }
+}
+
+spec fn Scheduler.has_room_from(self, from: Moment) -> Bool {
+  any at: Moment { from <= at and @plan.allows_moment(at) and @has_room_at(at) }
+}
+
+// The only change to the bookings is by this amount, on the day of this time.
+spec fn Scheduler.has_booked(self, before: Scheduler, at: Moment, amount: Int) -> Bool {
+  every day in 0..@plan.days.size {
+    @booked_on(day) == before.booked_on(day) + if @plan.falls_on(day, at) { amount } else { 0 }
+  }
+}
 
 pub fn Scheduler.new(plan: Plan, take dice: Dice) -> Scheduler {
   proved require plan.is_sound()
 
   claim identical(result.plan, plan)
+  claim every day in 0..plan.days.size { result.booked_on(day) == 0 }
 
   traffic = Traffic.new(plan)
   var days = List<DayLoad>(), first_ticket = i128(0)
-  for day in plan.days {
+  for at, day in plan.days {
+    invariant days.size == at and match_days(days, plan, traffic)
+    invariant first_ticket == (days.last()?.end_ticket else 0)
+    invariant every load in days { load.booked == 0 }
+
     closes = day.closes()
     end_ticket = traffic.tickets_before(closes)
     days.push(DayLoad { closes, first_ticket, end_ticket, max_wins: day.max_wins, booked: 0 })
@@ -50,10 +88,19 @@ pub fn Scheduler.can_draw(self, from: Moment) -> Bool {
 // `from` itself, which gives the prize its best chance.
 pub fn Scheduler.draw(edit self, from: Moment) -> Moment {
   claim @plan.allows_draw(from, result)
+  claim if (old self).has_room_from(from) { (old self).has_room_at(result) }
+  claim @has_booked(old self, result, 1)
 
   moment = if @can_draw(from) {
-    ticket = @draw_ticket(@traffic.tickets_before(from))
-    @traffic.moment_of(ticket)
+    passed = @traffic.tickets_before(from)
+    proof room_has_tickets(self, from, passed)
+    ticket = @draw_ticket(passed)
+    drawn = @traffic.moment_of(ticket)
+    prove every position, day in @days {
+      if day.first_ticket <= ticket < day.end_ticket { @plan.falls_on(position, drawn) }
+    }
+
+    drawn
   } else {
     from
   }
@@ -62,10 +109,44 @@ pub fn Scheduler.draw(edit self, from: Moment) -> Moment {
   moment
 }
 
+proof fn room_has_tickets(scheduler: Scheduler, from: Moment, passed: i128) {
+  require passed >= 0 and scheduler.traffic.splits(passed, from)
+
+  claim if scheduler.has_room_from(from) { has_offer(scheduler.days, passed) }
+
+  prove every at: Moment {
+    every position, day in scheduler.days {
+      if from <= at and scheduler.plan.allows_moment(at) and scheduler.plan.falls_on(position, at) {
+        max(day.first_ticket, passed) < day.end_ticket
+      }
+    }
+  } by {
+    total_grows(scheduler.traffic, at, (passed, from), (day.end_ticket, day.closes))
+    if position > 0 {
+      total_grows(
+        scheduler.traffic,
+        at,
+        (day.first_ticket, scheduler.days[position - 1].closes),
+        (day.end_ticket, day.closes),
+      )
+    }
+  }
+}
+
+spec fn has_offer(days: [DayLoad], passed: i128) -> Bool {
+  any day in days {
+    day.has_room() and max(day.first_ticket, passed) < day.end_ticket
+  }
+}
+
 // Draws the first moment of each prize.
 pub fn Scheduler.scatter(edit self, count: Size, from: Moment) -> List<Moment> {
   claim result.size == count
   claim every moment in result { @plan.allows_draw(from, moment) }
+  claim every day in 0..@plan.days.size {
+    @booked_on(day)
+      == (old self).booked_on(day) + result.count(moment => @plan.falls_on(day, moment))
+  }
 
   var moments = List<Moment>()
   for _ in 0..count { moments.push(@draw(from)) }
@@ -77,6 +158,11 @@ pub fn Scheduler.scatter(edit self, count: Size, from: Moment) -> List<Moment> {
 
 fn Scheduler.draw_ticket(edit self, passed: i128) -> i128 {
   claim result >= passed
+  claim if has_offer(@days, passed) {
+    any day in @days {
+      day.has_room() and day.first_ticket <= result < day.end_ticket
+    }
+  }
 
   on_offer = @days.sum(day => day.tickets_on_offer(passed))
 
@@ -96,9 +182,21 @@ fn Scheduler.draw_ticket(edit self, passed: i128) -> i128 {
 }
 
 // Counts a win or a waiting prize against the day of this time, which is before closing.
-pub fn Scheduler.book(edit self, at: Moment) { @days[@day_of(at)].booked += 1 }
+pub fn Scheduler.book(edit self, at: Moment) {
+  claim @has_booked(old self, at, 1)
+
+  @days[@day_of(at)].booked += 1
+}
 
 // Frees the place of a prize that no longer waits for this moment.
-pub fn Scheduler.release(edit self, moment: Moment) { @days[@day_of(moment)].booked -= 1 }
+pub fn Scheduler.release(edit self, moment: Moment) {
+  claim @has_booked(old self, moment, -1)
 
-fn Scheduler.day_of(self, at: Moment) -> Int { @days.partition_point(day => day.closes <= at) }
+  @days[@day_of(moment)].booked -= 1
+}
+
+fn Scheduler.day_of(self, at: Moment) -> Int {
+  claim every day in 0..@days.size { @plan.falls_on(day, at) == (day == result) }
+
+  @days.partition_point(day => day.closes <= at)
+}

@@ -87,6 +87,10 @@ pub fn Stock.award(edit self, entry_id: Str, now: Moment) -> Slot? {
     identical(@places, (old @places).with_entry(won.prize, :held(entry_id)))
   }
 
+  claim if result is some(won) {
+    is_permutation(@waiting.items() + [won], (old @waiting).items())
+  }
+
   claim if result is none { identical(self, old self) }
 
   if (try @next_moment()) > now { return none }
@@ -104,6 +108,7 @@ pub fn Stock.move_next(edit self, moment: Moment) -> Slot {
   spec before = (old @waiting).items()
   claim result.prize == before[0].prize and result.moment == moment
   claim every slot in @waiting.items() { slot == result or before.has(slot) }
+  claim is_permutation(@waiting.items() + [before[0]], before + [result])
   claim every slot in before { slot == before[0] or @waiting.items().has(slot) }
   claim identical(@places, (old @places).with_entry(result.prize, :waiting(moment)))
 
@@ -126,6 +131,14 @@ pub fn Stock.take_back(edit self, entry_id: Str, new_moment: Moment?) -> Prize {
 
   spec place = if new_moment is some(moment) { Place.waiting(moment) } else { Place.expired }
   claim (old @awarded).get(entry_id) == result
+  claim every id: Text {
+    @awarded.get(id) == if id == entry_id { none } else { (old @awarded).get(id) }
+  }
+
+  claim if new_moment is some(moment) {
+    is_permutation(@waiting.items(), (old @waiting).items() + [Slot { prize: result, moment }])
+  }
+
   claim identical(@places, (old @places).with_entry(result, place))
 
   prize = @awarded.swap_remove(entry_id) else panic("the entry holds a prize")

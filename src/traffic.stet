@@ -114,6 +114,21 @@ pub spec fn Traffic.splits(self, count: Int, at: Moment) -> Bool {
   }
 }
 
+// The running total grows across any time that has tickets.
+pub proof fn total_grows(
+  traffic: Traffic,
+  at: Moment,
+  earlier: (Int, Moment),
+  later: (Int, Moment),
+) {
+  claim if traffic.has_tickets_at(at)
+      and earlier.1 <= at < later.1
+      and traffic.splits(earlier.0, earlier.1)
+      and traffic.splits(later.0, later.1) {
+    earlier.0 < later.0
+  }
+}
+
 pub fn Traffic.tickets_before(self, at: Moment) -> i128 {
   claim 0 <= result <= @tickets
   claim @splits(result, at)
