@@ -470,7 +470,13 @@ pub fn Campaign.tally(self) -> Tally {
 }
 
 // Returns the prize that an entry won, unless it has been forfeited.
-pub fn Campaign.prize_held_by(self, entry_id: Str) -> Prize? { @stock.awarded.get(entry_id) }
+pub fn Campaign.prize_held_by(self, entry_id: Str) -> Prize? {
+  claim every prize: Prize {
+    (result == prize) == (places_in(@record).get(prize) is some(:held(id)) and id == entry_id)
+  }
+
+  @stock.awarded.get(entry_id)
+}
 
 // Returns every win in order, including those that were later forfeited.
 pub fn Campaign.wins(self) -> [Win] {
@@ -499,5 +505,12 @@ pub fn Campaign.wins(self) -> [Win] {
 
 // Returns the waiting prizes, earliest first. Anyone who sees this knows when to enter.
 pub fn Campaign.secret_schedule(self) -> List<Slot> {
+  claim result.size == @tally().waiting
+  claim every slot: Slot {
+    result.has(slot) == (places_in(@record).get(slot.prize) == :waiting(slot.moment))
+  }
+
+  claim every at in 1..result.size { result[at - 1].moment <= result[at].moment }
+
   @stock.waiting.unordered().sorted_by(slot => (slot.moment, slot.prize.number))
 }
