@@ -16,7 +16,7 @@ test "the whole stock is handed out over all the weeks, whether few people enter
   }
 }
 
-shared port Desk = Campaign { enter, tally }
+shared port Desk = Campaign { enter, forfeit, tally }
 
 test "tasks that race to submit the same entries get one answer for each" {
   one_each = Plan { ..sample_plan(5, 1), max_wins_per_person: 1, last_call: 7h }
@@ -29,5 +29,35 @@ test "tasks that race to submit the same entries get one answer for each" {
     })
 
     expect Desk.tally() == Tally { awarded: 3, waiting: 2, expired: 0 }
+  }
+}
+
+// Another task may have got in first with a later time, so this retries as the README says to.
+fn enter_in_turn(take entry: Entry) -> Outcome {
+  loop {
+    return Desk.enter(entry) catch :earlier_than(latest) {
+      entry.at = latest
+      continue
+    }
+  }
+}
+
+test "a prize that tasks race to forfeit and to win is awarded again once, and the record replays" {
+  with Desk = Campaign.new(Plan { ..sample_plan(1, 1), last_call: 7h }, sample_secret) {
+    first = entry_by("ann", at(0, 10))
+    expect Desk.enter(first) is :won(_)
+    simulate(() => {
+      outcomes = tasks.map([11, 12, 13], hour => {
+        Desk.forfeit(first.id, first.at)
+        enter_in_turn(entry_by("{hour}", at(0, 24 - hour)))
+      })
+
+      expect outcomes.count(outcome => outcome is :won(_)) == 1
+      expect outcomes.count(outcome => outcome == :nothing_due) == 2
+    })
+
+    expect Desk.enter(entry_by("bob", at(0, 17))) == :closed
+    expect Desk.tally() == Tally { awarded: 1, waiting: 0, expired: 0 }
+    expect replay(Desk.record, sample_secret).wins().size == 2
   }
 }
