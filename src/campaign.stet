@@ -500,6 +500,13 @@ pub fn Campaign.wins(self) -> [Win] {
     every win in @winners.wins { day.is_open(win.entry.at) == (win.day == position) }
   }
 
+  prove every position, day in @plan.days {
+    every person: Text {
+      @winners.wins.count(win => win.entry.person == person and day.is_open(win.entry.at))
+        == wins_by_on(@winners.wins, person, position)
+    }
+  }
+
   @winners.wins
 }
 

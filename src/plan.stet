@@ -189,6 +189,7 @@ fn check_days(days: [Day]) fails PlanError {
 
   var last_closed: Moment? = none
   for at, day in days {
+    // Comparing each period with the one before it is enough to order them all.
     invariant are_in_order(days[..at])
     invariant last_closed == days[..at].last()?.periods.last()?.closes
 

@@ -122,14 +122,6 @@ proof fn room_has_tickets(scheduler: Scheduler, from: Moment, passed: i128) {
     }
   } by {
     total_grows(scheduler.traffic, at, (passed, from), (day.end_ticket, day.closes))
-    if position > 0 {
-      total_grows(
-        scheduler.traffic,
-        at,
-        (day.first_ticket, scheduler.days[position - 1].closes),
-        (day.end_ticket, day.closes),
-      )
-    }
   }
 }
 

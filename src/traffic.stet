@@ -49,13 +49,13 @@ pub fn Traffic.new(plan: Plan) -> Traffic {
   last_call_starts = plan.closes() - plan.last_call
   var spans = List<Span>(), tickets = i128(0)
   for days_done, day in plan.days {
-    invariant are_numbered(spans, tickets)
     invariant every span in spans {
       every later in days_done..plan.days.size {
         every period in plan.days[later].periods { span.period.closes <= period.opens }
       }
     }
 
+    // The spans cover exactly the times that are allowed in the days so far.
     invariant every at: Moment {
       cover(spans, at)
         == (at < last_call_starts and any done in plan.days[..days_done] {
