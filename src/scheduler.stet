@@ -18,6 +18,7 @@ pub type Scheduler {
   traffic: Traffic,
   days: List<DayLoad>,
   dice: Dice,
+  // The plan that it was made from, for claims to refer to.
   pub readonly plan: ProofOnly<Plan>,
 }
   claim @traffic.follows(@plan)
@@ -109,6 +110,7 @@ pub fn Scheduler.draw(edit self, from: Moment) -> Moment {
   moment
 }
 
+// A day with room and an allowed time left has tickets on offer.
 proof fn room_has_tickets(scheduler: Scheduler, from: Moment, passed: i128) {
   require passed >= 0 and scheduler.traffic.splits(passed, from)
 

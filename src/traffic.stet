@@ -151,6 +151,8 @@ pub fn Traffic.moment_of(self, ticket: i128) -> Moment {
   require 0 <= ticket < @tickets
 
   claim @has_tickets_at(result)
+
+  // Tickets and their moments come in the same order.
   claim every at: Moment {
     every count: i128 {
       if @splits(count, at) { (result < at) == (ticket < count) }
