@@ -4,6 +4,7 @@
 - **Does a forfeited win still count toward the limits?** Here it does, for the person and for the day, so that someone who was disqualified doesn't get another go. The cost is that daily limits which add up to exactly the stock leave no room to award a forfeited prize again.
 - **What if too few people enter?** The spec wants exactly the stock handed out, but also has expired prizes. Here no limit or moment is ever waived, and what's left at closing expires. A plan's `last_call` makes that unlikely.
 - **Who decides that a prize is forfeited?** Here the caller does. The package keeps no deadline for collecting a prize.
+- **May a stale prize's new moment have passed already?** Here it may. It's never before the prize went stale, but it can be before the call that noticed. If it were drawn from the call's time, each rare entry would push the stale prizes ahead of itself, and calling `advance` would change who wins.
 
 ## Rules that must always hold
 1. Awarded, waiting and expired prizes add up to the original stock, and no prize has two holders.
@@ -12,6 +13,8 @@
 4. Submitting the same entry again returns the same result, and awards nothing more.
 5. The first eligible entry after a prize's moment takes it.
 6. Replaying the record gives the same campaign, and a record whose decisions were altered is refused.
+7. The record's changes are exactly those made to the stock, and each listed win has the moment that its prize had.
+8. A prize's new moment is never before it went stale or was forfeited.
 
 ## Other rules
 - An entry wins at most one prize: the one with the earliest moment, or in a tie the lowest number.

@@ -94,22 +94,41 @@ Everything is kept in memory. Running a million entries for 100,000 prizes, and 
 
 ## What's proved
 
-These hold for every plan and every sequence of calls that return:
+These hold for every plan and every sequence of calls that return.
+
+**Winning**
 - Awarded, waiting and expired prizes add up to the stock, and each prize is in exactly one of those places.
 - Nobody wins before the prize's moment, or outside the opening hours.
-- Nobody wins beyond a personal limit or a day's limit. That a plan with overlapping days is refused is only tested.
+- Nobody wins beyond a personal limit or a day's limit. An accepted plan's days never overlap or share a date, so the daily limits also hold if you count the wins by their times.
 - Submitting the same entry again returns the same result and changes nothing, whatever happened in between.
-- A new, eligible entry wins if a prize is due and its `stale_after` hasn't run out. Recognizing that the giveaway is open at that time is only tested.
-- A winner holds their prize until that entry is forfeited.
-- A refused call changes nothing. Each new entry is recorded with its answer, and no recorded step ever changes.
+- A new entry that's in the opening hours and within the limits, and isn't earlier than `latest`, wins if a prize is due and its `stale_after` hasn't run out.
+- A new entry is told `closed` only outside the hours, `over_limit` only if a win would break a limit, and `nothing_due` only if it was eligible and no prize is due once the stale ones are redrawn.
+- A winner holds their prize until that entry is forfeited. Their forfeit is accepted unless its time is earlier than `latest`.
+
+**Moments**
+- A drawn moment falls in opening hours that expect traffic, before the last call, on a day that allows wins.
+- A waiting prize only gets a new moment when it's stale, and then always does if there's time left to draw from. The new moment is never before the prize went stale. It can be before the time of the call that noticed.
+- A prize that's forfeited before closing waits for a moment from then until closing. Nothing expires before closing, and nothing is left waiting once `latest` has reached it.
+- Each draw goes to a day whose count is below its limit, if such a day has time left. After every call before closing, a day's count is exactly its wins and waiting prizes. That it's also right at each draw within a call is only tested.
+
+**The record**
+- A refused call changes nothing. Any call that changes something adds one step, which has its arguments and its answer, and no recorded step ever changes.
+- Following the record's steps puts each prize exactly where the campaign has it, with the same moment or holder. `secret_schedule()` and `prize_held_by()` agree with that.
+- `wins()` lists exactly the record's winning entries, in order, each with the moment that its prize had when it was won.
 
 That a replayed campaign has exactly the given record is checked on every replay.
 
+The main claims are in src/campaign.stet, and their terms are in src/rules.stet, src/audit.stet and src/plan.stet.
+
 ## What's only tested
 
-- Moments follow the expected traffic, and prefer days with room under their limits.
-- When stale and forfeited prizes get new moments, when prizes expire, and how those are recorded. Generated campaigns are compared with a slow model of the spec.
-- An honest record always replays, also by way of JSON.
-- The checks on a plan, and the calendar's handling of time zones.
+Generated campaigns are compared with a slow model of the spec, and examples cover the rest.
 
-Some indexes and sums are checked at run time, and aren't proved safe. The moments' secrecy rests on HMAC-SHA-256 from Stet's library, which hasn't had a cryptographer's review.
+- Moments are spread in proportion to the expected traffic.
+- Which of several due prizes an entry gets, which limit or refusal is named, and that each prize has its lot's name.
+- `tally()` gives each of its three counts the right name.
+- An honest record always replays, also by way of JSON, and the replayed campaign carries on as the original does. How often you call `advance` doesn't change the moments.
+- A good plan starts, and one with too little room under its daily limits, or a short secret, is refused.
+- The calendar's handling of time zones, and tasks that share a campaign.
+
+No proof says that a call returns: some indexes and sums are checked at run time, and aren't proved safe. The moments' secrecy rests on HMAC-SHA-256 from Stet's library, which hasn't had a cryptographer's review.
