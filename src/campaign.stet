@@ -9,7 +9,7 @@ import ./plan { Plan, PlanError, check_plan }
 import ./record { Change, Outcome, Step }
 import ./rules {
   are_booked, are_timely, are_within_limits, expires_at_closing, has_fresh_prize, is_due, is_logged,
-  is_past, may_win, none_left_stale, nothing_came_due, wins_booked,
+  is_past, may_win, needs_redraw, none_left_stale, nothing_came_due, wins_booked,
 }
 import ./scheduler { Scheduler }
 import ./stock { Places, Prize, Slot, Stock }
@@ -199,13 +199,13 @@ fn decide(
   edit winners: Winners,
   edit scheduler: Scheduler,
 ) -> Outcome {
-  proved require identical(scheduler.plan, plan)
-
-  claim if are_booked(plan, old scheduler, old stock, old winners.wins) {
+  spec same_plan = identical(old scheduler.plan, plan)
+  claim if same_plan and are_booked(plan, old scheduler, old stock, old winners.wins) {
     are_booked(plan, scheduler, stock, winners.wins)
   }
 
   claim is_logged(entry, result, old winners.wins, winners.wins)
+  claim if none_left_stale(old stock, plan, entry.at) { none_left_stale(stock, plan, entry.at) }
   claim if are_timely(old winners.wins, plan) { are_timely(winners.wins, plan) }
   claim if are_within_limits(old winners.wins, plan) { are_within_limits(winners.wins, plan) }
 
@@ -272,6 +272,7 @@ pub fn Campaign.forfeit(edit self, entry_id: Str, now: Moment) fails Refusal {
   var changes = catch_up(now, @plan, edit @latest, edit @stock, edit @scheduler)
   if now < @plan.closes() {
     moment = @scheduler.draw(now)
+    prove not needs_redraw(moment, @plan, now)  // The new moment isn't stale already.
     changes.push(:redrawn_forfeited(Slot { prize: @stock.take_back(entry_id, moment), moment }))
   } else {
     changes.push(:expired(@stock.take_back(entry_id, none)))
@@ -305,8 +306,7 @@ fn catch_up(
   edit stock: Stock,
   edit scheduler: Scheduler,
 ) -> List<Change> fails Refusal {
-  proved require plan.is_sound() and identical(scheduler.plan, plan)
-
+  spec same_plan = identical(old scheduler.plan, plan)
   claim fails == is_past(now, old latest)
   claim if fails {
     latest == old latest and identical(stock, old stock) and identical(scheduler, old scheduler)
@@ -314,12 +314,16 @@ fn catch_up(
     latest == now and identical(stock.places, after_changes(old stock.places, result))
   }
 
-  claim if succeeds {
-    time_explains_all(result, old stock.places, plan, now) and none_left_stale(stock, plan, now)
+  claim if same_plan and succeeds {
+    time_explains_all(result, old stock.places, plan, now)
+      and none_left_stale(stock, plan, now)
+      and nothing_came_due(old stock, stock, now)
   }
 
-  claim plan.has_closed(now) or every day in 0..plan.days.size {
-    wins_booked(plan, scheduler, stock, day) == wins_booked(plan, old scheduler, old stock, day)
+  claim if same_plan and not plan.has_closed(now) {
+    every day in 0..plan.days.size {
+      wins_booked(plan, scheduler, stock, day) == wins_booked(plan, old scheduler, old stock, day)
+    }
   }
 
   claim identical(stock.awarded, old stock.awarded)
@@ -331,15 +335,13 @@ fn catch_up(
     has_fresh_prize(stock, plan, now)
   }
 
-  claim nothing_came_due(old stock, stock, now)
-
   if latest is some(reached) and now < reached { fail :earlier_than(reached) }
   latest = now
   var changes = redraw_stale(now, plan, edit stock, edit scheduler)
   if now >= plan.closes() {
     while stock.expire_next() is some(prize) {
       invariant identical(stock.places, after_changes(old stock.places, changes))
-      invariant time_explains_all(changes, old stock.places, plan, now)
+      invariant if same_plan { time_explains_all(changes, old stock.places, plan, now) }
 
       changes.push(:expired(prize))
     }
@@ -356,26 +358,29 @@ fn redraw_stale(
   edit stock: Stock,
   edit scheduler: Scheduler,
 ) -> List<Change> {
-  proved require plan.is_sound() and identical(scheduler.plan, plan)
-
+  spec same_plan = identical(old scheduler.plan, plan)
   claim identical(stock.places, after_changes(old stock.places, result))
-  claim time_explains_all(result, old stock.places, plan, now)
-  claim none_left_stale(stock, plan, now)
-  claim every day in 0..plan.days.size {
-    wins_booked(plan, scheduler, stock, day) == wins_booked(plan, old scheduler, old stock, day)
-  }
-
   claim if has_fresh_prize(old stock, plan, now) { has_fresh_prize(stock, plan, now) }
-  claim nothing_came_due(old stock, stock, now)
+  claim if same_plan {
+    time_explains_all(result, old stock.places, plan, now)
+      and none_left_stale(stock, plan, now)
+      and nothing_came_due(old stock, stock, now)
+      and every day in 0..plan.days.size {
+        wins_booked(plan, scheduler, stock, day) == wins_booked(plan, old scheduler, old stock, day)
+      }
+  }
 
   var changes = List<Change>()
   while stock.next_moment() is some(moment) {
     invariant identical(stock.places, after_changes(old stock.places, changes))
-    invariant time_explains_all(changes, old stock.places, plan, now)
     invariant if has_fresh_prize(old stock, plan, now) { has_fresh_prize(stock, plan, now) }
-    invariant nothing_came_due(old stock, stock, now)
-    invariant every day in 0..plan.days.size {
-      wins_booked(plan, scheduler, stock, day) == wins_booked(plan, old scheduler, old stock, day)
+    invariant if same_plan {
+      time_explains_all(changes, old stock.places, plan, now)
+        and nothing_came_due(old stock, stock, now)
+        and every day in 0..plan.days.size {
+          wins_booked(plan, scheduler, stock, day)
+            == wins_booked(plan, old scheduler, old stock, day)
+        }
     }
 
     stale_at = moment + plan.stale_after

@@ -182,6 +182,13 @@ pub fn check_plan(plan: Plan) fails PlanError {
   }
 }
 
+pub fn Plan.passes_checks(self) -> Bool {
+  claim if result { @is_sound() }
+
+  check_plan(self) catch _ { return false }
+  true
+}
+
 fn check_days(days: [Day]) fails PlanError {
   claim succeeds == (days.size > 0 and are_in_order(days))
 

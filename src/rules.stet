@@ -38,11 +38,14 @@ pub spec fn expires_at_closing(stock: Stock, plan: Plan, latest: Moment?) -> Boo
 }
 
 // A stale prize only keeps its moment if there was no time left to draw another from.
+pub spec fn needs_redraw(moment: Moment, plan: Plan, now: Moment) -> Bool {
+  opaque
+  moment + plan.stale_after <= now and plan.has_time_left(moment + plan.stale_after)
+}
+
 pub spec fn none_left_stale(stock: Stock, plan: Plan, latest: Moment?) -> Bool {
   now = latest else return true
-  every slot in stock.waiting.items() {
-    now < slot.moment + plan.stale_after or not plan.has_time_left(slot.moment + plan.stale_after)
-  }
+  every slot in stock.waiting.items() { not needs_redraw(slot.moment, plan, now) }
 }
 
 // The scheduler judges a day's room by the wins and the waiting prizes that it really has.

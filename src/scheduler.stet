@@ -57,7 +57,7 @@ spec fn Scheduler.has_booked(self, before: Scheduler, at: Moment, amount: Int) -
 }
 
 pub fn Scheduler.new(plan: Plan, take dice: Dice) -> Scheduler {
-  proved require plan.is_sound()
+  require plan.passes_checks()
 
   claim identical(result.plan, plan)
   claim every day in 0..plan.days.size { result.booked_on(day) == 0 }

@@ -113,16 +113,29 @@ pub fn Stock.move_next(edit self, moment: Moment) -> Slot {
   claim identical(@places, (old @places).with_entry(result.prize, :waiting(moment)))
 
   earliest = @waiting.pop(comes_first) else panic("a prize is waiting")
-  prove @waiting.items().count(other => other.prize.number == earliest.prize.number) == 0
   slot = Slot { prize: earliest.prize, moment }
+  spec others = @waiting.items()
   @waiting.push(slot, comes_first)
-  prove every number: Size {
-    @waiting.items().count(each => each.prize.number == number)
-      == before.count(each => each.prize.number == number)
+
+  // The prize was only waiting once, so none of the others is affected.
+  proof counts_one_more(before, others, before[0])
+  proof counts_one_more(@waiting.items(), others, slot)
+  prove others.count(other => other.prize.number == slot.prize.number) == 0
+  prove every other in others {
+    other.prize != slot.prize and @places.get(other.prize) == :waiting(other.moment)
   }
 
   @places = proof_only(@places.with_entry(slot.prize, :waiting(moment)))
   slot
+}
+
+proof fn counts_one_more(all: [Slot], others: [Slot], added: Slot) {
+  require is_permutation(all, others + [added])
+
+  claim every number: Size {
+    all.count(slot => slot.prize.number == number)
+      == others.count(slot => slot.prize.number == number) + Int(added.prize.number == number)
+  }
 }
 
 // Takes back the prize that an entry holds. It waits for the new moment, or with none, it expires.

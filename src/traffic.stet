@@ -42,7 +42,7 @@ pub spec fn Traffic.follows(self, plan: Plan) -> Bool {
 }
 
 pub fn Traffic.new(plan: Plan) -> Traffic {
-  proved require plan.is_sound()
+  require plan.passes_checks()
 
   claim result.follows(plan)
 
