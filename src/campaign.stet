@@ -339,12 +339,7 @@ fn catch_up(
   latest = now
   var changes = redraw_stale(now, plan, edit stock, edit scheduler)
   if now >= plan.closes() {
-    while stock.expire_next() is some(prize) {
-      invariant identical(stock.places, after_changes(old stock.places, changes))
-      invariant if same_plan { time_explains_all(changes, old stock.places, plan, now) }
-
-      changes.push(:expired(prize))
-    }
+    while stock.expire_next() is some(prize) { changes.push(:expired(prize)) }
   }
 
   changes

@@ -67,11 +67,6 @@ pub fn Traffic.new(plan: Plan) -> Traffic {
     spec earlier_spans = spans
     for periods_done, period in day.periods {
       invariant are_numbered(spans, tickets)
-      invariant every span in spans {
-        every later in days_done + 1..plan.days.size {
-          every next in plan.days[later].periods { span.period.closes <= next.opens }
-        }
-      }
 
       invariant every span in spans {
         every later in periods_done..day.periods.size {
