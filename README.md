@@ -85,7 +85,7 @@ A `Plan`, an `Outcome` and a `Step` can be written and read as JSON. Read a plan
 ## Running it for real
 
 - **Save before you answer.** After each call, append the record's new step to your storage, and only then tell the entrant. If that fails, or after a restart, replay what was saved.
-- **Keep one campaign, and call it in turn.** Tasks can share it through `shared port Desk = Campaign { enter, forfeit }`. A copy would award the same prizes again.
+- **Keep one campaign, and call it in turn.** Tasks can share it through `shared port Desk = Campaign { enter, forfeit }`. A `Campaign` can't be copied, but two that were started or replayed alike would award the same prizes twice.
 - **Time only goes forward.** A call with a time before `campaign.latest` fails with `:earlier_than(latest)` and changes nothing, so you can send it again with that time. A time after closing ends the campaign for good.
 - **Name people by an account id.** "Ann" and "ann" are two people, each with their own limit.
 - **Keep the record and the secret private until closing.** Either one gives away the moments. Afterward, anyone with both can check each decision. A replay can't tell whether the recorded entries are the ones that really arrived.

@@ -32,7 +32,8 @@ Refusal is Shown {
 
 data Receipt { person: Text, outcome: Outcome }
 
-pub type Campaign {
+// It's unique because a copy would award the same prizes again.
+pub unique type Campaign {
   pub readonly plan: Plan,
   // The latest time that a call has given.
   pub readonly latest: Moment? = none,
