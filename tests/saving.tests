@@ -1,6 +1,7 @@
 // Shares a campaign between tasks, and saves its record as the README says to.
 
 import giveaway { Campaign, Entry, Plan, Step }
+import sim
 import tasks
 import ../src/samples { at, sample_plan, sample_secret }
 
@@ -9,9 +10,20 @@ shared port Storage = Saved { append, steps }
 
 type Saved { record: List<Step> }
 
-fn Saved.append(edit self, steps: [Step]) { @record.extend(steps) }
+fn Saved.append(edit self, take step: Step) { @record.push(step) }
 
 fn Saved.steps(self) -> List<Step> { @record }
+
+type StorageDown {}
+
+// Other tasks run during a save, and one that fails may have kept some of its steps.
+fn save(steps: [Step]) {
+  for step in steps {
+    _ = tasks.sleep(1ms)
+    if sim.should_fail("save") { fail StorageDown {} }
+    Storage.append(step)
+  }
+}
 
 // Submits each entry in a task of its own. A restart just after any answer must give it again.
 fn submit_all(entries: [Entry]) {
@@ -21,7 +33,7 @@ fn submit_all(entries: [Entry]) {
       outcome = Desk.enter(entry)
 
       // Only a test can read a field through a port.
-      Storage.append(Desk.record.last_items(1))
+      save(copy Desk.record.last_items(1)) catch _ { return }
 
       var restored = giveaway.replay(Storage.steps(), sample_secret)
       saved_steps = restored.record.size
@@ -33,4 +45,11 @@ fn submit_all(entries: [Entry]) {
 test "a campaign can be restored after an entry was submitted twice" {
   entry = Entry { id: "1", person: "ann", at: at(0, 10) }
   submit_all([entry, entry])
+}
+
+type Few = Int where 0 <= it <= 3
+
+test "every answer survives a restart, whatever repeats, races or fails" (people: [Few; 4]) {
+  entries = people.map(person => Entry { id: "{person}", person: "{person}", at: at(0, 10) })
+  simulate(() => submit_all(entries))
 }
