@@ -15,6 +15,7 @@
 6. Replaying the record gives the same campaign, and a record whose decisions were altered is refused.
 7. The record's changes are exactly those made to the stock, and each listed win has the moment that its prize had.
 8. A prize's new moment is never before it went stale or was forfeited.
+9. An answer that was saved as README.md says is given again after a restart.
 
 ## Other rules
 - An entry wins at most one prize: the one with the earliest moment, or in a tie the lowest number.

@@ -78,14 +78,15 @@ What's still waiting at closing expires. To hand out the whole stock, give `last
 | `wins()` | Lists every win with its moment, including forfeited ones. |
 | `secret_schedule()` | Lists the waiting prizes and their moments. |
 | `record` | Has one `Step` for each call that changed anything. |
+| `steps_after(saved)` | Gives the rest of the record, after the number of steps that you've saved. |
 | `replay(steps, secret)` | Makes the recorded calls again, and returns the campaign, or names the first step that differs. |
 
 A `Plan`, an `Outcome` and a `Step` can be written and read as JSON. Read a plan with `json.decode_strict`, so that a misspelled limit is refused.
 
 ## Running it for real
 
-- **Save before you answer.** After each call, append the record's new step to your storage, and only then tell the entrant. If that fails, or after a restart, replay what was saved.
-- **Keep one campaign, and call it in turn.** Tasks can share it through `shared port Desk = Campaign { enter, forfeit }`. A `Campaign` can't be copied, but two that were started or replayed alike would award the same prizes twice.
+- **Save before you answer.** After each call, append `steps_after(saved)` to your storage, where `saved` is how many steps it has, and only then tell the entrant. There may be none, as for a repeated entry. If saving fails, give no answer, and the next save will include those steps. After a restart, replay what was saved.
+- **Keep one campaign, and call it in turn.** Tasks can share it through `shared port Desk = Campaign { enter, forfeit, steps_after }`. Let only one of them count and append steps at a time, as tests/saving.tests does with a semaphore. A `Campaign` can't be copied, but two that were started or replayed alike would award the same prizes twice.
 - **Time only goes forward.** A call with a time before `campaign.latest` fails with `:earlier_than(latest)` and changes nothing, so you can send it again with that time. A time after closing ends the campaign for good.
 - **Name people by an account id.** "Ann" and "ann" are two people, each with their own limit.
 - **Keep the record and the secret private until closing.** Either one gives away the moments. Afterward, anyone with both can check each decision. A replay can't tell whether the recorded entries are the ones that really arrived.
@@ -113,6 +114,7 @@ These hold for every plan and every sequence of calls that return.
 
 **The record**
 - A refused call changes nothing. Any call that changes something adds one step, which has its arguments and its answer, and no recorded step ever changes.
+- The saved steps and `steps_after()` make up the whole record, with none left out or repeated.
 - Following the record's steps puts each prize exactly where the campaign has it, with the same moment or holder. `secret_schedule()` and `prize_held_by()` agree with that.
 - `wins()` lists exactly the record's winning entries, in order, each with the moment that its prize had when it was won.
 
@@ -129,6 +131,6 @@ Generated campaigns are compared with a slow model of the spec, and examples cov
 - `tally()` gives each of its three counts the right name.
 - An honest record always replays, also by way of JSON, and the replayed campaign carries on as the original does. How often you call `advance` doesn't change the moments.
 - A good plan starts, and one with too little room under its daily limits, or a short secret, is refused.
-- The calendar's handling of time zones, and tasks that share a campaign.
+- The calendar's handling of time zones, and tasks that share a campaign and save it.
 
 No proof says that a call returns: some indexes and sums are checked at run time, and aren't proved safe. The moments' secrecy rests on HMAC-SHA-256 from Stet's library, which hasn't had a cryptographer's review.

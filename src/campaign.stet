@@ -404,6 +404,15 @@ pub fn Campaign.prize_held_by(self, entry_id: Str) -> Prize? {
   @stock.awarded.get(entry_id)
 }
 
+// Returns the steps that are still to be saved, given how many of the record's have been.
+pub fn Campaign.steps_after(self, saved: Size) -> List<Step> {
+  require saved <= @record.size
+
+  claim @record[..saved] + result == @record
+
+  copy @record[saved..]
+}
+
 // Returns every win in order, including those that were later forfeited.
 pub fn Campaign.wins(self) -> [Win] {
   claim are_wins_of(@record, result) and are_timely(result, @plan)

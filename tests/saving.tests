@@ -1,39 +1,43 @@
 // Shares a campaign between tasks, and saves its record as the README says to.
 
 import giveaway { Campaign, Entry, Plan, Step }
+import semaphore
 import sim
 import tasks
 import ../src/samples { at, sample_plan, sample_secret }
 
-shared port Desk = Campaign { enter }
-shared port Storage = Saved { append, steps }
+shared port Desk = Campaign { enter, steps_after }
+shared port Saving = semaphore.Semaphore
+shared port Storage = Saved { append, size, steps }
 
-type Saved { record: List<Step> }
+type Saved { record: List<Step> = [] }
 
 fn Saved.append(edit self, take step: Step) { @record.push(step) }
+
+fn Saved.size(self) -> Size { @record.size }
 
 fn Saved.steps(self) -> List<Step> { @record }
 
 type StorageDown {}
 
 // Other tasks run during a save, and one that fails may have kept some of its steps.
-fn save(steps: [Step]) {
-  for step in steps {
-    _ = tasks.sleep(1ms)
-    if sim.should_fail("save") { fail StorageDown {} }
-    Storage.append(step)
-  }
+fn save_new_steps() {
+  semaphore.with_permit(Saving, () => {
+    for step in Desk.steps_after(Storage.size()) {
+      _ = tasks.sleep(1ms)
+      if sim.should_fail("save") { fail StorageDown {} }
+      Storage.append(step)
+    }
+  })
 }
 
 // Submits each entry in a task of its own. A restart just after any answer must give it again.
 fn submit_all(entries: [Entry]) {
   campaign = Campaign.new(Plan { ..sample_plan(2, 1), last_call: 7h }, sample_secret)
-  with Storage = Saved { record: campaign.record }, Desk = take campaign {
+  with Desk = take campaign, Saving = semaphore.Semaphore.new(1), Storage = Saved {} {
     _ = tasks.map(entries, entry => {
       outcome = Desk.enter(entry)
-
-      // Only a test can read a field through a port.
-      save(copy Desk.record.last_items(1)) catch _ { return }
+      save_new_steps() catch StorageDown(_) { return }
 
       var restored = giveaway.replay(Storage.steps(), sample_secret)
       saved_steps = restored.record.size
