@@ -74,3 +74,13 @@ test "a step that's repeated or out of order is found" {
   record.swap(1, 2)
   expect first_difference(record) == 2
 }
+
+test "a record whose plan has billions more prizes than it lists is refused at once" {
+  var record = busy_campaign().record
+  :started(plan) = record[0].action else panic("a record begins with its plan")
+  var inflated = copy plan
+  inflated.days[0].max_wins = none
+  inflated.lots[0].quantity = 4_000_000_000
+  record[0].action = :started(inflated)
+  expect first_difference(record) == 0
+}
