@@ -22,6 +22,12 @@ ReplayError is Shown {
 pub fn replay(record: [Step], secret: [u8]) -> Campaign fails ReplayError {
   claim if succeeds { result.record == record }
 
+  // An altered record can't make it draw more prizes than the record itself lists.
+  claim before Campaign.new(started, _) {
+    record.first() is some(first)
+      and started.lots.sum(lot => Int(lot.quantity)) <= first.changes.size
+  }
+
   some(:started(plan)) = record.first()?.action else fail :no_start
   var campaign = Campaign.new(plan, secret) catch reason { fail :cannot_start(reason) }
   for position, step in record {
