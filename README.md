@@ -117,6 +117,7 @@ These hold for every plan and every sequence of calls that return.
 - The saved steps and `steps_after()` make up the whole record, with none left out or repeated.
 - Following the record's steps puts each prize exactly where the campaign has it, with the same moment or holder. `secret_schedule()` and `prize_held_by()` agree with that.
 - `wins()` lists exactly the record's winning entries, in order, each with the moment that its prize had when it was won.
+- A replay never starts a campaign with more prizes than the record's first step has changes.
 
 That a replayed campaign has exactly the given record is checked on every replay.
 

@@ -29,6 +29,8 @@ pub fn replay(record: [Step], secret: [u8]) -> Campaign fails ReplayError {
   }
 
   some(:started(plan)) = record.first()?.action else fail :no_start
+  if plan.stock() != record[0].changes.size { fail :differs(0) }
+
   var campaign = Campaign.new(plan, secret) catch reason { fail :cannot_start(reason) }
   for position, step in record {
     invariant campaign.record.size == max(position, 1)
