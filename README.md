@@ -63,7 +63,7 @@ demo/main.stet plays a whole campaign with an outage, a quiet holiday and forfei
 | `stale_after` | A prize that nobody has taken this long after its moment gets a new one. Make it several times the usual gap between entries, or prizes will drift toward the end. |
 | `last_call` | No moment is drawn, and nothing goes stale, in this much time before the final closing. Every prize that's left is then due. |
 
-What's still waiting at closing expires. To hand out the whole stock, give `last_call` time for plenty of entries, and set the daily limits well above the daily average, most of all on the last day.
+What's still waiting at closing expires. To hand out the whole stock, give `last_call` time for plenty of entries, and set the daily limits well above the daily average, most of all on the last day. The last call is counted back from the final closing, even through closed hours or a day that allows no wins.
 
 ## Calls
 
@@ -72,7 +72,7 @@ What's still waiting at closing expires. To hand out the whole stock, give `last
 | `Campaign.new(plan, secret)` | Checks the plan and draws the moments. The secret is at least 16 random bytes. |
 | `enter(entry)` | Decides an entry. An id that was seen before gets its first answer, or is refused if it's from another person. |
 | `forfeit(entry_id, now)` | Takes a prize back and gives it a new moment. After closing, it expires. |
-| `advance(now)` | Lets time pass with no entry. Call it after closing for the final tally. |
+| `advance(now)` | Lets time pass with no entry. Call it with `campaign.plan.closes()`, once that time has come, for the final tally. |
 | `tally()` | Counts the awarded, waiting and expired prizes. |
 | `prize_held_by(entry_id)` | Says what an entry holds now. Ask this before you hand a prize over, since a forfeited entry still repeats its first answer. |
 | `wins()` | Lists every win with its moment, including forfeited ones. |
@@ -89,7 +89,7 @@ A `Plan`, an `Outcome` and a `Step` can be written and read as JSON. Read a plan
 - **Keep one campaign, and call it in turn.** Tasks can share it through `shared port Desk = Campaign { enter, forfeit, steps_after }`. Let only one of them count and append steps at a time, as tests/saving.tests does with a semaphore. A `Campaign` can't be copied, but two that were started or replayed alike would award the same prizes twice.
 - **Time only goes forward.** A call with a time before `campaign.latest` fails with `:earlier_than(latest)` and changes nothing, so you can send it again with that time. A time after closing ends the campaign for good.
 - **Name people by an account id.** "Ann" and "ann" are two people, each with their own limit.
-- **Keep the record and the secret private until closing.** Either one gives away the moments. Afterward, anyone with both can check each decision. A replay can't tell whether the recorded entries are the ones that really arrived.
+- **Keep the record and the secret private until closing.** Either one gives away the moments. Afterward, anyone with both can check each decision. A replay only shows that the decisions follow from the recorded plan and calls. It can't tell if a winner or a prize was renamed, or if the last steps are missing.
 
 Everything is kept in memory. Running a million entries for 100,000 prizes, and then replaying them through JSON beside the original, takes about 3 seconds and 850 MB.
 
@@ -100,7 +100,7 @@ These hold for every plan and every sequence of calls that return.
 **Winning**
 - Awarded, waiting and expired prizes add up to the stock, and each prize is in exactly one of those places.
 - Nobody wins before the prize's moment, or outside the opening hours.
-- Nobody wins beyond a personal limit or a day's limit. An accepted plan's days never overlap or share a date, so the daily limits also hold if you count the wins by their times.
+- Nobody wins beyond a personal limit or a day's limit. An accepted plan's days never overlap, so the daily limits also hold if you count the wins in each day's opening hours. Those hours can run past midnight, so one calendar date may see more.
 - Submitting the same entry again returns the same result and changes nothing, whatever happened in between.
 - A new entry that's in the opening hours and within the limits, and isn't earlier than `latest`, wins if a prize is due and its `stale_after` hasn't run out.
 - A new entry is told `closed` only outside the hours, `over_limit` only if a win would break a limit, and `nothing_due` only if it was eligible and no prize is due once the stale ones are redrawn.
@@ -110,11 +110,11 @@ These hold for every plan and every sequence of calls that return.
 - A drawn moment falls in opening hours that expect traffic, before the last call, on a day that allows wins.
 - A waiting prize only gets a new moment when it's stale, and then always does if there's time left to draw from. The new moment is never before the prize went stale. It can be before the time of the call that noticed.
 - A prize that's forfeited before closing waits for a moment from then until closing. Nothing expires before closing, and nothing is left waiting once `latest` has reached it.
-- Each draw goes to a day whose count is below its limit, if such a day has time left. After every call before closing, a day's count is exactly its wins and waiting prizes. That it's also right at each draw within a call is only tested.
+- The draw picks a day whose count is below its limit, if such a day has time left. After every call before closing, a day's count is exactly its wins and waiting prizes. That every moment comes from that draw, and that the count is right at each one, is only tested.
 
 **The record**
 - A refused call changes nothing. Any call that changes something adds one step, which has its arguments and its answer, and no recorded step ever changes.
-- The saved steps and `steps_after()` make up the whole record, with none left out or repeated.
+- `steps_after(n)` gives exactly the record's steps after the first n.
 - Following the record's steps puts each prize exactly where the campaign has it, with the same moment or holder. `secret_schedule()` and `prize_held_by()` agree with that.
 - `wins()` lists exactly the record's winning entries, in order, each with the moment that its prize had when it was won.
 - A replay never starts a campaign with more prizes than the record's first step has changes.
@@ -127,7 +127,7 @@ The main claims are in src/campaign.stet, and their terms are in src/rules.stet,
 
 Generated campaigns are compared with a slow model of the spec, and examples cover the rest.
 
-- Moments are spread in proportion to the expected traffic.
+- Moments depend on the secret, and are spread in proportion to the expected traffic.
 - Which of several due prizes an entry gets, which limit or refusal is named, and that each prize has its lot's name.
 - `tally()` gives each of its three counts the right name.
 - An honest record always replays, also by way of JSON, and the replayed campaign carries on as the original does. How often you call `advance` doesn't change the moments.
