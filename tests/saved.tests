@@ -1,15 +1,64 @@
-import giveaway { Plan, Step, Tally }
+import giveaway { Campaign, Entry, Plan, Prize, Step, Tally }
 import json
-import ../src/samples { sample_plan, sample_secret }
+import ../src/samples { at, sample_plan, sample_secret }
 
 const saved_record: Str = embed "saved_record.jsonl"
 
+// The first version wrote these too. In each, Bob wins with b1, and Cy's c1 closes the campaign.
+const closed_by_entry: Str = embed "closed_by_entry.jsonl"
+const closed_by_entry_stale: Str = embed "closed_by_entry_stale.jsonl"
+const closed_by_entry_all_won: Str = embed "closed_by_entry_all_won.jsonl"
+
+fn steps_of(saved: Str) -> List<Step> { saved.lines().map(line => json.decode<Step>(line)) }
+
+fn restore(saved: Str) -> Campaign { giveaway.replay(steps_of(saved), sample_secret) }
+
 // A campaign runs for weeks, so a change to the format or to the draw would strand one midway.
 test "a record that the first version saved still replays" {
-  campaign =
-    giveaway.replay(saved_record.lines().map(line => json.decode<Step>(line)), sample_secret)
+  campaign = restore(saved_record)
   expect campaign.wins().map(win => win.entry.person) == ["ann"]
   expect campaign.tally() == Tally { awarded: 0, waiting: 0, expired: 4 }
+}
+
+test "a campaign that the first version let an entry close is restored as closed" {
+  var campaign = restore(closed_by_entry)
+  expect campaign.tally() == Tally { awarded: 1, waiting: 0, expired: 3 }
+  expect campaign.prize_held_by("b1") == Prize { number: 3, name: "mug" }
+  expect campaign.enter(Entry { id: "c1", person: "cy", at: at(0, 17) }) == :closed
+  expect campaign.enter(Entry { id: "d1", person: "di", at: at(0, 17) - 1us }) fails :earlier_than(
+    _
+  )
+  expect campaign.record == steps_of(closed_by_entry)
+}
+
+test "a closing entry's record replays with a stale prize in its step, and with later calls" {
+  expect restore(closed_by_entry_stale).tally() == Tally { awarded: 0, waiting: 0, expired: 4 }
+}
+
+test "a closing entry's record replays if nothing was left to expire" {
+  var campaign = restore(closed_by_entry_all_won)
+  expect campaign.tally() == Tally { awarded: 1, waiting: 0, expired: 0 }
+  expect campaign.prize_held_by("b1") == Prize { number: 0, name: "mug" }
+  expect campaign.enter(Entry { id: "c1", person: "cy", at: at(0, 16) }) == :closed
+}
+
+test "a closing entry's step is refused if it's altered or repeated" {
+  var steps = steps_of(closed_by_entry)
+  :entered(entry, _) = steps[2].action else panic("that's Cy's entry")
+  var refused_at = 2
+  match each(0..6) {
+    0 => _ = steps[2].changes.pop()
+    1 => steps[2].changes.push(:expired(Prize { number: 3, name: "mug" }))
+    2 => steps[2].action = :entered(entry, :nothing_due)
+    3 => steps[2].action = :entered(Entry { ..entry, at: entry.at - 1us }, :closed)
+    4 => steps[2].action = :entered(Entry { ..entry, id: "b1", person: each("bob", "cy") }, :closed)
+    else => {
+      steps.push(steps[2])
+      refused_at = 3
+    }
+  }
+
+  expect giveaway.replay(steps, sample_secret) fails :differs(position) and position == refused_at
 }
 
 test "a plan is read from JSON, unless a limit is misspelled" {
