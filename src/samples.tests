@@ -31,3 +31,8 @@ pub fn sample_plan(mugs: u32, days: Size) -> Plan {
 pub fn entry_by(person: Str, time_of_entry: Moment) -> Entry {
   Entry { id: "{person} {time_of_entry}", person, at: time_of_entry }
 }
+
+// Four mugs on one day, and one win each. All four are due from 16:00 until closing.
+pub fn four_mugs() -> Plan {
+  Plan { ..sample_plan(4, 1), max_wins_per_person: 1, stale_after: 24h, last_call: 1h }
+}
