@@ -8,8 +8,8 @@ import ./dice { Dice, min_secret_size }
 import ./plan { Plan, PlanError, check_plan }
 import ./record { Change, Outcome, Step }
 import ./rules {
-  are_booked, are_timely, are_within_limits, expires_at_closing, has_fresh_prize, is_due, is_logged,
-  is_past, may_win, needs_redraw, none_left_stale, nothing_came_due, wins_booked,
+  are_booked, are_timely, are_within_limits, expires_at_closing, has_ended, has_fresh_prize, is_due,
+  is_logged, is_past, may_win, needs_redraw, none_left_stale, nothing_came_due, wins_booked,
 }
 import ./scheduler { Scheduler }
 import ./stock { Places, Prize, Slot, Stock }
@@ -65,6 +65,12 @@ pub unique type Campaign {
   }
 
   claim every pub method except [enter] { @winners.wins == old @winners.wins }
+
+  // Only the organizer's own calls can end a campaign, or make a prize expire.
+  claim every pub method except [advance, forfeit] {
+    has_ended(@plan, @latest) == has_ended(@plan, old @latest)
+      and @stock.expired == old @stock.expired
+  }
 
   // No call changes the plan, an answer that has been given, or a step that has been recorded.
   claim every pub method {
@@ -147,6 +153,15 @@ pub fn Campaign.enter(edit self, entry: Entry) -> Outcome fails Refusal {
     @record.size == old @record.size + 1
       and @record.last()?.action == :entered(entry, result)
       and @latest == entry.at
+  }
+
+  // An entry from closing on has no say in who wins, apart from using up its own id.
+  claim if @plan.has_closed(entry.at) {
+    identical(self, Campaign { ..old self, receipts: @receipts, record: @record })
+  }
+
+  claim every other: Text {
+    other == entry.id or @receipts.get(other) == (old @receipts).get(other)
   }
 
   // An entry is only turned away for a reason that's true.

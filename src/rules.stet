@@ -9,6 +9,10 @@ import ./winners { Entry, Win, is_eligible, is_within, wins_by, wins_by_on, wins
 
 pub spec fn is_past(at: Moment, latest: Moment?) -> Bool { latest is some(now) and at < now }
 
+pub spec fn has_ended(plan: Plan, latest: Moment?) -> Bool {
+  latest is some(now) and plan.has_closed(now)
+}
+
 // The entry comes in the hours of a day on which a win would break no limit.
 pub spec fn may_win(entry: Entry, wins: [Win], plan: Plan) -> Bool {
   any position, day in plan.days {

@@ -21,7 +21,13 @@ data Setting {
   last_call_hours: Few,
 }
 
-type Call = enter(person: Few) | repeat(Size) | forfeit(Size) | advance
+// `enter_late` is dated from closing on, whatever the time really is.
+type Call =
+  | enter(person: Few)
+  | enter_late(person: Few, after_closing: Minutes)
+  | repeat(Size)
+  | forfeit(Size)
+  | advance
 
 type Wait =
   | minutes(Minutes)
@@ -53,6 +59,7 @@ fn Setting.plan(self) -> Plan {
 
 type Model {
   plan: Plan,
+  latest: Moment? = none,
   waiting: List<Slot> = [],
   held: List<(Text, Prize)> = [],
   expired: Size = 0,
@@ -60,7 +67,9 @@ type Model {
   answers: List<(Entry, Outcome)> = [],
 }
 
-fn Model.has_closed(self, now: Moment) -> Bool { now >= @plan.days[2].periods[1].closes }
+fn Model.closes(self) -> Moment { @plan.days[2].periods[1].closes }
+
+fn Model.has_closed(self, now: Moment) -> Bool { now >= @closes() }
 
 fn Model.allows_moment(self, moment: Moment) -> Bool {
   not @has_closed(moment + @plan.last_call) and @plan.days.any(day => {
@@ -114,6 +123,7 @@ fn Model.scatter(edit self, take slots: List<Slot>, from: Moment) {
 }
 
 fn Model.pass_time(edit self, now: Moment, changes: [Change]) {
+  @latest = now
   for change in changes {
     match change {
       :redrawn_stale(slot) => {
@@ -184,15 +194,29 @@ fn last_changes(campaign: Campaign) -> [Change] {
   campaign.record[campaign.record.size - 1].changes
 }
 
+fn enter_both(edit campaign: Campaign, edit model: Model, person: Few, dated: Moment) {
+  entry = Entry { id: "{model.answers.size}", person: "{person}", at: dated }
+  if model.latest is some(latest) and dated < latest {
+    expect campaign.enter(entry) fails :earlier_than(_)
+    return
+  }
+
+  outcome = campaign.enter(entry)
+  if model.has_closed(dated) {
+    expect last_changes(campaign).is_empty()
+  } else {
+    model.pass_time(dated, last_changes(campaign))
+  }
+
+  expect outcome == model.enter(entry)
+  model.answers.push((entry, outcome))
+}
+
 fn call_both(edit campaign: Campaign, edit model: Model, call: Call, now: Moment) {
   match call {
-    :enter(person) => {
-      entry = Entry { id: "{model.answers.size}", person: "{person}", at: now }
-      outcome = campaign.enter(entry)
-      model.pass_time(now, last_changes(campaign))
-      expect outcome == model.enter(entry)
-      model.answers.push((entry, outcome))
-    }
+    :enter(person) => enter_both(edit campaign, edit model, person, now)
+    :enter_late(person, minutes) =>
+      enter_both(edit campaign, edit model, person, model.closes() + 1m * minutes)
     :repeat(choice) => if not model.answers.is_empty() {
       (entry, outcome) = model.answers[choice % model.answers.size]
       expect campaign.enter(Entry { ..entry, at: now }) == outcome
@@ -238,16 +262,18 @@ fn compare(setting: Setting, calls: [(Wait, Call)]) {
       expect campaign.tally()
         == Tally { awarded: model.held.size, waiting: model.waiting.size, expired: model.expired }
       expect model.held.all(((entry_id, prize)) => campaign.prize_held_by(entry_id) == prize)
-      expect campaign.wins() == model.wins
+      expect campaign.wins() == model.wins and campaign.latest == model.latest
       expect campaign.secret_schedule()
         == model.waiting.sorted_by(slot => (slot.moment, slot.prize.number))
     }
   }
 
   saved = json.decode<List<Step>>(json.encode(campaign.record))
-  restored = giveaway.replay(saved, secret)
+  var restored = giveaway.replay(saved, secret)
   expect restored.record == campaign.record and restored.wins() == campaign.wins()
   expect restored.secret_schedule() == campaign.secret_schedule()
+  expect restored.latest == campaign.latest
+  for (entry, outcome) in model.answers { expect restored.enter(entry) == outcome }
 }
 
 test "a campaign agrees with the model, and replays" (setting: Setting, calls: List<(Wait, Call)>) {
