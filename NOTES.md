@@ -5,7 +5,6 @@
 - **What if too few people enter?** The spec wants exactly the stock handed out, but also has expired prizes. Here no limit or moment is ever waived, and what's left at closing expires. A plan's `last_call` makes that unlikely, unless the daily limits leave little room. The README's plan with 9 wins a day, which is exactly its stock, let prizes expire in 20 of 50 simulated runs with 21,000 entries each. The alternative is to lift the daily limit in the last call.
 - **Should the last call only count time in which someone can win?** Here it's counted back from the final closing, so a last day that allows no wins wastes it. With 2,100 entries, the README's plan then let prizes expire in 8 of 50 runs, and otherwise in none. Changing it would change such a plan's moments, so its saved record would no longer replay.
 - **Should a personal limit of 0 be refused?** Here the plan starts, nobody can win, and the whole stock expires. An organizer could take 0 to mean no limit.
-- **Should one call with a wrong clock be able to end the campaign?** Here an entry that's dated after closing expires every waiting prize, and the only way back is to replay the record without that step. The alternative is that only `advance` closes a campaign.
 - **Should a record show that it was tampered with?** Here it still replays with a winner or a prize renamed, or with its last steps cut off, and those steps' prizes are then awarded again. To catch that, the organizer would have to publish a hash of the plan and the secret at the start, and of the record as it grows.
 - **May a forfeit in the last call make its prize due at once?** Here it does, so a winner who chooses when to forfeit can pass the prize to a friend. A hidden moment would stop that, but the prize would more often expire.
 - **Who decides that a prize is forfeited?** Here the caller does. The package keeps no deadline for collecting a prize.
@@ -15,12 +14,14 @@
 1. Awarded, waiting and expired prizes add up to the original stock, and no prize has two holders.
 2. Nobody wins a prize before its moment.
 3. Nobody wins beyond a personal or a daily limit.
-4. Submitting the same entry again returns the same result, and awards nothing more.
+4. Submitting the same entry again returns the same result, and awards nothing more, also after a restart.
 5. The first eligible entry after a prize's moment takes it.
 6. Replaying the record gives the same campaign, and a record whose decisions were altered is refused.
 7. The record's changes are exactly those made to the stock, and each listed win has the moment that its prize had.
 8. A prize's new moment is never before it went stale or was forfeited.
 9. An answer that was saved as README.md says is given again after a restart.
+10. No entry, whatever its date, makes a prize expire in a running campaign.
+11. An entry dated at or after the final closing changes nothing about who wins, other than using up its own id.
 
 ## Other rules
 - An entry wins at most one prize: the one with the earliest moment, or in a tie the lowest number.
@@ -31,6 +32,8 @@
 - A plan whose daily limits add up to less than its stock is refused, and so is one with no time for a moment to fall in.
 - An entry that's over a limit is told so whether or not a prize is due.
 - An entry outside the opening hours uses up its id, and is always answered `closed`.
+- A new entry dated at or after the final closing is still refused if it's earlier than `latest`.
+- In a first-version record, a late entry whose step has changes closes the campaign on replay, as it did then. One whose step has none looks just like today's, so it no longer moves `latest`. If that entry had closed a campaign with no prize waiting, the replayed one stays open until an `advance` or a `forfeit` closes it.
 - Forfeiting an entry twice changes nothing. Forfeiting one that never won is refused.
 - Hours that run past midnight count toward the day that they're listed for.
 - When the clocks change, an opening or closing time means the first instant when the clock shows that time or a later one.

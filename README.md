@@ -63,16 +63,16 @@ demo/main.stet plays a whole campaign with an outage, a quiet holiday and forfei
 | `stale_after` | A prize that nobody has taken this long after its moment gets a new one. Make it several times the usual gap between entries, or prizes will drift toward the end. |
 | `last_call` | No moment is drawn, and nothing goes stale, in this much time before the final closing. Every prize that's left is then due. |
 
-What's still waiting at closing expires. To hand out the whole stock, give `last_call` time for plenty of entries, and set the daily limits well above the daily average, most of all on the last day. The last call is counted back from the final closing, even through closed hours or a day that allows no wins.
+What's still waiting at closing expires, once you call `advance` or `forfeit` with that time or a later one. To hand out the whole stock, give `last_call` time for plenty of entries, and set the daily limits well above the daily average, most of all on the last day. The last call is counted back from the final closing, even through closed hours or a day that allows no wins.
 
 ## Calls
 
 | Call | What it does |
 |-|-|
 | `Campaign.new(plan, secret)` | Checks the plan and draws the moments. The secret is at least 16 random bytes. |
-| `enter(entry)` | Decides an entry. An id that was seen before gets its first answer, or is refused if it's from another person. |
+| `enter(entry)` | Decides an entry. An id that was seen before gets its first answer, or is refused if it's from another person. A new entry that's dated at or after the final closing is answered `closed`, uses up its id and adds a step, and changes nothing else. |
 | `forfeit(entry_id, now)` | Takes a prize back and gives it a new moment. After closing, it expires. |
-| `advance(now)` | Lets time pass with no entry. Call it with `campaign.plan.closes()`, once that time has come, for the final tally. |
+| `advance(now)` | Lets time pass with no entry. The final tally needs this, since no entry closes a campaign. Call it with `campaign.plan.closes()`, once that time has come. |
 | `tally()` | Counts the awarded, waiting and expired prizes. |
 | `prize_held_by(entry_id)` | Says what an entry holds now. Ask this before you hand a prize over, since a forfeited entry still repeats its first answer. |
 | `wins()` | Lists every win with its moment, including forfeited ones. |
@@ -87,9 +87,11 @@ A `Plan`, an `Outcome` and a `Step` can be written and read as JSON. Read a plan
 
 - **Save before you answer.** After each call, append `steps_after(saved)` to your storage, where `saved` is how many steps it has, and only then tell the entrant. There may be none, as for a repeated entry. If saving fails, give no answer, and the next save will include those steps. After a restart, replay what was saved.
 - **Keep one campaign, and call it in turn.** Tasks can share it through `shared port Desk = Campaign { enter, forfeit, steps_after }`. Let only one of them count and append steps at a time, as tests/saving.tests does with a semaphore. A `Campaign` can't be copied, but two that were started or replayed alike would award the same prizes twice.
-- **Time only goes forward.** A call with a time before `campaign.latest` fails with `:earlier_than(latest)` and changes nothing, so you can send it again with that time. A time after closing ends the campaign for good.
+- **Time only goes forward.** A call with a time before `campaign.latest` fails with `:earlier_than(latest)` and changes nothing, so you can send it again with that time. An `advance` or a `forfeit` at or after the final closing ends the campaign for good.
+- **A wrong date before the final closing still moves time,** also in closed hours, since the package can't know that it's wrong. An entry that's dated a week ahead skips that week: it may win a prize that's due by then, and earlier entries are refused from then on.
 - **Name people by an account id.** "Ann" and "ann" are two people, each with their own limit.
 - **Keep the record and the secret private until closing.** Either one gives away the moments. Afterward, anyone with both can check each decision. A replay only shows that the decisions follow from the recorded plan and calls. It can't tell if a winner or a prize was renamed, or if the last steps are missing.
+- **Older records still replay.** The first version let a late entry close a campaign, and such a record gives the same tally, holders and answers as it did. So a replay accepts a late entry's step either with that closing's changes or with none.
 
 Everything is kept in memory. Running a million entries for 100,000 prizes, and then replaying them through JSON beside the original, takes about 3 seconds and 850 MB.
 
@@ -104,6 +106,8 @@ These hold for every plan and every sequence of calls that return.
 - Submitting the same entry again returns the same result and changes nothing, whatever happened in between.
 - A new entry that's in the opening hours and within the limits, and isn't earlier than `latest`, wins if a prize is due and its `stale_after` hasn't run out.
 - A new entry is told `closed` only outside the hours, `over_limit` only if a win would break a limit, and `nothing_due` only if it was eligible and no prize is due once the stale ones are redrawn.
+- No entry, whatever its date, makes a prize expire or ends the campaign.
+- An entry that's dated at or after the final closing changes nothing but the record and the answer that's kept for its own id.
 - A winner holds their prize until that entry is forfeited. Their forfeit is accepted unless its time is earlier than `latest`.
 
 **Moments**
@@ -130,7 +134,7 @@ Generated campaigns are compared with a slow model of the spec, and examples cov
 - Moments depend on the secret, and are spread in proportion to the expected traffic.
 - Which of several due prizes an entry gets, which limit or refusal is named, and that each prize has its lot's name.
 - `tally()` gives each of its three counts the right name.
-- An honest record always replays, also by way of JSON, and the replayed campaign carries on as the original does. How often you call `advance` doesn't change the moments.
+- An honest record always replays, also by way of JSON, and the replayed campaign carries on as the original does. So a repeated entry gets its first answer after a restart. The first version's records replay too. How often you call `advance` doesn't change the moments.
 - A good plan starts, and one with too little room under its daily limits, or a short secret, is refused.
 - The calendar's handling of time zones, and tasks that share a campaign and save it.
 

@@ -1,5 +1,5 @@
 import tasks
-import ./src/samples { at, entry_by, sample_plan, sample_secret }
+import ./src/samples { at, entry_by, four_mugs, sample_plan, sample_secret }
 
 test "the whole stock is handed out over all the weeks, whether few people enter or many" {
   var four_weeks = Plan { ..sample_plan(200, 28), stale_after: 1h, last_call: 4h }
@@ -29,6 +29,20 @@ test "tasks that race to submit the same entries get one answer for each" {
     })
 
     expect Desk.tally() == Tally { awarded: 3, waiting: 2, expired: 0 }
+  }
+}
+
+test "entries with a wrong date take nothing from those that they race with" {
+  entries = List.filled_by(8, n => entry_by("{n}", at(if n % 2 == 0 { 366 + n } else { 0 }, 16)))
+  with Desk = Campaign.new(four_mugs(), sample_secret) {
+    simulate(() => {
+      for n, outcome in tasks.map(entries, entry => Desk.enter(entry)) {
+        expect if n % 2 == 0 { outcome == :closed } else { outcome is :won(_) }
+      }
+    })
+
+    expect replay(Desk.record, sample_secret).tally()
+      == Tally { awarded: 4, waiting: 0, expired: 0 }
   }
 }
 

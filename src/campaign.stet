@@ -35,7 +35,7 @@ data Receipt { person: Text, outcome: Outcome }
 // It's unique because a copy would award the same prizes again.
 pub unique type Campaign {
   pub readonly plan: Plan,
-  // The latest time that a call has given.
+  // The latest time that a call has given, leaving out entries dated from closing on.
   pub readonly latest: Moment? = none,
   scheduler: Scheduler,
   stock: Stock,
@@ -66,8 +66,8 @@ pub unique type Campaign {
 
   claim every pub method except [enter] { @winners.wins == old @winners.wins }
 
-  // Only the organizer's own calls can end a campaign, or make a prize expire.
-  claim every pub method except [advance, forfeit] {
+  // Of the calls that users can make, only the organizer's can end a campaign or expire a prize.
+  claim every pub method except [advance, forfeit, replay_closing_entry] {
     has_ended(@plan, @latest) == has_ended(@plan, old @latest)
       and @stock.expired == old @stock.expired
   }
@@ -152,7 +152,7 @@ pub fn Campaign.enter(edit self, entry: Entry) -> Outcome fails Refusal {
   claim if succeeds and not (old @receipts).has(entry.id) {
     @record.size == old @record.size + 1
       and @record.last()?.action == :entered(entry, result)
-      and @latest == entry.at
+      and @latest == if @plan.has_closed(entry.at) { old @latest } else { some(entry.at) }
   }
 
   // An entry from closing on has no say in who wins, apart from using up its own id.
@@ -189,11 +189,29 @@ pub fn Campaign.enter(edit self, entry: Entry) -> Outcome fails Refusal {
     return receipt.outcome
   }
 
+  // Its clock may be wrong, so an entry from closing on doesn't move time.
+  if entry.at >= @plan.closes() {
+    check_time(entry.at, @latest)
+    @receipts[entry.id] = Receipt { person: entry.person, outcome: :closed }
+    @record.push(Step { action: :entered(entry, :closed), changes: [] })
+    return :closed
+  }
+
   changes = catch_up(entry.at, @plan, edit @latest, edit @stock, edit @scheduler)
   outcome = decide(entry, @plan, edit @stock, edit @winners, edit @scheduler)
   @receipts[entry.id] = Receipt { person: entry.person, outcome }
   @record.push(Step { action: :entered(entry, outcome), changes })
   outcome
+}
+
+// The first version let an entry close a campaign, and its records still have to replay.
+internal fn Campaign.replay_closing_entry(edit self, entry: Entry) fails Refusal {
+  require entry.at >= @plan.closes()
+
+  if @receipts.has(entry.id) { fail :id_reused }
+  changes = catch_up(entry.at, @plan, edit @latest, edit @stock, edit @scheduler)
+  @receipts[entry.id] = Receipt { person: entry.person, outcome: :closed }
+  @record.push(Step { action: :entered(entry, :closed), changes })
 }
 
 spec fn Campaign.accepts(self, entry: Entry) -> Bool {
@@ -298,7 +316,8 @@ pub fn Campaign.forfeit(edit self, entry_id: Str, now: Moment) fails Refusal {
 }
 
 // Brings the campaign up to this time: stale prizes get new moments, and at closing the waiting
-// ones expire. The other calls do this too, so how often it's called never changes who wins.
+// ones expire. A forfeit does this too, and so does an entry before closing, so how often it's
+// called never changes who wins.
 pub fn Campaign.advance(edit self, now: Moment) fails Refusal {
   claim fails == is_past(now, old @latest)
   claim if fails or old @latest == now {
@@ -312,6 +331,10 @@ pub fn Campaign.advance(edit self, now: Moment) fails Refusal {
   if @latest == now { return }
   changes = catch_up(now, @plan, edit @latest, edit @stock, edit @scheduler)
   @record.push(Step { action: :advanced(now), changes })
+}
+
+fn check_time(now: Moment, latest: Moment?) fails Refusal {
+  if latest is some(reached) and now < reached { fail :earlier_than(reached) }
 }
 
 // This takes a campaign's fields, since the record is behind until the caller adds its step.
@@ -351,7 +374,7 @@ fn catch_up(
     has_fresh_prize(stock, plan, now)
   }
 
-  if latest is some(reached) and now < reached { fail :earlier_than(reached) }
+  check_time(now, latest)
   latest = now
   var changes = redraw_stale(now, plan, edit stock, edit scheduler)
   if now >= plan.closes() {

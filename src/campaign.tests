@@ -77,6 +77,7 @@ test "prizes that are still waiting expire at closing" {
   var campaign = start(early_plan(3))
   expect campaign.enter(entry_by("ann", at(1, 17) - 1us)) is :won(_)
   expect campaign.enter(entry_by("bob", at(1, 17))) == :closed
+  campaign.advance(at(1, 17))
   expect campaign.tally() == Tally { awarded: 1, waiting: 0, expired: 2 }
 }
 

@@ -31,6 +31,14 @@ test "a campaign that the first version let an entry close is restored as closed
   expect campaign.record == steps_of(closed_by_entry)
 }
 
+test "a campaign that an entry closed can be carried on, and replayed again" {
+  var campaign = restore(closed_by_entry)
+  expect campaign.enter(Entry { id: "d1", person: "di", at: at(0, 19) }) == :closed
+  campaign.forfeit("b1", at(0, 18))
+  expect giveaway.replay(campaign.record, sample_secret).tally()
+    == Tally { awarded: 0, waiting: 0, expired: 4 }
+}
+
 test "a closing entry's record replays with a stale prize in its step, and with later calls" {
   expect restore(closed_by_entry_stale).tally() == Tally { awarded: 0, waiting: 0, expired: 4 }
 }
