@@ -1,5 +1,5 @@
-import ./plan { Lot }
-import ./samples { at, entry_by, period, sample_plan, sample_secret }
+import ./plan { Day, Lot }
+import ./samples { at, date, entry_by, four_mugs, period, sample_plan, sample_secret }
 
 fn start(plan: Plan) -> Campaign { Campaign.new(plan, sample_secret) }
 
@@ -12,6 +12,25 @@ test "a campaign needs a sound plan, a long secret and a time to draw from" {
   expect start(sample_plan(1, 0)) fails :no_days
   expect Campaign.new(sample_plan(1, 1), "fifteen bytes..") fails :short_secret
   expect start(Plan { ..sample_plan(1, 1), last_call: 8h }) fails :no_traffic
+}
+
+fn refusal_of(plan: Plan) -> Text? {
+  _ = start(plan) catch reason { return "{reason}" }
+  none
+}
+
+test "a personal limit of 0 is refused, with its name and the way to ask for no limit" {
+  expect refusal_of(Plan { ..four_mugs(), max_wins_per_person: 0 })
+    == "max_wins_per_person can't be 0; for no limit, set it to none"
+  expect refusal_of(Plan { ..four_mugs(), max_wins_per_person_per_day: 0 })
+    == "max_wins_per_person_per_day can't be 0; for no limit, set it to none"
+}
+
+test "a campaign starts with no personal limits, or with a day that allows no wins" {
+  var plan = Plan { ..four_mugs(), max_wins_per_person: none, max_wins_per_person_per_day: none }
+  expect refusal_of(plan) is none
+  plan.days.insert(0, Day { date: date(-1), periods: [period(-1, 9, 17)], max_wins: 0 })
+  expect refusal_of(plan) is none
 }
 
 test "each prize of each lot gets a moment, which depends on the secret" {

@@ -1,6 +1,6 @@
 import json
 import ./plan { Plan }
-import ./samples { at, entry_by, sample_plan, sample_secret }
+import ./samples { at, entry_by, four_mugs, sample_plan, sample_secret }
 import ./stock { Prize }
 
 // It's halfway through, and has had wins, stale prizes and a forfeit.
@@ -43,6 +43,15 @@ test "a record needs its start, and the right secret" {
   expect replay(record[1..], sample_secret) fails :no_start
   expect replay(record, "short") fails :cannot_start(:short_secret)
   expect replay(record, "a different secret") fails :differs(0)
+}
+
+test "the record of a plan with a personal limit of 0 is refused" {
+  plan = four_mugs()
+  var record = Campaign.new(plan, sample_secret).record
+  record[0].action = :started(
+    each(Plan { ..plan, max_wins_per_person: 0 }, Plan { ..plan, max_wins_per_person_per_day: 0 })
+  )
+  expect replay(record, sample_secret) fails :cannot_start(_)
 }
 
 fn first_difference(record: [Step]) -> Size? {
