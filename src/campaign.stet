@@ -95,6 +95,13 @@ pub fn Campaign.new(take plan: Plan, secret: [u8]) -> Campaign fails PlanError {
     result.latest is none and result.receipts.size == 0 and result.winners.wins.size == 0
   }
 
+  // No setting shuts everyone out: until someone has won, anyone may win at any prize's moment.
+  claim if succeeds {
+    every entry: Entry {
+      if result.plan.allows_moment(entry.at) { may_win(entry, [], result.plan) }
+    }
+  }
+
   if secret.size < min_secret_size { fail :short_secret }
   check_plan(plan)
 

@@ -238,7 +238,10 @@ fn compare(setting: Setting, calls: [(Wait, Call)]) {
   var model = Model { plan: setting.plan() }, now = at(0, -1)
   secret = "a secret for tests {setting.seed}"
   stock = setting.mugs + setting.hats
-  is_possible = model.has_time_left(now) and setting.days.sum(day => day.max_wins else 99) >= stock
+  is_possible = model.has_time_left(now)
+    and setting.days.sum(day => day.max_wins else 99) >= stock
+    and setting.per_person != 0
+    and setting.per_person_per_day != 0
   var campaign = Campaign.new(model.plan, secret) catch _ {
     expect not is_possible
     return
