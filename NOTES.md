@@ -4,7 +4,6 @@
 - **Does a forfeited win still count toward the limits?** Here it does, for the person and for the day, so that someone who was disqualified doesn't get another go. The cost is that daily limits which add up to exactly the stock leave no room to award a forfeited prize again.
 - **What if too few people enter?** The spec wants exactly the stock handed out, but also has expired prizes. Here no limit or moment is ever waived, and what's left at closing expires. A plan's `last_call` makes that unlikely, unless the daily limits leave little room. The README's plan with 9 wins a day, which is exactly its stock, let prizes expire in 20 of 50 simulated runs with 21,000 entries each. The alternative is to lift the daily limit in the last call.
 - **Should the last call only count time in which someone can win?** Here it's counted back from the final closing, so a last day that allows no wins wastes it. With 2,100 entries, the README's plan then let prizes expire in 8 of 50 runs, and otherwise in none. Changing it would change such a plan's moments, so its saved record would no longer replay.
-- **Should a personal limit of 0 be refused?** Here the plan starts, nobody can win, and the whole stock expires. An organizer could take 0 to mean no limit.
 - **Should a record show that it was tampered with?** Here it still replays with a winner or a prize renamed, or with its last steps cut off, and those steps' prizes are then awarded again. To catch that, the organizer would have to publish a hash of the plan and the secret at the start, and of the record as it grows.
 - **May a forfeit in the last call make its prize due at once?** Here it does, so a winner who chooses when to forfeit can pass the prize to a friend. A hidden moment would stop that, but the prize would more often expire.
 - **Who decides that a prize is forfeited?** Here the caller does. The package keeps no deadline for collecting a prize.
@@ -30,6 +29,7 @@
 - A prize that's forfeited when no moment can fall any more, but before closing, is due at once.
 - A moment goes to a day whose wins and waiting prizes are below its limit. If no such day is left, it goes to any remaining day that allows wins.
 - A plan whose daily limits add up to less than its stock is refused, and so is one with no time for a moment to fall in.
+- The record of a plan with a personal limit of 0 is refused as `cannot_start`, even if the first version wrote it.
 - An entry that's over a limit is told so whether or not a prize is due.
 - An entry outside the opening hours uses up its id, and is always answered `closed`.
 - A new entry dated at or after the final closing is still refused if it's earlier than `latest`.

@@ -59,7 +59,7 @@ demo/main.stet plays a whole campaign with an outage, a quiet holiday and forfei
 | `lots` | The prizes. They're numbered from 0 in this order. |
 | `days` | Each day's opening periods and its `max_wins`. A `Calendar` makes them from weekly hours in a time zone. You can edit those, or list your own. |
 | a period's `traffic` | The entries that you expect in an hour. Moments fall in proportion to it, so only the ratios matter. With 0, a period is open but gets no moments. |
-| `max_wins_per_person`, `max_wins_per_person_per_day` | The personal limits. For any limit, `none` means that there isn't one. |
+| `max_wins_per_person`, `max_wins_per_person_per_day` | The personal limits. For any limit, `none` means that there isn't one. A personal limit of 0 is refused, but a day's `max_wins` may be 0. |
 | `stale_after` | A prize that nobody has taken this long after its moment gets a new one. Make it several times the usual gap between entries, or prizes will drift toward the end. |
 | `last_call` | No moment is drawn, and nothing goes stale, in this much time before the final closing. Every prize that's left is then due. |
 
@@ -101,6 +101,7 @@ These hold for every plan and every sequence of calls that return.
 
 **Winning**
 - Awarded, waiting and expired prizes add up to the stock, and each prize is in exactly one of those places.
+- A plan is only accepted if its limits let anyone be the first winner, at any time when a moment may fall. So a personal limit of 0 is refused.
 - Nobody wins before the prize's moment, or outside the opening hours.
 - Nobody wins beyond a personal limit or a day's limit. An accepted plan's days never overlap, so the daily limits also hold if you count the wins in each day's opening hours. Those hours can run past midnight, so one calendar date may see more.
 - Submitting the same entry again returns the same result and changes nothing, whatever happened in between.

@@ -38,6 +38,8 @@ pub type PlanError =
   | hours_out_of_range(time.Date)
   | stale_after_not_positive
   | negative_last_call
+  | zero_max_wins_per_person
+  | zero_max_wins_per_person_per_day
   | daily_limits_below_stock
   | no_traffic
   | short_secret
@@ -52,6 +54,9 @@ PlanError is Shown {
       :hours_out_of_range(date) => "the hours of {date} are outside the years 0 to 9999"
       :stale_after_not_positive => "stale_after must be more than zero"
       :negative_last_call => "last_call can't be negative"
+      :zero_max_wins_per_person => "max_wins_per_person can't be 0; for no limit, set it to none"
+      :zero_max_wins_per_person_per_day =>
+        "max_wins_per_person_per_day can't be 0; for no limit, set it to none"
       :daily_limits_below_stock => "the daily limits add up to less than the stock"
       :no_traffic => "no traffic is expected before the last call, on any day that allows wins"
       :short_secret => "the secret must have at least {dice.min_secret_size} random bytes"
@@ -81,7 +86,12 @@ pub spec fn are_in_order(days: [Day]) -> Bool {
 }
 
 pub spec fn Plan.is_sound(self) -> Bool {
-  @stale_after > 0s and @last_call >= 0s and @days.size > 0 and are_in_order(@days)
+  @stale_after > 0s
+    and @last_call >= 0s
+    and @max_wins_per_person != 0
+    and @max_wins_per_person_per_day != 0
+    and @days.size > 0
+    and are_in_order(@days)
 }
 
 pub spec fn Day.has_closed(self, at: Moment) -> Bool {
@@ -174,6 +184,8 @@ pub fn check_plan(plan: Plan) fails PlanError {
 
   if plan.stale_after <= 0s { fail :stale_after_not_positive }
   if plan.last_call < 0s { fail :negative_last_call }
+  if plan.max_wins_per_person == 0 { fail :zero_max_wins_per_person }
+  if plan.max_wins_per_person_per_day == 0 { fail :zero_max_wins_per_person_per_day }
   check_days(plan.days)
 
   limits = plan.days.filter_map(day => day.max_wins)
