@@ -63,7 +63,9 @@ demo/main.stet plays a whole campaign with an outage, a quiet holiday and forfei
 | `stale_after` | A prize that nobody has taken this long after its moment gets a new one. Make it several times the usual gap between entries, or prizes will drift toward the end. |
 | `last_call` | No moment is drawn, and nothing goes stale, in this much time before the final closing. Every prize that's left is then due. |
 
-What's still waiting at closing expires, once you call `advance` or `forfeit` with that time or a later one. To hand out the whole stock, give `last_call` time for plenty of entries, and set the daily limits well above the daily average, most of all on the last day. The last call is counted back from the final closing, even through closed hours or a day that allows no wins.
+No limit or moment is ever waived, even in the last call. What's still waiting at closing expires, once you call `advance` or `forfeit` with that time or a later one. To hand out the whole stock, give `last_call` time for plenty of entries, and set the daily limits well above the daily average, most of all on the last day. The last call is counted back from the final closing, even through closed hours or a day that allows no wins.
+
+A plan's `closes()` and `open_day()` are only for a plan that was accepted, such as `campaign.plan`. On any other, they may panic.
 
 ## Calls
 
@@ -71,7 +73,7 @@ What's still waiting at closing expires, once you call `advance` or `forfeit` wi
 |-|-|
 | `Campaign.new(plan, secret)` | Checks the plan and draws the moments. The secret is at least 16 random bytes. |
 | `enter(entry)` | Decides an entry. An id that was seen before gets its first answer, or is refused if it's from another person. A new entry that's dated at or after the final closing is answered `closed`, uses up its id and adds a step, and changes nothing else. |
-| `forfeit(entry_id, now)` | Takes a prize back and gives it a new moment. After closing, it expires. |
+| `forfeit(entry_id, now)` | Takes a prize back and gives it a new moment. After closing, it expires. You decide when a prize is forfeited, since the package keeps no deadline for collecting one. |
 | `advance(now)` | Lets time pass with no entry. The final tally needs this, since no entry closes a campaign. Call it with `campaign.plan.closes()`, once that time has come. |
 | `tally()` | Counts the awarded, waiting and expired prizes. |
 | `prize_held_by(entry_id)` | Says what an entry holds now. Ask this before you hand a prize over, since a forfeited entry still repeats its first answer. |
@@ -89,8 +91,9 @@ A `Plan`, an `Outcome` and a `Step` can be written and read as JSON. Read a plan
 - **Keep one campaign, and call it in turn.** Tasks can share it through `shared port Desk = Campaign { enter, forfeit, steps_after }`. Let only one of them count and append steps at a time, as tests/saving.tests does with a semaphore. A `Campaign` can't be copied, but two that were started or replayed alike would award the same prizes twice.
 - **Time only goes forward.** A call with a time before `campaign.latest` fails with `:earlier_than(latest)` and changes nothing, so you can send it again with that time. An `advance` or a `forfeit` at or after the final closing ends the campaign for good.
 - **A wrong date before the final closing still moves time,** also in closed hours, since the package can't know that it's wrong. An entry that's dated a week ahead skips that week: it may win a prize that's due by then, and earlier entries are refused from then on.
+- **Don't let winners choose when they forfeit.** A prize that's forfeited in the last call is due at once, so a winner who picks that time can pass it to a friend.
 - **Name people by an account id.** "Ann" and "ann" are two people, each with their own limit.
-- **Keep the record and the secret private until closing.** Either one gives away the moments. Afterward, anyone with both can check each decision. A replay only shows that the decisions follow from the recorded plan and calls. It can't tell if a winner or a prize was renamed, or if the last steps are missing.
+- **Keep the record and the secret private until closing.** Either one gives away the moments. Afterward, anyone with both can check each decision. A replay only shows that the decisions follow from the recorded plan and calls. It can't tell if a winner or a prize was renamed, or if the last steps are missing, so guarding the saved record against that is your job.
 - **Older records still replay.** The first version let a late entry close a campaign, and such a record gives the same tally, holders and answers as it did. So a replay accepts a late entry's step either with that closing's changes or with none.
 
 Everything is kept in memory. Running a million entries for 100,000 prizes, and then replaying them through JSON beside the original, takes about 3 seconds and 850 MB.
