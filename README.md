@@ -110,7 +110,7 @@ These hold for every plan and every sequence of calls that return.
 - Submitting the same entry again returns the same result and changes nothing, whatever happened in between.
 - A new entry that's in the opening hours and within the limits, and isn't earlier than `latest`, wins if a prize is due and its `stale_after` hasn't run out.
 - A new entry is told `closed` only outside the hours, `over_limit` only if a win would break a limit, and `nothing_due` only if it was eligible and no prize is due once the stale ones are redrawn.
-- No entry, whatever its date, makes a prize expire or ends the campaign.
+- No call of `enter`, whatever its date, makes a prize expire or ends the campaign. Replaying a first-version record still does, where a late entry did so then.
 - An entry that's dated at or after the final closing changes nothing but the record and the answer that's kept for its own id.
 - A winner holds their prize until that entry is forfeited. Their forfeit is accepted unless its time is earlier than `latest`.
 
