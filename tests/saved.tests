@@ -9,6 +9,9 @@ const closed_by_entry: Str = embed "closed_by_entry.jsonl"
 const closed_by_entry_stale: Str = embed "closed_by_entry_stale.jsonl"
 const closed_by_entry_all_won: Str = embed "closed_by_entry_all_won.jsonl"
 
+// This is from before prizes could be collected. Ed's e1 loses at 9:00, and Bob's b1 wins at 16:30.
+const before_collecting: Str = embed "before_collecting.jsonl"
+
 fn steps_of(saved: Str) -> List<Step> { saved.lines().map(line => json.decode<Step>(line)) }
 
 fn restore(saved: Str) -> Campaign { giveaway.replay(steps_of(saved), sample_secret) }
@@ -67,6 +70,12 @@ test "a closing entry's step is refused if it's altered or repeated" {
   }
 
   expect giveaway.replay(steps, sample_secret) fails :differs(position) and position == refused_at
+}
+
+test "a record from before prizes could be collected replays, and is written as it was" {
+  campaign = restore(before_collecting)
+  expect campaign.tally() == Tally { awarded: 1, waiting: 3, expired: 0 }
+  expect campaign.record.map(step => json.encode(step)).join("\n") == before_collecting.trim()
 }
 
 test "a plan is read from JSON, unless a limit is misspelled" {
