@@ -5,6 +5,7 @@
 
 pub module
 
+import ./src/awards
 import ./src/campaign
 import ./src/hours
 import ./src/plan
@@ -33,6 +34,8 @@ pub type Prize = stock.Prize
 pub type Slot = stock.Slot
 pub type Win = winners.Win
 pub type Tally = campaign.Tally
+pub type Award = awards.Award
+pub type Collection = campaign.Collection
 
 // Its record.
 pub type Step = record.Step

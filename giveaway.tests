@@ -16,7 +16,7 @@ test "the whole stock is handed out over all the weeks, whether few people enter
   }
 }
 
-shared port Desk = Campaign { enter, forfeit, tally }
+shared port Desk = Campaign { enter, collect, forfeit, tally }
 
 test "tasks that race to submit the same entries get one answer for each" {
   one_each = Plan { ..sample_plan(5, 1), max_wins_per_person: 1, last_call: 7h }
@@ -73,5 +73,25 @@ test "a prize that tasks race to forfeit and to win is awarded again once, and t
     expect Desk.enter(entry_by("bob", at(0, 17))) == :closed
     expect Desk.tally() == Tally { awarded: 1, waiting: 0, expired: 0 }
     expect replay(Desk.record, sample_secret).wins().size == 2
+  }
+}
+
+test "of the shops that race to hand a prize over, and a forfeit, just one gets its way" {
+  with Desk = Campaign.new(four_mugs(), sample_secret) {
+    entry = entry_by("ann", at(0, 16))
+    expect Desk.enter(entry) is :won(_)
+    simulate(() => {
+      got_its_way = tasks.map([0, 1, 2], caller => {
+        if caller == 1 {
+          Desk.forfeit(entry.id, entry.at) catch :was_collected(_) { return false }
+          return true
+        }
+
+        (Desk.collect(entry.id, entry.at) catch :was_forfeited { return false }) is :collected(_)
+      })
+
+      expect got_its_way.count(did => did) == 1
+      expect Desk.tally().awarded == if got_its_way[1] { 0 } else { 1 }
+    })
   }
 }

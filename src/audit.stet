@@ -94,6 +94,8 @@ pub spec fn is_fair_step(step: Step, places: Places, plan: Plan) -> Bool {
       time_explains_all(earlier, places, plan, now)
         and forfeit_explains(last, entry_id, after_changes(places, earlier), plan, now)
     }
+    :collected(entry_id, _, prize) =>
+      step.changes.size == 0 and places.get(prize) == :held(entry_id)
   }
 }
 

@@ -4,6 +4,7 @@
 import ./audit {
   after_changes, are_first_draws, are_wins_of, is_fair, places_in, time_explains_all,
 }
+import ./awards { Award, Awards }
 import ./dice { Dice, min_secret_size }
 import ./plan { Plan, PlanError, check_plan }
 import ./record { Change, Outcome, Step }
@@ -17,8 +18,16 @@ import ./winners { Entry, Limit, Win, Winners, is_within, wins_by_on }
 
 pub data Tally { awarded: Size, waiting: Size, expired: Size }
 
+// What a shop is told. Only `collected` means that it may hand the prize over.
+pub type Collection = collected(Prize) | already_collected(prize: Prize, at: Moment)
+
 // Why a call was refused. A refused call changes nothing.
-pub type Refusal = earlier_than(Moment) | id_reused | not_a_winner
+pub type Refusal =
+  | earlier_than(Moment)
+  | id_reused
+  | not_a_winner
+  | was_forfeited
+  | was_collected(Moment)
 
 Refusal is Shown {
   fn text(self) -> Text {
@@ -26,6 +35,8 @@ Refusal is Shown {
       :earlier_than(latest) => "the campaign has already reached {latest}"
       :id_reused => "another person's entry has that id"
       :not_a_winner => "no winning entry has that id"
+      :was_forfeited => "that entry's prize was forfeited"
+      :was_collected(at) => "that entry's prize was collected at {at}"
     }
   }
 }
@@ -40,6 +51,7 @@ pub unique type Campaign {
   scheduler: Scheduler,
   stock: Stock,
   winners: Winners,
+  awards: Awards = Awards.new(),
   receipts: Map<Text, Receipt> = Map(),
   // Every decision so far. It shows the moments to come, so keep it private until closing.
   pub readonly record: List<Step>,
@@ -59,9 +71,31 @@ pub unique type Campaign {
   claim is_fair(@record, @plan)
 
   // Only an entry that was told it won a prize holds it, and it keeps it unless it forfeits.
-  claim every id, prize in @stock.awarded { @receipts.get(id)?.outcome == :won(prize) }
+  claim every id: Text { @stock.awarded.get(id) == @awards.held_by(id) }
+  claim every id, award in @awards.by_entry {
+    @receipts.get(id) == Receipt { person: award.person, outcome: :won(award.prize) }
+  }
+  claim every id, receipt in @receipts {
+    if receipt.outcome is :won(prize) { @awards.by_entry.get(id)?.prize == prize }
+  }
   claim every pub method except [forfeit] {
     every id, prize in old @stock.awarded { @stock.awarded.get(id) == prize }
+  }
+
+  // An award is settled once and for good, and only `collect` says that a prize was collected.
+  claim every pub method { @awards.follows(old @awards) }
+  claim every pub method except [collect] {
+    every id: Text { @awards.is_collected(id) == (old @awards).is_collected(id) }
+  }
+
+  // Whoever has collected a prize keeps it, and nobody else ever collects it.
+  claim every pub method {
+    every id: Text {
+      if (old @awards).is_collected(id) { @stock.awarded.get(id) == (old @stock).awarded.get(id) }
+    }
+  }
+  claim every id, award in @awards.by_entry {
+    if @awards.is_collected(id) { @stock.places.get(award.prize) == :held(id) }
   }
 
   claim every pub method except [enter] { @winners.wins == old @winners.wins }
@@ -188,6 +222,10 @@ pub fn Campaign.enter(edit self, entry: Entry) -> Outcome fails Refusal {
     is_due(old @stock, prize, entry.at) and @prize_held_by(entry.id) == prize
   }
 
+  claim if succeeds and not (old @receipts).has(entry.id) and result is :won(_) {
+    @awards.is_uncollected(entry.id) and @awards.by_entry.get(entry.id)?.won_at == entry.at
+  }
+
   // An eligible entry never misses a prize that's due and not yet stale.
   claim if (old self).deserves_to_win(entry) { succeeds and result is :won(_) }
 
@@ -206,6 +244,10 @@ pub fn Campaign.enter(edit self, entry: Entry) -> Outcome fails Refusal {
 
   changes = catch_up(entry.at, @plan, edit @latest, edit @stock, edit @scheduler)
   outcome = decide(entry, @plan, edit @stock, edit @winners, edit @scheduler)
+  if outcome is :won(prize) {
+    @awards.add(Award { entry_id: entry.id, person: entry.person, prize, won_at: entry.at })
+  }
+
   @receipts[entry.id] = Receipt { person: entry.person, outcome }
   @record.push(Step { action: :entered(entry, outcome), changes })
   outcome
@@ -274,12 +316,56 @@ fn decide(
   :won(slot.prize)
 }
 
-// Takes back a winning entry's prize, which gets a new moment, or expires if the campaign has
-// closed. The win still counts toward every limit. Forfeiting it again changes nothing.
+// Records that an entry's prize was handed over. A shop's clock may be wrong, so this never moves
+// the campaign's time. Collecting again changes nothing, whatever the date.
+pub fn Campaign.collect(edit self, entry_id: Str, at: Moment) -> Collection fails Refusal {
+  spec is_new = (old @awards).is_uncollected(entry_id) and not is_past(at, old @latest)
+  claim succeeds == (is_new or (old @awards).is_collected(entry_id))
+  claim if not is_new { identical(self, old self) }
+  claim identical(self, Campaign { ..old self, awards: @awards, record: @record })
+
+  claim if is_new {
+    succeeds
+      and result is :collected(prize)
+      and (old self).prize_held_by(entry_id) == prize
+      and @awards.fates.get(entry_id) == :collected(at)
+      and @record.size == old @record.size + 1
+      and @record.last()?.action is some(:collected(id, dated, recorded))
+      and id == entry_id
+      and dated == at
+      and recorded == prize
+  }
+
+  claim if (old @awards).fates.get(entry_id) is some(:collected(first)) {
+    succeeds
+      and result is :already_collected(prize, when)
+      and when == first
+      and @prize_held_by(entry_id) == prize
+  }
+
+  claim every other: Text {
+    other == entry_id or @awards.fates.get(other) == (old @awards).fates.get(other)
+  }
+
+  award = @awards.by_entry.get(entry_id) else fail :not_a_winner
+  match @awards.fates.get(entry_id) {
+    some(:collected(first)) => return :already_collected(award.prize, first)
+    some(:forfeited) => fail :was_forfeited
+    none => check_time(at, @latest)
+  }
+
+  @record.push(Step { action: :collected(entry_id, at, award.prize), changes: [] })
+  @awards.settle(entry_id, :collected(at))
+  :collected(award.prize)
+}
+
+// Takes back a winning entry's prize, unless it was collected. It gets a new moment, or expires if
+// the campaign has closed. The win still counts toward every limit. Forfeiting it again changes
+// nothing.
 pub fn Campaign.forfeit(edit self, entry_id: Str, now: Moment) fails Refusal {
   claim if fails or (old self).prize_held_by(entry_id) is none { identical(self, old self) }
   claim if (old self).prize_held_by(entry_id) is not none {
-    succeeds == not is_past(now, old @latest)
+    succeeds == not (is_past(now, old @latest) or (old @awards).is_collected(entry_id))
   } else {
     succeeds == ((old @receipts).get(entry_id)?.outcome is some(:won(_)))
   }
@@ -307,10 +393,12 @@ pub fn Campaign.forfeit(edit self, entry_id: Str, now: Moment) fails Refusal {
     other == entry_id or @prize_held_by(other) == (old self).prize_held_by(other)
   }
 
-  if @receipts.get(entry_id)?.outcome is not some(:won(_)) { fail :not_a_winner }
-  if not @stock.awarded.has(entry_id) { return }
+  if not @awards.by_entry.has(entry_id) { fail :not_a_winner }
+  if @awards.fates.get(entry_id) is some(:collected(at)) { fail :was_collected(at) }
+  if @awards.fates.has(entry_id) { return }
 
   var changes = catch_up(now, @plan, edit @latest, edit @stock, edit @scheduler)
+  @awards.settle(entry_id, :forfeited)
   if now < @plan.closes() {
     moment = @scheduler.draw(now)
     prove not needs_redraw(moment, @plan, now)  // The new moment isn't stale already.
@@ -447,6 +535,19 @@ pub fn Campaign.prize_held_by(self, entry_id: Str) -> Prize? {
   }
 
   @stock.awarded.get(entry_id)
+}
+
+// Returns the prizes that are still to be collected as of the latest call, in the order won.
+pub fn Campaign.uncollected(self) -> List<Award> {
+  claim every award in result {
+    @prize_held_by(award.entry_id) == award.prize and not @awards.is_collected(award.entry_id)
+  }
+
+  claim every id, award in @awards.by_entry {
+    if @prize_held_by(id) is not none and not @awards.is_collected(id) { result.has(award) }
+  }
+
+  @awards.uncollected()
 }
 
 // Returns the steps that are still to be saved, given how many of the record's have been.

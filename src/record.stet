@@ -16,6 +16,7 @@ pub type Action =
   | entered(Entry, Outcome)
   | forfeited(entry_id: Text, at: Moment)
   | advanced(Moment)
+  | collected(entry_id: Text, at: Moment, prize: Prize)
 
 // A moment that was given to a prize, with the reason, or the end of its wait.
 pub type Change = drawn(Slot) | redrawn_stale(Slot) | redrawn_forfeited(Slot) | expired(Prize)

@@ -45,6 +45,7 @@ pub fn replay(record: [Step], secret: [u8]) -> Campaign fails ReplayError {
         :entered(entry, _) => _ = campaign.enter(entry)
         :forfeited(entry_id, at) => campaign.forfeit(entry_id, at)
         :advanced(at) => campaign.advance(at)
+        :collected(entry_id, at, _) => _ = campaign.collect(entry_id, at)
       }
     } catch _ {
       fail :differs(position)

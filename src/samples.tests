@@ -36,3 +36,6 @@ pub fn entry_by(person: Str, time_of_entry: Moment) -> Entry {
 pub fn four_mugs() -> Plan {
   Plan { ..sample_plan(4, 1), max_wins_per_person: 1, stale_after: 24h, last_call: 1h }
 }
+
+// A time on the first day.
+pub fn clock(hour: Int, minute: Int) -> Moment { at(0, hour) + 1m * minute }

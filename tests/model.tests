@@ -1,7 +1,9 @@
 // Compares the package with a slow model of the spec. The model takes each random moment from the
 // record, once it has checked that the moment is allowed, and works out everything else by itself.
 
-import giveaway { Campaign, Change, Day, Entry, Lot, Outcome, Plan, Prize, Slot, Step, Tally, Win }
+import giveaway {
+  Award, Campaign, Change, Day, Entry, Lot, Outcome, Plan, Prize, Slot, Step, Tally, Win,
+}
 import json
 import ../src/samples { at, date, period }
 
@@ -27,7 +29,10 @@ type Call =
   | enter_late(person: Few, after_closing: Minutes)
   | repeat(Size)
   | forfeit(Size)
+  | collect(Size, clock: ShopClock)
   | advance
+
+type ShopClock = right | slow(Minutes) | fast(Minutes)
 
 type Wait =
   | minutes(Minutes)
@@ -61,7 +66,8 @@ type Model {
   plan: Plan,
   latest: Moment? = none,
   waiting: List<Slot> = [],
-  held: List<(Text, Prize)> = [],
+  held: List<Award> = [],
+  collected: Map<Text, Moment> = Map(),
   expired: Size = 0,
   wins: List<Win> = [],
   answers: List<(Entry, Outcome)> = [],
@@ -143,6 +149,14 @@ fn Model.pass_time(edit self, now: Moment, changes: [Change]) {
   expect not @waiting.any(slot => @has_closed(now) or @is_stale(slot, now))
 }
 
+fn Model.hold(edit self, entry: Entry, prize: Prize, won_at: Moment) {
+  @held.push(Award { entry_id: entry.id, person: entry.person, prize, won_at })
+}
+
+fn Model.uncollected(self) -> List<Award> {
+  @held.filter(award => not @collected.has(award.entry_id))
+}
+
 fn Model.enter(edit self, entry: Entry) -> Outcome {
   today = @plan.days.find_where(day => is_open(day, entry.at)) else return :closed
 
@@ -159,14 +173,14 @@ fn Model.enter(edit self, entry: Entry) -> Outcome {
   due = @waiting.filter(slot => slot.moment <= entry.at)
   oldest = due.min_by(slot => (slot.moment, slot.prize.number)) else return :nothing_due
   _ = @take_waiting(oldest.prize)
-  @held.push((entry.id, oldest.prize))
+  @hold(entry, oldest.prize, entry.at)
   @wins.push(Win { entry, prize: oldest.prize, moment: oldest.moment, day: today })
   :won(oldest.prize)
 }
 
 fn Model.forfeit(edit self, entry_id: Str, now: Moment, changes: [Change]) {
-  position = @held.find_where(holding => holding.0 == entry_id) else return
-  prize = @held.remove(position).1
+  position = @held.find_where(award => award.entry_id == entry_id) else return
+  prize = @held.remove(position).prize
   @pass_time(now, changes[..changes.size - 1])
   if changes.last() is some(:redrawn_forfeited(slot)) {
     expect slot.prize == prize and not @has_closed(now)
@@ -212,6 +226,29 @@ fn enter_both(edit campaign: Campaign, edit model: Model, person: Few, dated: Mo
   model.answers.push((entry, outcome))
 }
 
+fn collect_both(edit campaign: Campaign, edit model: Model, entry_id: Text, dated: Moment) {
+  steps = campaign.record.size
+  if model.held.first_where(award => award.entry_id == entry_id) is some(award) {
+    if model.collected.get(entry_id) is some(first) {
+      expect campaign.collect(entry_id, dated) == :already_collected(award.prize, first)
+    } else if model.latest is some(latest) and dated < latest {
+      expect campaign.collect(entry_id, dated) fails :earlier_than(_)
+    } else {
+      expect campaign.collect(entry_id, dated) == :collected(award.prize)
+      expect campaign.record[steps..]
+        == [Step { action: :collected(entry_id, dated, award.prize), changes: [] }]
+      model.collected[entry_id] = dated
+      return
+    }
+  } else {
+    expect campaign.collect(entry_id, dated) fails :was_forfeited
+  }
+
+  expect campaign.record.size == steps
+}
+
+fn Model.winners(self) -> List<Text> { @wins.map(win => win.entry.id) }
+
 fn call_both(edit campaign: Campaign, edit model: Model, call: Call, now: Moment) {
   match call {
     :enter(person) => enter_both(edit campaign, edit model, person, now)
@@ -222,10 +259,23 @@ fn call_both(edit campaign: Campaign, edit model: Model, call: Call, now: Moment
       expect campaign.enter(Entry { ..entry, at: now }) == outcome
     }
     :forfeit(choice) => if not model.wins.is_empty() {
-      winners = model.answers.filter(answer => answer.1 is :won(_))
-      entry_id = winners[choice % winners.size].0.id
-      campaign.forfeit(entry_id, now)
-      model.forfeit(entry_id, now, last_changes(campaign))
+      entry_id = model.winners()[choice % model.winners().size]
+      if model.collected.get(entry_id) is some(first) {
+        expect campaign.forfeit(entry_id, now) fails :was_collected(when) and when == first
+      } else {
+        campaign.forfeit(entry_id, now)
+        model.forfeit(entry_id, now, last_changes(campaign))
+      }
+    }
+    :collect(choice, clock) => if not model.wins.is_empty() {
+      dated = match clock {
+        :right => now
+        :slow(minutes) => now - 1m * minutes
+        :fast(minutes) => now + 1m * minutes
+      }
+
+      entry_id = model.winners()[choice % model.winners().size]
+      collect_both(edit campaign, edit model, entry_id, dated)
     }
     :advance => if campaign.latest != now {
       campaign.advance(now)
@@ -264,7 +314,8 @@ fn compare(setting: Setting, calls: [(Wait, Call)]) {
       call_both(edit campaign, edit model, call, now)
       expect campaign.tally()
         == Tally { awarded: model.held.size, waiting: model.waiting.size, expired: model.expired }
-      expect model.held.all(((entry_id, prize)) => campaign.prize_held_by(entry_id) == prize)
+      expect model.held.all(award => campaign.prize_held_by(award.entry_id) == award.prize)
+      expect campaign.uncollected() == model.uncollected()
       expect campaign.wins() == model.wins and campaign.latest == model.latest
       expect campaign.secret_schedule()
         == model.waiting.sorted_by(slot => (slot.moment, slot.prize.number))
@@ -275,7 +326,7 @@ fn compare(setting: Setting, calls: [(Wait, Call)]) {
   var restored = giveaway.replay(saved, secret)
   expect restored.record == campaign.record and restored.wins() == campaign.wins()
   expect restored.secret_schedule() == campaign.secret_schedule()
-  expect restored.latest == campaign.latest
+  expect restored.latest == campaign.latest and restored.uncollected() == campaign.uncollected()
   for (entry, outcome) in model.answers { expect restored.enter(entry) == outcome }
 }
 

@@ -1,0 +1,76 @@
+// Collecting prizes, on a plan with no deadline.
+
+import giveaway { Award, Campaign, Step }
+import ../src/samples { at, clock, four_mugs, sample_secret }
+import ./helpers { enter, restarted, tally, win }
+
+fn start() -> Campaign { Campaign.new(four_mugs(), sample_secret) }
+
+test "collecting names the prize and adds a step, but doesn't move time, even after closing" {
+  var campaign = start()
+  mug = win(edit campaign, "a1", clock(16, 0))
+  dated = each(clock(16, 0), clock(17, 0), at(366, 10))
+  expect campaign.collect("a1", dated) == :collected(mug)
+  expect campaign.record[2..] == [Step { action: :collected("a1", dated, mug), changes: [] }]
+  expect campaign.latest == clock(16, 0) and campaign.tally() == tally(1, 3, 0)
+  expect enter(edit campaign, "b1", clock(16, 10)) is :won(_)
+}
+
+test "collecting again says when it was first collected, whatever the date, also after a restart" {
+  var campaign = start()
+  mug = win(edit campaign, "a1", clock(16, 0))
+  _ = campaign.collect("a1", clock(16, 20))
+
+  var restored = restarted(campaign)
+  dated = each(at(-9, 0), clock(16, 20), at(366, 10))
+  expect restored.collect("a1", dated) == :already_collected(mug, clock(16, 20))
+  expect restored.forfeit("a1", dated) fails :was_collected(when) and when == clock(16, 20)
+  expect restored.record == campaign.record and restored.prize_held_by("a1") == mug
+}
+
+test "only a prize's holder can collect it, and not in the past" {
+  var campaign = start()
+  mug = win(edit campaign, "a1", clock(16, 0))
+  for id in ["b1", "c1", "d1"] { _ = win(edit campaign, id, clock(16, 0)) }
+  expect enter(edit campaign, "e1", clock(16, 5)) == :nothing_due
+  campaign.forfeit("a1", clock(16, 10))
+  expect win(edit campaign, "e2", clock(16, 20)) == mug
+
+  steps = campaign.record.size
+  expect campaign.collect(each("e1", "unknown"), clock(16, 30)) fails :not_a_winner
+  expect campaign.collect("a1", each(clock(16, 5), clock(16, 30))) fails :was_forfeited
+  expect campaign.collect("e2", clock(16, 19)) fails :earlier_than(latest)
+    and latest == clock(16, 20)
+  expect campaign.record.size == steps
+  expect campaign.collect("e2", clock(16, 20)) == :collected(mug)
+}
+
+test "the prizes still to be collected are listed in the order won" {
+  var campaign = start()
+  for id in ["d1", "c1", "b1"] { _ = win(edit campaign, id, clock(16, 0)) }
+  mug = win(edit campaign, "a1", clock(16, 5))
+  campaign.forfeit("d1", clock(16, 10))
+  expect campaign.uncollected().map(award => award.entry_id) == ["c1", "b1", "a1"]
+
+  for id in ["b1", "c1"] { _ = campaign.collect(id, clock(16, 10)) }
+  expect campaign.uncollected()
+    == [Award { entry_id: "a1", person: "a", prize: mug, won_at: clock(16, 5) }]
+}
+
+test "a record is refused if a collection is altered or repeated" {
+  var campaign = start()
+  mug = win(edit campaign, "a1", clock(16, 0))
+  bobs = win(edit campaign, "b1", clock(16, 0))
+  _ = campaign.collect("b1", clock(16, 10))
+
+  var steps = copy campaign.record
+  action: giveaway.Action = each(
+    :collected("b1", clock(16, 10), bobs),
+    :collected("a1", clock(16, 10), bobs),
+    :collected("a1", clock(15, 59), mug),
+    :collected("e1", clock(16, 10), mug),
+    :forfeited("b1", clock(16, 10)),
+  )
+  steps.push(Step { action, changes: [] })
+  expect giveaway.replay(steps, sample_secret) fails :differs(4)
+}

@@ -1,0 +1,23 @@
+// Short ways to play the owner's examples, in which Ann's entries are a1, a2 and so on.
+
+import giveaway { Campaign, Entry, Outcome, Prize, Step, Tally }
+import json
+import ../src/samples { sample_secret }
+
+// The id's first letter is the person.
+pub fn enter(edit campaign: Campaign, id: Str, at: Moment) -> Outcome {
+  campaign.enter(Entry { id, person: id.first_bytes(1), at })
+}
+
+pub fn win(edit campaign: Campaign, id: Str, at: Moment) -> Prize {
+  :won(prize) = enter(edit campaign, id, at) else panic("a prize is due")
+  prize
+}
+
+pub fn tally(awarded: Size, waiting: Size, expired: Size) -> Tally {
+  Tally { awarded, waiting, expired }
+}
+
+pub fn restarted(campaign: Campaign) -> Campaign {
+  giveaway.replay(json.decode<List<Step>>(json.encode(campaign.record)), sample_secret)
+}
