@@ -41,6 +41,7 @@ pub type Collection = campaign.Collection
 pub type Step = record.Step
 pub type Action = record.Action
 pub type Change = record.Change
+pub type Miss = record.Miss
 pub type ReplayError = replaying.ReplayError
 
 // Rebuilds a campaign from its record and its secret, to carry on after a restart or to audit it.

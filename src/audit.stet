@@ -2,7 +2,7 @@
 // it to. This is only for claims.
 
 import ./plan { Plan }
-import ./record { Change, Step }
+import ./record { Change, Miss, Step }
 import ./stock { Places, Prize }
 import ./winners { Win }
 
@@ -11,6 +11,10 @@ pub spec fn after_change(places: Places, change: Change) -> Places {
     :drawn(slot) | :redrawn_stale(slot) | :redrawn_forfeited(slot) =>
       places.with_entry(slot.prize, :waiting(slot.moment))
     :expired(prize) => places.with_entry(prize, :expired)
+    :missed_deadline(miss) => places.with_entry(
+      miss.prize,
+      if miss.new_moment is some(moment) { :waiting(moment) } else { :expired },
+    )
   }
 }
 
@@ -31,8 +35,19 @@ pub spec fn places_in(record: [Step]) -> Places {
   after_step(places_in(record[..record.size - 1]), last)
 }
 
+// A prize whose deadline has come gets a moment from then until closing, or after closing it
+// expires.
+pub spec fn deadline_explains(miss: Miss, places: Places, plan: Plan, now: Moment) -> Bool {
+  places.get(miss.prize) == :held(miss.entry_id)
+    and miss.deadline <= now
+    and match miss.new_moment {
+      some(moment) => plan.allows_draw(miss.deadline, moment) and not plan.has_closed(moment)
+      none => plan.has_closed(miss.deadline)
+    }
+}
+
 // A waiting prize only moves once it's stale, to a moment from when it went stale onward, and only
-// expires from closing on.
+// expires from closing on. A held one only moves at a deadline.
 pub spec fn time_explains(change: Change, places: Places, plan: Plan, now: Moment) -> Bool {
   match change {
     :redrawn_stale(slot) => places.get(slot.prize) is some(:waiting(moment))
@@ -40,6 +55,7 @@ pub spec fn time_explains(change: Change, places: Places, plan: Plan, now: Momen
       and moment + plan.stale_after <= slot.moment
       and plan.allows_moment(slot.moment)
     :expired(prize) => places.get(prize) is some(:waiting(_)) and plan.has_closed(now)
+    :missed_deadline(miss) => deadline_explains(miss, places, plan, now)
     :drawn(_) | :redrawn_forfeited(_) => false
   }
 }
@@ -64,7 +80,7 @@ pub spec fn forfeit_explains(
       and plan.allows_draw(now, slot.moment)
       and not plan.has_closed(slot.moment)
     :expired(prize) => places.get(prize) == :held(entry_id) and plan.has_closed(now)
-    :drawn(_) | :redrawn_stale(_) => false
+    :drawn(_) | :redrawn_stale(_) | :missed_deadline(_) => false
   }
 }
 

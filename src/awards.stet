@@ -2,19 +2,31 @@
 
 import ./stock { Prize }
 
-// A prize that an entry won.
-pub data Award { entry_id: Text, person: Text, prize: Prize, won_at: Moment }
+// A prize that an entry won. From its deadline on, it's too late to collect it.
+pub data Award { entry_id: Text, person: Text, prize: Prize, won_at: Moment, deadline: Moment? }
+
+fn Award.is_due_by(self, other: Award) -> Bool {
+  other.deadline is not some(later) or (@deadline is some(earlier) and earlier <= later)
+}
 
 // How an award was settled. One that has no fate yet is still to be collected.
-pub type Fate = collected(Moment) | forfeited
+pub type Fate = collected(Moment) | forfeited | missed(deadline: Moment)
 
 pub type Awards {
   // Nothing is removed from this, so it stays in the order won.
   pub readonly by_entry: Map<Text, Award> = Map(),
   pub readonly fates: Map<Text, Fate> = Map(),
+  // The number of awards whose deadlines time has reached.
+  passed: Size = 0,
 }
   claim every id, award in @by_entry { award.entry_id == id }
   claim every id, _ in @fates { @by_entry.has(id) }
+  claim @passed <= @by_entry.size and every at in 0..@passed { @fates.has(@by_entry.key_at(at)) }
+  claim every later in 0..@by_entry.size {
+    every earlier in 0..later {
+      @by_entry.value_at(earlier).is_due_by(@by_entry.value_at(later))
+    }
+  }
 
 pub spec fn Awards.is_uncollected(self, entry_id: Str) -> Bool {
   @by_entry.has(entry_id) and not @fates.has(entry_id)
@@ -36,10 +48,18 @@ pub spec fn Awards.follows(self, before: Awards) -> Bool {
     and every id, fate in before.fates { @fates.get(id) == fate }
 }
 
+// Nothing is still to be collected whose deadline has come.
+pub spec fn Awards.none_overdue(self, now: Moment) -> Bool {
+  every id, award in @by_entry {
+    @fates.has(id) or award.deadline is not some(deadline) or now < deadline
+  }
+}
+
 pub fn Awards.new() -> Awards { Awards {} }
 
 pub fn Awards.add(edit self, award: Award) {
   require not @by_entry.has(award.entry_id)
+  require @by_entry.is_empty() or @by_entry.value_at(@by_entry.size - 1).is_due_by(award)
 
   @by_entry[award.entry_id] = award
 }
@@ -48,6 +68,37 @@ pub fn Awards.settle(edit self, entry_id: Str, fate: Fate) {
   require @by_entry.has(entry_id) and not @fates.has(entry_id)
 
   @fates[entry_id] = fate
+}
+
+// Finds the first uncollected award whose deadline has come, and settles it as missed. Returns its
+// entry's id and that deadline.
+pub fn Awards.miss_next(edit self, now: Moment) -> (Text, Moment)? {
+  claim identical(@by_entry, old @by_entry)
+  claim if result is some((id, deadline)) {
+    (old self).is_uncollected(id)
+      and @by_entry.get(id)?.deadline == deadline
+      and deadline <= now
+      and every other: Text {
+        @fates.get(other)
+          == if other == id { some(Fate.missed(deadline)) } else { (old @fates).get(other) }
+      }
+  } else {
+    identical(@fates, old @fates) and @none_overdue(now)
+  }
+
+  while @passed < @by_entry.size {
+    award = @by_entry.value_at(@passed)
+    deadline = try award.deadline
+    if now < deadline { break }
+
+    @passed += 1
+    if not @fates.has(award.entry_id) {
+      @fates[award.entry_id] = :missed(deadline)
+      return (award.entry_id, deadline)
+    }
+  }
+
+  none
 }
 
 pub fn Awards.uncollected(self) -> List<Award> {

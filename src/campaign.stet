@@ -7,10 +7,11 @@ import ./audit {
 import ./awards { Award, Awards }
 import ./dice { Dice, min_secret_size }
 import ./plan { Plan, PlanError, check_plan }
-import ./record { Change, Outcome, Step }
+import ./record { Change, Miss, Outcome, Step }
 import ./rules {
-  are_booked, are_timely, are_within_limits, expires_at_closing, has_ended, has_fresh_prize, is_due,
-  is_logged, is_past, may_win, needs_redraw, none_left_stale, nothing_came_due, wins_booked,
+  are_booked, are_real_misses, are_timely, are_within_limits, expires_at_closing, has_ended,
+  has_fresh_prize, holders_agree, is_free, is_logged, is_overdue, is_past, keep_deadlines, may_win,
+  needs_redraw, none_left_stale, nothing_came_due, only_overdue_missed, wins_booked,
 }
 import ./scheduler { Scheduler }
 import ./stock { Places, Prize, Slot, Stock }
@@ -26,6 +27,7 @@ pub type Refusal =
   | earlier_than(Moment)
   | id_reused
   | not_a_winner
+  | too_late(deadline: Moment)
   | was_forfeited
   | was_collected(Moment)
 
@@ -35,6 +37,7 @@ Refusal is Shown {
       :earlier_than(latest) => "the campaign has already reached {latest}"
       :id_reused => "another person's entry has that id"
       :not_a_winner => "no winning entry has that id"
+      :too_late(deadline) => "that entry's prize had to be collected before {deadline}"
       :was_forfeited => "that entry's prize was forfeited"
       :was_collected(at) => "that entry's prize was collected at {at}"
     }
@@ -70,8 +73,9 @@ pub unique type Campaign {
   claim are_wins_of(@record, @winners.wins)
   claim is_fair(@record, @plan)
 
-  // Only an entry that was told it won a prize holds it, and it keeps it unless it forfeits.
-  claim every id: Text { @stock.awarded.get(id) == @awards.held_by(id) }
+  // Only an entry that was told it won a prize holds it, and it keeps it unless it forfeits or
+  // misses its deadline.
+  claim holders_agree(@stock, @awards)
   claim every id, award in @awards.by_entry {
     @receipts.get(id) == Receipt { person: award.person, outcome: :won(award.prize) }
   }
@@ -79,8 +83,13 @@ pub unique type Campaign {
     if receipt.outcome is :won(prize) { @awards.by_entry.get(id)?.prize == prize }
   }
   claim every pub method except [forfeit] {
-    every id, prize in old @stock.awarded { @stock.awarded.get(id) == prize }
+    every id, prize in old @stock.awarded {
+      @stock.awarded.get(id) == prize or (@latest is some(now) and is_overdue(old @awards, id, now))
+    }
   }
+
+  claim keep_deadlines(@awards, @plan, @latest)
+  claim every step in @record { are_real_misses(step.changes, @awards) }
 
   // An award is settled once and for good, and only `collect` says that a prize was collected.
   claim every pub method { @awards.follows(old @awards) }
@@ -217,9 +226,10 @@ pub fn Campaign.enter(edit self, entry: Entry) -> Outcome fails Refusal {
     }
   }
 
-  // Nobody wins a prize whose moment, as it stood before the call, was still to come.
+  // Nobody wins a prize whose moment, as it stood before the call, was still to come, or one whose
+  // holder still had time to collect it.
   claim if succeeds and not (old @receipts).has(entry.id) and result is :won(prize) {
-    is_due(old @stock, prize, entry.at) and @prize_held_by(entry.id) == prize
+    is_free(old @stock, old @awards, prize, entry.at) and @prize_held_by(entry.id) == prize
   }
 
   claim if succeeds and not (old @receipts).has(entry.id) and result is :won(_) {
@@ -242,10 +252,16 @@ pub fn Campaign.enter(edit self, entry: Entry) -> Outcome fails Refusal {
     return :closed
   }
 
-  changes = catch_up(entry.at, @plan, edit @latest, edit @stock, edit @scheduler)
+  changes = catch_up(entry.at, @plan, edit @latest, edit @stock, edit @awards, edit @scheduler)
   outcome = decide(entry, @plan, edit @stock, edit @winners, edit @scheduler)
   if outcome is :won(prize) {
-    @awards.add(Award { entry_id: entry.id, person: entry.person, prize, won_at: entry.at })
+    @awards.add(Award {
+      entry_id: entry.id,
+      person: entry.person,
+      prize,
+      won_at: entry.at,
+      deadline: @plan.deadline(entry.at),
+    })
   }
 
   @receipts[entry.id] = Receipt { person: entry.person, outcome }
@@ -258,7 +274,7 @@ internal fn Campaign.replay_closing_entry(edit self, entry: Entry) fails Refusal
   require entry.at >= @plan.closes()
 
   if @receipts.has(entry.id) { fail :id_reused }
-  changes = catch_up(entry.at, @plan, edit @latest, edit @stock, edit @scheduler)
+  changes = catch_up(entry.at, @plan, edit @latest, edit @stock, edit @awards, edit @scheduler)
   @receipts[entry.id] = Receipt { person: entry.person, outcome: :closed }
   @record.push(Step { action: :entered(entry, :closed), changes })
 }
@@ -319,7 +335,9 @@ fn decide(
 // Records that an entry's prize was handed over. A shop's clock may be wrong, so this never moves
 // the campaign's time. Collecting again changes nothing, whatever the date.
 pub fn Campaign.collect(edit self, entry_id: Str, at: Moment) -> Collection fails Refusal {
-  spec is_new = (old @awards).is_uncollected(entry_id) and not is_past(at, old @latest)
+  spec is_new = (old @awards).is_uncollected(entry_id)
+    and not is_past(at, old @latest)
+    and not is_overdue(old @awards, entry_id, at)
   claim succeeds == (is_new or (old @awards).is_collected(entry_id))
   claim if not is_new { identical(self, old self) }
   claim identical(self, Campaign { ..old self, awards: @awards, record: @record })
@@ -351,8 +369,12 @@ pub fn Campaign.collect(edit self, entry_id: Str, at: Moment) -> Collection fail
   match @awards.fates.get(entry_id) {
     some(:collected(first)) => return :already_collected(award.prize, first)
     some(:forfeited) => fail :was_forfeited
-    none => check_time(at, @latest)
+    some(:missed(deadline)) => fail :too_late(deadline)
+    none => {}
   }
+
+  if award.deadline is some(deadline) and at >= deadline { fail :too_late(deadline) }
+  check_time(at, @latest)
 
   @record.push(Step { action: :collected(entry_id, at, award.prize), changes: [] })
   @awards.settle(entry_id, :collected(at))
@@ -370,15 +392,18 @@ pub fn Campaign.forfeit(edit self, entry_id: Str, now: Moment) fails Refusal {
     succeeds == ((old @receipts).get(entry_id)?.outcome is some(:won(_)))
   }
 
+  spec is_too_late = is_overdue(old @awards, entry_id, now)
   claim if succeeds and (old self).prize_held_by(entry_id) is not none {
     @record.size == old @record.size + 1
-      and @record.last()?.action is some(:forfeited(id, at))
-      and id == entry_id
-      and at == now
       and @latest == now
+      and if is_too_late {
+        @record.last()?.action == :advanced(now)
+      } else {
+        @record.last()?.action is some(:forfeited(id, at)) and id == entry_id and at == now
+      }
   }
 
-  claim if succeeds and (old self).prize_held_by(entry_id) is some(prize) {
+  claim if succeeds and not is_too_late and (old self).prize_held_by(entry_id) is some(prize) {
     if not @plan.has_closed(now) {
       any slot in @stock.waiting.items() {
         slot.prize == prize and now <= slot.moment and not @plan.has_closed(slot.moment)
@@ -390,14 +415,19 @@ pub fn Campaign.forfeit(edit self, entry_id: Str, now: Moment) fails Refusal {
 
   claim if succeeds { @prize_held_by(entry_id) is none }
   claim every other: Text {
-    other == entry_id or @prize_held_by(other) == (old self).prize_held_by(other)
+    other == entry_id
+      or @prize_held_by(other) == (old self).prize_held_by(other)
+      or is_overdue(old @awards, other, now)
   }
 
-  if not @awards.by_entry.has(entry_id) { fail :not_a_winner }
+  award = @awards.by_entry.get(entry_id) else fail :not_a_winner
   if @awards.fates.get(entry_id) is some(:collected(at)) { fail :was_collected(at) }
   if @awards.fates.has(entry_id) { return }
 
-  var changes = catch_up(now, @plan, edit @latest, edit @stock, edit @scheduler)
+  // Its deadline came first, so passing time takes it back.
+  if award.deadline is some(deadline) and deadline <= now { return @advance(now) }
+
+  var changes = catch_up(now, @plan, edit @latest, edit @stock, edit @awards, edit @scheduler)
   @awards.settle(entry_id, :forfeited)
   if now < @plan.closes() {
     moment = @scheduler.draw(now)
@@ -410,9 +440,9 @@ pub fn Campaign.forfeit(edit self, entry_id: Str, now: Moment) fails Refusal {
   @record.push(Step { action: :forfeited(entry_id, now), changes })
 }
 
-// Brings the campaign up to this time: stale prizes get new moments, and at closing the waiting
-// ones expire. A forfeit does this too, and so does an entry before closing, so how often it's
-// called never changes who wins.
+// Brings the campaign up to this time: uncollected prizes are taken back at their deadlines, stale
+// ones get new moments, and at closing the waiting ones expire. A forfeit does this too, and so
+// does an entry before closing, so how often it's called never changes who wins.
 pub fn Campaign.advance(edit self, now: Moment) fails Refusal {
   claim fails == is_past(now, old @latest)
   claim if fails or old @latest == now {
@@ -424,7 +454,7 @@ pub fn Campaign.advance(edit self, now: Moment) fails Refusal {
   }
 
   if @latest == now { return }
-  changes = catch_up(now, @plan, edit @latest, edit @stock, edit @scheduler)
+  changes = catch_up(now, @plan, edit @latest, edit @stock, edit @awards, edit @scheduler)
   @record.push(Step { action: :advanced(now), changes })
 }
 
@@ -438,20 +468,28 @@ fn catch_up(
   plan: Plan,
   edit latest: Moment?,
   edit stock: Stock,
+  edit awards: Awards,
   edit scheduler: Scheduler,
 ) -> List<Change> fails Refusal {
   spec same_plan = identical(old scheduler.plan, plan)
   claim fails == is_past(now, old latest)
   claim if fails {
-    latest == old latest and identical(stock, old stock) and identical(scheduler, old scheduler)
+    latest == old latest
+      and identical(stock, old stock)
+      and identical(awards, old awards)
+      and identical(scheduler, old scheduler)
   } else {
     latest == now and identical(stock.places, after_changes(old stock.places, result))
   }
 
   claim if same_plan and succeeds {
-    time_explains_all(result, old stock.places, plan, now)
-      and none_left_stale(stock, plan, now)
-      and nothing_came_due(old stock, stock, now)
+    time_explains_all(result, old stock.places, plan, now) and none_left_stale(stock, plan, now)
+  }
+
+  claim if same_plan and succeeds and holders_agree(old stock, old awards) {
+    every slot in stock.waiting.items() {
+      slot.moment > now or is_free(old stock, old awards, slot.prize, now)
+    }
   }
 
   claim if same_plan and not plan.has_closed(now) {
@@ -460,7 +498,9 @@ fn catch_up(
     }
   }
 
-  claim identical(stock.awarded, old stock.awarded)
+  claim only_overdue_missed(old awards, awards, now)
+  claim if succeeds { awards.none_overdue(now) and are_real_misses(result, awards) }
+  claim if holders_agree(old stock, old awards) { holders_agree(stock, awards) }
   claim if expires_at_closing(old stock, plan, old latest) {
     expires_at_closing(stock, plan, latest)
   }
@@ -471,6 +511,27 @@ fn catch_up(
 
   check_time(now, latest)
   latest = now
+  var changes = List<Change>()
+
+  // Time stops at each deadline, so that moments are drawn in the same order however far it jumps.
+  while awards.miss_next(now) is some((entry_id, deadline)) {
+    changes.append(age_waiting(deadline, plan, edit stock, edit scheduler))
+    new_moment = if deadline < plan.closes() { scheduler.draw(deadline) } else { none }
+    prize = stock.take_back(entry_id, new_moment)
+    changes.push(:missed_deadline(Miss { entry_id, prize, deadline, new_moment }))
+  }
+
+  changes.append(age_waiting(now, plan, edit stock, edit scheduler))
+  changes
+}
+
+// Gives stale prizes new moments, and from closing on expires those that are waiting.
+fn age_waiting(
+  now: Moment,
+  plan: Plan,
+  edit stock: Stock,
+  edit scheduler: Scheduler,
+) -> List<Change> {
   var changes = redraw_stale(now, plan, edit stock, edit scheduler)
   if now >= plan.closes() {
     while stock.expire_next() is some(prize) { changes.push(:expired(prize)) }
@@ -528,7 +589,7 @@ pub fn Campaign.tally(self) -> Tally {
   Tally { awarded: @stock.awarded.size, waiting: @stock.waiting.size, expired: @stock.expired.size }
 }
 
-// Returns the prize that an entry won, unless it has been forfeited.
+// Returns the prize that an entry won, unless it was forfeited or taken back at its deadline.
 pub fn Campaign.prize_held_by(self, entry_id: Str) -> Prize? {
   claim every prize: Prize {
     (result == prize) == (places_in(@record).get(prize) is some(:held(id)) and id == entry_id)

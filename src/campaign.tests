@@ -26,6 +26,11 @@ test "a personal limit of 0 is refused, with its name and the way to ask for no 
     == "max_wins_per_person_per_day can't be 0; for no limit, set it to none"
 }
 
+test "a time to collect of 0 or less is refused, with the way to ask for no deadline" {
+  expect refusal_of(Plan { ..four_mugs(), time_to_collect: each(0s, -1us) })
+    == "time_to_collect must be more than zero; for no deadline, set it to none"
+}
+
 test "a campaign starts with no personal limits, or with a day that allows no wins" {
   var plan = Plan { ..four_mugs(), max_wins_per_person: none, max_wins_per_person_per_day: none }
   expect refusal_of(plan) is none

@@ -25,6 +25,8 @@ pub data Plan {
   // No moment is drawn in this last part of the campaign, and nothing goes stale in it, so that
   // the last prizes have time to find winners.
   last_call: time.Seconds,
+  // How long a winner has to collect their prize, counting closed hours, or none for no deadline.
+  time_to_collect: time.Seconds? = none,
 }
 
 pub Plan is Json
@@ -38,6 +40,7 @@ pub type PlanError =
   | hours_out_of_range(time.Date)
   | stale_after_not_positive
   | negative_last_call
+  | time_to_collect_not_positive
   | zero_max_wins_per_person
   | zero_max_wins_per_person_per_day
   | daily_limits_below_stock
@@ -54,6 +57,8 @@ PlanError is Shown {
       :hours_out_of_range(date) => "the hours of {date} are outside the years 0 to 9999"
       :stale_after_not_positive => "stale_after must be more than zero"
       :negative_last_call => "last_call can't be negative"
+      :time_to_collect_not_positive =>
+        "time_to_collect must be more than zero; for no deadline, set it to none"
       :zero_max_wins_per_person => "max_wins_per_person can't be 0; for no limit, set it to none"
       :zero_max_wins_per_person_per_day =>
         "max_wins_per_person_per_day can't be 0; for no limit, set it to none"
@@ -88,6 +93,7 @@ pub spec fn are_in_order(days: [Day]) -> Bool {
 pub spec fn Plan.is_sound(self) -> Bool {
   @stale_after > 0s
     and @last_call >= 0s
+    and (@time_to_collect is not some(allowed) or allowed > 0s)
     and @max_wins_per_person != 0
     and @max_wins_per_person_per_day != 0
     and @days.size > 0
@@ -162,6 +168,15 @@ pub fn Plan.closes(self) -> Moment {
   last.closes()
 }
 
+// Returns when it becomes too late to collect a prize that's won at this time, if it ever does.
+pub fn Plan.deadline(self, won_at: Moment) -> Moment? {
+  allowed = try @time_to_collect
+  deadline = won_at + allowed
+
+  // The sum stops at the last time that a Moment can hold, and a deadline beyond that never comes.
+  if deadline - won_at == allowed { deadline } else { none }
+}
+
 // Returns the number of prizes.
 pub fn Plan.stock(self) -> Int { @lots.sum(lot => Int(lot.quantity)) }
 
@@ -184,6 +199,7 @@ pub fn check_plan(plan: Plan) fails PlanError {
 
   if plan.stale_after <= 0s { fail :stale_after_not_positive }
   if plan.last_call < 0s { fail :negative_last_call }
+  if plan.time_to_collect is some(allowed) and allowed <= 0s { fail :time_to_collect_not_positive }
   if plan.max_wins_per_person == 0 { fail :zero_max_wins_per_person }
   if plan.max_wins_per_person_per_day == 0 { fail :zero_max_wins_per_person_per_day }
   check_days(plan.days)

@@ -18,8 +18,16 @@ pub type Action =
   | advanced(Moment)
   | collected(entry_id: Text, at: Moment, prize: Prize)
 
+// A prize that was taken back at its deadline. It got a new moment, or with none, it expired.
+pub data Miss { entry_id: Text, prize: Prize, deadline: Moment, new_moment: Moment? }
+
 // A moment that was given to a prize, with the reason, or the end of its wait.
-pub type Change = drawn(Slot) | redrawn_stale(Slot) | redrawn_forfeited(Slot) | expired(Prize)
+pub type Change =
+  | drawn(Slot)
+  | redrawn_stale(Slot)
+  | redrawn_forfeited(Slot)
+  | expired(Prize)
+  | missed_deadline(Miss)
 
 // The changes are in the order they were made. An entry is decided after its step's changes.
 pub data Step { action: Action, changes: List<Change> }

@@ -39,9 +39,12 @@ pub fn replay(record: [Step], secret: [u8]) -> Campaign fails ReplayError {
     {
       match step.action {
         :started(_) => {}
-        // Only the first version recorded changes with an entry from closing on.
-        :entered(entry, _) if entry.at >= campaign.plan.closes() and not step.changes.is_empty() =>
-          campaign.replay_closing_entry(entry)
+        // Only the first version recorded changes with an entry from closing on, and its plans had
+        // no deadline.
+        :entered(entry, _)
+          if entry.at >= campaign.plan.closes()
+            and not step.changes.is_empty()
+            and plan.time_to_collect is none => campaign.replay_closing_entry(entry)
         :entered(entry, _) => _ = campaign.enter(entry)
         :forfeited(entry_id, at) => campaign.forfeit(entry_id, at)
         :advanced(at) => campaign.advance(at)

@@ -1,8 +1,9 @@
 // The terms in which a campaign's claims speak of its state. Those for its record are in
 // audit.stet.
 
+import ./awards { Award, Awards }
 import ./plan { Plan }
-import ./record { Outcome }
+import ./record { Change, Outcome }
 import ./scheduler { Scheduler }
 import ./stock { Prize, Stock }
 import ./winners { Entry, Win, is_eligible, is_within, wins_by, wins_by_on, wins_on }
@@ -30,6 +31,62 @@ pub spec fn is_due(stock: Stock, prize: Prize, now: Moment) -> Bool {
 
 pub spec fn nothing_came_due(before: Stock, after: Stock, now: Moment) -> Bool {
   every slot in after.waiting.items() { slot.moment > now or is_due(before, slot.prize, now) }
+}
+
+// The entry has still to collect its prize, but it's too late.
+pub spec fn is_overdue(awards: Awards, entry_id: Str, now: Moment) -> Bool {
+  awards.is_uncollected(entry_id)
+    and awards.by_entry.get(entry_id)?.deadline is some(deadline)
+    and deadline <= now
+}
+
+// The prize is due, or its holder has run out of time to collect it.
+pub spec fn is_free(stock: Stock, awards: Awards, prize: Prize, now: Moment) -> Bool {
+  is_due(stock, prize, now)
+    or (stock.places.get(prize) is some(:held(id)) and is_overdue(awards, id, now))
+}
+
+// The stock has given each entry just the prize that it has collected or may still collect.
+pub spec fn holders_agree(stock: Stock, awards: Awards) -> Bool {
+  every id: Text { stock.awarded.get(id) == awards.held_by(id) }
+}
+
+// The only fates that are new are those of prizes that were overdue, and they were missed.
+pub spec fn only_overdue_missed(before: Awards, after: Awards, now: Moment) -> Bool {
+  identical(after.by_entry, before.by_entry) and every id: Text {
+    after.fates.get(id) == before.fates.get(id)
+      or (is_overdue(before, id, now)
+        and after.fates.get(id) is some(:missed(deadline))
+        and before.by_entry.get(id)?.deadline == deadline)
+  }
+}
+
+// Each deadline that these changes give as a reason is one that was really missed.
+pub spec fn are_real_misses(changes: [Change], awards: Awards) -> Bool {
+  every change in changes {
+    change is not :missed_deadline(miss)
+      or awards.fates.get(miss.entry_id) == :missed(miss.deadline)
+  }
+}
+
+// Each deadline is the plan's time after the win. Before it a prize may be collected, and from then
+// on it's missed.
+pub spec fn keep_deadlines(awards: Awards, plan: Plan, latest: Moment?) -> Bool {
+  every id, award in awards.by_entry {
+    latest is some(now)
+      and award.deadline == plan.deadline(award.won_at)
+      and award.won_at <= now
+      and match awards.fates.get(id) {
+        none => is_in_time(award, plan, now)
+        some(:collected(at)) => award.won_at <= at and is_in_time(award, plan, at)
+        some(:missed(deadline)) => award.deadline == deadline and not is_in_time(award, plan, now)
+        some(:forfeited) => true
+      }
+  }
+}
+
+pub spec fn is_in_time(award: Award, plan: Plan, at: Moment) -> Bool {
+  plan.time_to_collect is not some(allowed) or at - award.won_at < allowed
 }
 
 // Nothing expires before closing, and nothing is left waiting from then on.

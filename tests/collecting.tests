@@ -54,7 +54,7 @@ test "the prizes still to be collected are listed in the order won" {
 
   for id in ["b1", "c1"] { _ = campaign.collect(id, clock(16, 10)) }
   expect campaign.uncollected()
-    == [Award { entry_id: "a1", person: "a", prize: mug, won_at: clock(16, 5) }]
+    == [Award { entry_id: "a1", person: "a", prize: mug, won_at: clock(16, 5), deadline: none }]
 }
 
 test "a record is refused if a collection is altered or repeated" {

@@ -1,8 +1,10 @@
 // Short ways to play the owner's examples, in which Ann's entries are a1, a2 and so on.
 
-import giveaway { Campaign, Entry, Outcome, Prize, Step, Tally }
+import giveaway { Campaign, Entry, Outcome, Plan, Prize, Step, Tally }
 import json
-import ../src/samples { sample_secret }
+import ../src/samples { four_mugs, sample_secret }
+
+pub fn half_hour_plan() -> Plan { Plan { ..four_mugs(), time_to_collect: 30m } }
 
 // The id's first letter is the person.
 pub fn enter(edit campaign: Campaign, id: Str, at: Moment) -> Outcome {

@@ -2,7 +2,7 @@
 // record, once it has checked that the moment is allowed, and works out everything else by itself.
 
 import giveaway {
-  Award, Campaign, Change, Day, Entry, Lot, Outcome, Plan, Prize, Slot, Step, Tally, Win,
+  Award, Campaign, Change, Day, Entry, Lot, Miss, Outcome, Plan, Prize, Slot, Step, Tally, Win,
 }
 import json
 import ../src/samples { at, date, period }
@@ -21,6 +21,7 @@ data Setting {
   per_person_per_day: Few?,
   stale_minutes: Minutes,
   last_call_hours: Few,
+  collect_minutes: Minutes?,
 }
 
 // `enter_late` is dated from closing on, whatever the time really is.
@@ -38,6 +39,7 @@ type Wait =
   | minutes(Minutes)
   | until_due(offset: Few)
   | until_stale(offset: Few)
+  | until_deadline(offset: Few)
   | until_next_day(offset: Few)
 
 // The days start six hours apart, so that a short run of calls can reach the end.
@@ -59,6 +61,7 @@ fn Setting.plan(self) -> Plan {
     max_wins_per_person_per_day: @per_person_per_day,
     stale_after: 1m * (@stale_minutes + 1),
     last_call: 1h * @last_call_hours,
+    time_to_collect: @collect_minutes.map(minutes => 1m * minutes),
   }
 }
 
@@ -68,6 +71,7 @@ type Model {
   waiting: List<Slot> = [],
   held: List<Award> = [],
   collected: Map<Text, Moment> = Map(),
+  missed: Map<Text, Moment> = Map(),
   expired: Size = 0,
   wins: List<Win> = [],
   answers: List<(Entry, Outcome)> = [],
@@ -128,6 +132,31 @@ fn Model.scatter(edit self, take slots: List<Slot>, from: Moment) {
   }
 }
 
+fn Model.has_caught_up(self, now: Moment) -> Bool {
+  not @waiting.any(slot => @has_closed(now) or @is_stale(slot, now))
+}
+
+// Of the uncollected prizes whose deadlines have come, returns the earliest, or the first won.
+fn Model.overdue(self, now: Moment) -> Award? {
+  late = @uncollected().filter(award => award.deadline is some(deadline) and deadline <= now)
+  late.min_by(award => award.deadline else now)
+}
+
+// It's as if the prize had been forfeited at its deadline.
+fn Model.take_back(edit self, miss: Miss, now: Moment) {
+  award = @overdue(now) else panic("no deadline has come")
+  expect miss.entry_id == award.entry_id and miss.prize == award.prize
+  expect award.deadline == miss.deadline and @has_caught_up(miss.deadline)
+  expect (miss.new_moment is none) == @has_closed(miss.deadline)
+
+  @held.retain(other => other != award)
+  @missed[award.entry_id] = miss.deadline
+  match miss.new_moment {
+    some(moment) => @schedule(Slot { prize: award.prize, moment }, miss.deadline)
+    none => @expired += 1
+  }
+}
+
 fn Model.pass_time(edit self, now: Moment, changes: [Change]) {
   @latest = now
   for change in changes {
@@ -135,6 +164,7 @@ fn Model.pass_time(edit self, now: Moment, changes: [Change]) {
       :redrawn_stale(slot) => {
         before = @take_waiting(slot.prize)
         expect @is_stale(before, now)
+        expect @overdue(before.moment + @plan.stale_after - 1us) is none
         @schedule(slot, before.moment + @plan.stale_after)
       }
       :expired(prize) => {
@@ -142,15 +172,17 @@ fn Model.pass_time(edit self, now: Moment, changes: [Change]) {
         _ = @take_waiting(prize)
         @expired += 1
       }
+      :missed_deadline(miss) => @take_back(miss, now)
       :drawn(_) | :redrawn_forfeited(_) => panic("passing time doesn't do that")
     }
   }
 
-  expect not @waiting.any(slot => @has_closed(now) or @is_stale(slot, now))
+  expect @has_caught_up(now) and @overdue(now) is none
 }
 
 fn Model.hold(edit self, entry: Entry, prize: Prize, won_at: Moment) {
-  @held.push(Award { entry_id: entry.id, person: entry.person, prize, won_at })
+  deadline = @plan.time_to_collect.map(allowed => won_at + allowed)
+  @held.push(Award { entry_id: entry.id, person: entry.person, prize, won_at, deadline })
 }
 
 fn Model.uncollected(self) -> List<Award> {
@@ -179,9 +211,12 @@ fn Model.enter(edit self, entry: Entry) -> Outcome {
 }
 
 fn Model.forfeit(edit self, entry_id: Str, now: Moment, changes: [Change]) {
-  position = @held.find_where(award => award.entry_id == entry_id) else return
-  prize = @held.remove(position).prize
+  award = copy @held.first_where(each => each.entry_id == entry_id) else return
+  if award.deadline is some(deadline) and deadline <= now { return @pass_time(now, changes) }
+
+  prize = award.prize
   @pass_time(now, changes[..changes.size - 1])
+  @held.retain(other => other != award)
   if changes.last() is some(:redrawn_forfeited(slot)) {
     expect slot.prize == prize and not @has_closed(now)
     @schedule(slot, now)
@@ -197,6 +232,8 @@ fn Model.time_after(self, now: Moment, wait: Wait) -> Moment {
     :minutes(count) => now + 1m * count
     :until_due(offset) => max(now, next + 1us * (offset - 1))
     :until_stale(offset) => max(now, next + @plan.stale_after + 1us * (offset - 1))
+    :until_deadline(offset) =>
+      max(now, (@uncollected().first()?.deadline else now) + 1us * (offset - 1))
     :until_next_day(offset) => {
       tomorrow = @plan.days.first_where(day => day.periods[0].opens > now) else return now
       tomorrow.periods[0].opens + 1us * (offset - 1)
@@ -231,6 +268,8 @@ fn collect_both(edit campaign: Campaign, edit model: Model, entry_id: Text, date
   if model.held.first_where(award => award.entry_id == entry_id) is some(award) {
     if model.collected.get(entry_id) is some(first) {
       expect campaign.collect(entry_id, dated) == :already_collected(award.prize, first)
+    } else if award.deadline is some(deadline) and dated >= deadline {
+      expect campaign.collect(entry_id, dated) fails :too_late(given) and given == deadline
     } else if model.latest is some(latest) and dated < latest {
       expect campaign.collect(entry_id, dated) fails :earlier_than(_)
     } else {
@@ -240,6 +279,8 @@ fn collect_both(edit campaign: Campaign, edit model: Model, entry_id: Text, date
       model.collected[entry_id] = dated
       return
     }
+  } else if model.missed.get(entry_id) is some(deadline) {
+    expect campaign.collect(entry_id, dated) fails :too_late(given) and given == deadline
   } else {
     expect campaign.collect(entry_id, dated) fails :was_forfeited
   }
@@ -292,6 +333,7 @@ fn compare(setting: Setting, calls: [(Wait, Call)]) {
     and setting.days.sum(day => day.max_wins else 99) >= stock
     and setting.per_person != 0
     and setting.per_person_per_day != 0
+    and setting.collect_minutes != 0
   var campaign = Campaign.new(model.plan, secret) catch _ {
     expect not is_possible
     return
@@ -346,6 +388,7 @@ test "a campaign agrees with the model where one day meets the next" (seed: u8) 
     per_person_per_day: none,
     stale_minutes: 150,
     last_call_hours: 0,
+    collect_minutes: none,
   }
 
   for offset in 0..3 {

@@ -78,8 +78,18 @@ test "a record from before prizes could be collected replays, and is written as 
   expect campaign.record.map(step => json.encode(step)).join("\n") == before_collecting.trim()
 }
 
+test "a closing entry's step is refused on a plan with a deadline, which that version didn't have" {
+  steps = steps_of(closed_by_entry.replace(`"last_call"`, `"time_to_collect":86400,"last_call"`))
+  expect giveaway.replay(steps, sample_secret) fails :differs(2)
+}
+
 test "a plan is read from JSON, unless a limit is misspelled" {
-  plan = Plan { ..sample_plan(3, 2), max_wins_per_person: 1 }
+  plan = Plan {
+    ..sample_plan(3, 2),
+    max_wins_per_person: 1,
+    time_to_collect: each(none, some(72h)),
+  }
+
   text = json.encode(plan)
   expect json.decode_strict<Plan>(text) == plan
   expect json.decode_strict<Plan>(text.replace("per_person", "each")) fails json.Error { .. }
