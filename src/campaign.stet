@@ -112,7 +112,7 @@ pub unique type Campaign {
   // Of the calls that users can make, only the organizer's can end a campaign or expire a prize.
   claim every pub method except [advance, forfeit, replay_closing_entry] {
     has_ended(@plan, @latest) == has_ended(@plan, old @latest)
-      and @stock.expired == old @stock.expired
+      and identical(@stock.expired, old @stock.expired)
   }
 
   // No call changes the plan, an answer that has been given, or a step that has been recorded.
@@ -409,7 +409,7 @@ pub fn Campaign.forfeit(edit self, entry_id: Str, now: Moment) fails Refusal {
         slot.prize == prize and now <= slot.moment and not @plan.has_closed(slot.moment)
       }
     } else {
-      @stock.expired.has(prize)
+      @stock.expired.items().has(prize)
     }
   }
 

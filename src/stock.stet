@@ -15,7 +15,7 @@ pub type Stock {
   pub readonly waiting: Heap<Slot> = Heap(),
   // The key is the id of the entry that holds the prize.
   pub readonly awarded: Map<Text, Prize> = Map(),
-  pub readonly expired: List<Prize> = [],
+  pub readonly expired: Heap<Prize> = Heap(),
   // The three fields above as one map, in which a claim can say just what has changed.
   pub readonly places: ProofOnly<Places> = proof_only(Places.new()),
 }
@@ -24,18 +24,19 @@ pub type Stock {
   claim every number: Size {
     @waiting.items().count(slot => slot.prize.number == number)
         + @awarded.values().count(prize => prize.number == number)
-        + @expired.count(prize => prize.number == number)
+        + @expired.items().count(prize => prize.number == number)
       == if number < @size { 1 } else { 0 }
   }
   claim is_heap(@waiting.items(), comes_first)
+  claim is_heap(@expired.items(), has_lower_number)
   claim every slot in @waiting.items() { @places.get(slot.prize) == :waiting(slot.moment) }
   claim every id, prize in @awarded { @places.get(prize) == :held(id) }
-  claim every prize in @expired { @places.get(prize) == :expired }
+  claim every prize in @expired.items() { @places.get(prize) == :expired }
   claim every prize: Prize {
     match @places.get(prize) {
       some(:waiting(moment)) => @waiting.items().has(Slot { prize, moment })
       some(:held(id)) => @awarded.get(id) == prize
-      some(:expired) => @expired.has(prize)
+      some(:expired) => @expired.items().has(prize)
       none => true
     }
   }
@@ -44,6 +45,8 @@ pub type Stock {
 fn comes_first(a: Slot, b: Slot) -> Bool {
   a.moment < b.moment or (a.moment == b.moment and a.prize.number < b.prize.number)
 }
+
+fn has_lower_number(a: Prize, b: Prize) -> Bool { a.number < b.number }
 
 pub fn Stock.new() -> Stock { Stock {} }
 
@@ -157,7 +160,7 @@ pub fn Stock.take_back(edit self, entry_id: Str, new_moment: Moment?) -> Prize {
   prize = @awarded.swap_remove(entry_id) else panic("the entry holds a prize")
   match new_moment {
     some(moment) => @waiting.push(Slot { prize, moment }, comes_first)
-    none => @expired.push(prize)
+    none => @expired.push(prize, has_lower_number)
   }
 
   @places = proof_only(@places.with_entry(prize, place))
@@ -176,7 +179,29 @@ pub fn Stock.expire_next(edit self) -> Prize? {
 
   slot = try @waiting.pop(comes_first)
   prove @waiting.items().count(other => other.prize.number == slot.prize.number) == 0
-  @expired.push(slot.prize)
+  @expired.push(slot.prize, has_lower_number)
   @places = proof_only(@places.with_entry(slot.prize, :expired))
   slot.prize
+}
+
+// Gives an entry the expired prize with the lowest number.
+pub fn Stock.award_expired(edit self, entry_id: Str) -> Prize {
+  require @expired.size > 0 and not @awarded.has(entry_id)
+
+  claim (old @places).get(result) == :expired
+  claim every prize in @expired.items() {
+    result.number < prize.number and (old @expired).items().has(prize)
+  }
+
+  claim every id: Text {
+    @awarded.get(id) == if id == entry_id { some(result) } else { (old @awarded).get(id) }
+  }
+
+  claim identical(@places, (old @places).with_entry(result, :held(entry_id)))
+
+  prize = @expired.pop(has_lower_number) else panic("a prize has expired")
+  prove @expired.items().count(other => other.number == prize.number) == 0
+  @awarded[entry_id] = prize
+  @places = proof_only(@places.with_entry(prize, :held(entry_id)))
+  prize
 }

@@ -31,5 +31,12 @@ test "a prize that's taken back with no moment expires" {
   var stock = three_prizes()
   _ = stock.award("a", at(0, 11))
   prize = stock.take_back("a", none)
-  expect stock.expired == [prize] and stock.awarded.is_empty()
+  expect stock.expired.unordered() == [prize] and stock.awarded.is_empty()
+}
+
+test "expired prizes are given out by number, whichever expired first" {
+  var stock = three_prizes()
+  while stock.expire_next() is not none {}
+  for name in ["bike", "mug", "hat"] { expect stock.award_expired("wants {name}").name == name }
+  expect stock.expired.is_empty() and stock.awarded.size == 3
 }
