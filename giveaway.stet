@@ -11,6 +11,7 @@ import ./src/hours
 import ./src/plan
 import ./src/record
 import ./src/replay as replaying
+import ./src/second_chance
 import ./src/stock
 import ./src/winners
 
@@ -36,6 +37,7 @@ pub type Win = winners.Win
 pub type Tally = campaign.Tally
 pub type Award = awards.Award
 pub type Collection = campaign.Collection
+pub type SecondChanceWin = second_chance.SecondChanceWin
 
 // Its record.
 pub type Step = record.Step

@@ -3,6 +3,7 @@
 
 import ./plan { Plan }
 import ./record { Change, Miss, Step }
+import ./second_chance { SecondChanceWin }
 import ./stock { Places, Prize }
 import ./winners { Win }
 
@@ -23,8 +24,14 @@ pub spec fn after_changes(places: Places, changes: [Change]) -> Places {
   after_change(after_changes(places, changes[..changes.size - 1]), last)
 }
 
+pub spec fn after_draw(places: Places, wins: [SecondChanceWin]) -> Places {
+  last = wins.last() else return places
+  after_draw(places, wins[..wins.size - 1]).with_entry(last.prize, :held(last.entry_id))
+}
+
 pub spec fn after_step(places: Places, step: Step) -> Places {
   changed = after_changes(places, step.changes)
+  if step.action is :drew_second_chance(_, wins) { return after_draw(changed, wins) }
   :entered(entry, :won(prize)) = step.action else return changed
   changed.with_entry(prize, :held(entry.id))
 }
@@ -84,6 +91,15 @@ pub spec fn forfeit_explains(
   }
 }
 
+// Each win is at the time of the draw, and is of a prize that's expired when its turn comes.
+pub spec fn gives_only_expired(wins: [SecondChanceWin], places: Places, now: Moment) -> Bool {
+  last = wins.last() else return true
+  earlier = wins[..wins.size - 1]
+  gives_only_expired(earlier, places, now)
+    and last.at == now
+    and after_draw(places, earlier).get(last.prize) == :expired
+}
+
 pub spec fn are_first_draws(changes: [Change], plan: Plan) -> Bool {
   every number, change in changes {
     change is :drawn(slot) and slot.prize.number == number and plan.allows_moment(slot.moment)
@@ -110,6 +126,9 @@ pub spec fn is_fair_step(step: Step, places: Places, plan: Plan) -> Bool {
       time_explains_all(earlier, places, plan, now)
         and forfeit_explains(last, entry_id, after_changes(places, earlier), plan, now)
     }
+    :drew_second_chance(now, wins) => plan.has_closed(now)
+      and time_explains_all(step.changes, places, plan, now)
+      and gives_only_expired(wins, after_changes(places, step.changes), now)
     :collected(entry_id, _, prize) =>
       step.changes.size == 0 and places.get(prize) == :held(entry_id)
   }
@@ -136,4 +155,12 @@ pub spec fn are_wins_of(record: [Step], wins: [Win]) -> Bool {
     and win.prize == prize
     and moment_at(step, prize, places_in(earlier)) == win.moment
     and are_wins_of(earlier, wins[..wins.size - 1])
+}
+
+// The winners of all the record's draws, in order.
+pub spec fn second_chances_in(record: [Step]) -> [SecondChanceWin] {
+  step = record.last() else return []
+  earlier = second_chances_in(record[..record.size - 1])
+  :drew_second_chance(_, wins) = step.action else return earlier
+  earlier + wins
 }

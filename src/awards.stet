@@ -1,9 +1,20 @@
 // What became of each prize that was won: whether it's still to be collected, and if not, why.
 
+import ./plan { Plan }
 import ./stock { Prize }
 
 // A prize that an entry won. From its deadline on, it's too late to collect it.
 pub data Award { entry_id: Text, person: Text, prize: Prize, won_at: Moment, deadline: Moment? }
+
+internal fn Award.new(
+  entry_id: Text,
+  person: Text,
+  prize: Prize,
+  won_at: Moment,
+  plan: Plan,
+) -> Award {
+  Award { entry_id, person, prize, won_at, deadline: plan.deadline(won_at) }
+}
 
 fn Award.is_due_by(self, other: Award) -> Bool {
   other.deadline is not some(later) or (@deadline is some(earlier) and earlier <= later)

@@ -2,20 +2,22 @@
 // always give the same decisions.
 
 import ./audit {
-  after_changes, are_first_draws, are_wins_of, is_fair, places_in, time_explains_all,
+  after_changes, after_draw, are_first_draws, are_wins_of, gives_only_expired, is_fair, places_in,
+  second_chances_in, time_explains_all,
 }
 import ./awards { Award, Awards }
 import ./dice { Dice, min_secret_size }
 import ./plan { Plan, PlanError, check_plan }
-import ./record { Change, Miss, Outcome, Step }
+import ./record { Action, Change, Miss, Outcome, Step }
 import ./rules {
   are_booked, are_real_misses, are_timely, are_within_limits, expires_at_closing, has_ended,
   has_fresh_prize, holders_agree, is_free, is_logged, is_overdue, is_past, keep_deadlines, may_win,
   needs_redraw, none_left_stale, nothing_came_due, only_overdue_missed, wins_booked,
 }
 import ./scheduler { Scheduler }
+import ./second_chance { SecondChance, SecondChanceWin, second_chances_of }
 import ./stock { Places, Prize, Slot, Stock }
-import ./winners { Entry, Limit, Win, Winners, is_within, wins_by_on }
+import ./winners { Entry, Limit, Win, Winners, is_within, may_win_again, wins_by, wins_by_on }
 
 pub data Tally { awarded: Size, waiting: Size, expired: Size }
 
@@ -30,6 +32,7 @@ pub type Refusal =
   | too_late(deadline: Moment)
   | was_forfeited
   | was_collected(Moment)
+  | before_closing(closes: Moment)
 
 Refusal is Shown {
   fn text(self) -> Text {
@@ -40,11 +43,16 @@ Refusal is Shown {
       :too_late(deadline) => "that entry's prize had to be collected before {deadline}"
       :was_forfeited => "that entry's prize was forfeited"
       :was_collected(at) => "that entry's prize was collected at {at}"
+      :before_closing(closes) => "a second-chance draw can't be held before closing, at {closes}"
     }
   }
 }
 
 data Receipt { person: Text, outcome: Outcome }
+
+spec fn Receipt.is_loss_by(self, person: Str) -> Bool {
+  @person == person and @outcome is :nothing_due | :over_limit(_)
+}
 
 // It's unique because a copy would award the same prizes again.
 pub unique type Campaign {
@@ -55,6 +63,7 @@ pub unique type Campaign {
   stock: Stock,
   winners: Winners,
   awards: Awards = Awards.new(),
+  second_chance: SecondChance,
   receipts: Map<Text, Receipt> = Map(),
   // Every decision so far. It shows the moments to come, so keep it private until closing.
   pub readonly record: List<Step>,
@@ -73,14 +82,39 @@ pub unique type Campaign {
   claim are_wins_of(@record, @winners.wins)
   claim is_fair(@record, @plan)
 
-  // Only an entry that was told it won a prize holds it, and it keeps it unless it forfeits or
-  // misses its deadline.
+  claim @second_chance.wins == second_chances_in(@record)
+
+  // Nobody has two second chances, or one that takes them beyond the personal limit.
+  claim has_ended(@plan, @latest) or @second_chance.wins.size == 0
+  claim every person: Text {
+    second_chances_of(@second_chance.wins, person) <= 1
+      and is_within(
+        wins_by(@winners.wins, person) + second_chances_of(@second_chance.wins, person),
+        @plan.max_wins_per_person,
+      )
+  }
+
+  claim are_entrants(@second_chance, @receipts, @winners.wins, @plan)
+
+  // Only an entry that was told it won a prize, or that a draw gave one, holds it. It keeps it
+  // unless it forfeits or misses its deadline.
   claim holders_agree(@stock, @awards)
   claim every id, award in @awards.by_entry {
     @receipts.get(id) == Receipt { person: award.person, outcome: :won(award.prize) }
+      or @second_chance.wins.has(SecondChanceWin {
+        entry_id: id,
+        person: award.person,
+        prize: award.prize,
+        at: award.won_at,
+      })
   }
   claim every id, receipt in @receipts {
     if receipt.outcome is :won(prize) { @awards.by_entry.get(id)?.prize == prize }
+  }
+  claim every win in @second_chance.wins {
+    @awards.by_entry.get(win.entry_id) is some(award)
+      and award.prize == win.prize
+      and award.won_at == win.at
   }
   claim every pub method except [forfeit] {
     every id, prize in old @stock.awarded {
@@ -110,7 +144,7 @@ pub unique type Campaign {
   claim every pub method except [enter] { @winners.wins == old @winners.wins }
 
   // Of the calls that users can make, only the organizer's can end a campaign or expire a prize.
-  claim every pub method except [advance, forfeit, replay_closing_entry] {
+  claim every pub method except [advance, draw_second_chance, forfeit, replay_closing_entry] {
     has_ended(@plan, @latest) == has_ended(@plan, old @latest)
       and identical(@stock.expired, old @stock.expired)
   }
@@ -123,6 +157,36 @@ pub unique type Campaign {
   claim every pub method {
     every at, step in old @record { identical(@record.get(at), some(step)) }
   }
+
+// The entrants are exactly the people who have lost, are below the personal limit and have had no
+// second chance. Each has a losing entry of their own.
+spec fn are_entrants(
+  chance: SecondChance,
+  receipts: Map<Text, Receipt>,
+  wins: [Win],
+  plan: Plan,
+) -> Bool {
+  (every person, id in chance.entrants {
+    receipts.get(id) is some(receipt)
+      and receipt.is_loss_by(person)
+      and may_have_second_chance(chance.wins, wins, plan, person)
+  })
+    and every _, receipt in receipts {
+      if receipt.is_loss_by(receipt.person)
+          and may_have_second_chance(chance.wins, wins, plan, receipt.person) {
+        chance.entrants.has(receipt.person)
+      }
+    }
+}
+
+spec fn may_have_second_chance(
+  drawn: [SecondChanceWin],
+  wins: [Win],
+  plan: Plan,
+  person: Str,
+) -> Bool {
+  may_win_again(wins, plan, person) and second_chances_of(drawn, person) == 0
+}
 
 // Draws a moment for each prize. Anyone who has the secret and the plan can work them all out.
 pub fn Campaign.new(take plan: Plan, secret: [u8]) -> Campaign fails PlanError {
@@ -179,7 +243,14 @@ pub fn Campaign.new(take plan: Plan, secret: [u8]) -> Campaign fails PlanError {
   }
 
   first_step = Step { action: :started(plan), changes }
-  Campaign { plan, scheduler, stock, winners: Winners.new(), record: [first_step] }
+  Campaign {
+    plan,
+    scheduler,
+    stock,
+    winners: Winners.new(),
+    second_chance: SecondChance.new(secret),
+    record: [first_step],
+  }
 }
 
 // Decides an entry. One that was submitted before gets its first answer, whatever its time is now.
@@ -254,14 +325,14 @@ pub fn Campaign.enter(edit self, entry: Entry) -> Outcome fails Refusal {
 
   changes = catch_up(entry.at, @plan, edit @latest, edit @stock, edit @awards, edit @scheduler)
   outcome = decide(entry, @plan, edit @stock, edit @winners, edit @scheduler)
-  if outcome is :won(prize) {
-    @awards.add(Award {
-      entry_id: entry.id,
-      person: entry.person,
-      prize,
-      won_at: entry.at,
-      deadline: @plan.deadline(entry.at),
-    })
+  match outcome {
+    :won(prize) => {
+      @awards.add(Award.new(entry.id, entry.person, prize, entry.at, @plan))
+      if @winners.is_at_personal_limit(@plan, entry.person) { @second_chance.leave(entry.person) }
+    }
+    :nothing_due | :over_limit(:per_person_per_day | :per_day) =>
+      @second_chance.join(entry.person, entry.id)
+    :over_limit(:per_person) | :closed => {}
   }
 
   @receipts[entry.id] = Receipt { person: entry.person, outcome }
@@ -284,6 +355,11 @@ spec fn Campaign.accepts(self, entry: Entry) -> Bool {
   first.person == entry.person
 }
 
+spec fn Campaign.has_won(self, entry_id: Str) -> Bool {
+  @receipts.get(entry_id)?.outcome is some(:won(_))
+    or any win in @second_chance.wins { win.entry_id == entry_id }
+}
+
 spec fn Campaign.deserves_to_win(self, entry: Entry) -> Bool {
   not @receipts.has(entry.id)
     and not is_past(entry.at, @latest)
@@ -304,6 +380,9 @@ fn decide(
   }
 
   claim is_logged(entry, result, old winners.wins, winners.wins)
+  claim result == :closed
+    or (result == :over_limit(:per_person))
+      == not may_win_again(old winners.wins, plan, entry.person)
   claim if none_left_stale(old stock, plan, entry.at) { none_left_stale(stock, plan, entry.at) }
   claim if are_timely(old winners.wins, plan) { are_timely(winners.wins, plan) }
   claim if are_within_limits(old winners.wins, plan) { are_within_limits(winners.wins, plan) }
@@ -389,7 +468,7 @@ pub fn Campaign.forfeit(edit self, entry_id: Str, now: Moment) fails Refusal {
   claim if (old self).prize_held_by(entry_id) is not none {
     succeeds == not (is_past(now, old @latest) or (old @awards).is_collected(entry_id))
   } else {
-    succeeds == ((old @receipts).get(entry_id)?.outcome is some(:won(_)))
+    succeeds == (old self).has_won(entry_id)
   }
 
   spec is_too_late = is_overdue(old @awards, entry_id, now)
@@ -456,6 +535,89 @@ pub fn Campaign.advance(edit self, now: Moment) fails Refusal {
   if @latest == now { return }
   changes = catch_up(now, @plan, edit @latest, edit @stock, edit @awards, edit @scheduler)
   @record.push(Step { action: :advanced(now), changes })
+}
+
+// Lets time pass, and then gives the expired prizes, lowest number first, to people who entered and
+// lost. It can be held from the final closing on, as often as you like.
+pub fn Campaign.draw_second_chance(edit self, now: Moment) -> List<SecondChanceWin> fails Refusal {
+  claim succeeds == (@plan.has_closed(now) and not is_past(now, old @latest))
+  claim if fails or (result.size == 0 and old @latest == now) {
+    identical(self, old self)
+  } else {
+    @latest == now
+      and @second_chance.wins == old @second_chance.wins + result
+      and @record.size == old @record.size + 1
+      and @record.last()?.action
+        == if result.size == 0 { Action.advanced(now) } else { :drew_second_chance(now, result) }
+  }
+
+  // Each winner took part, and holds their prize by a losing entry of their own.
+  claim if succeeds {
+    every win in result {
+      (old self).takes_part(win.person)
+        and @receipts.get(win.entry_id) is some(receipt)
+        and receipt.is_loss_by(win.person)
+        and @prize_held_by(win.entry_id) == win.prize
+        and @awards.is_uncollected(win.entry_id)
+        and win.at == now
+    }
+  }
+
+  // A prize only stays expired if everyone has had their chance, and those given had lower numbers.
+  claim if succeeds {
+    @stock.expired.size == 0 or every person: Text { not @takes_part(person) }
+  }
+
+  claim if succeeds {
+    every win in result {
+      every prize in @stock.expired.items() { win.prize.number < prize.number }
+    }
+  }
+
+  if now < @plan.closes() { fail :before_closing(@plan.closes()) }
+
+  is_later = @latest != now
+  changes = if is_later {
+    catch_up(now, @plan, edit @latest, edit @stock, edit @awards, edit @scheduler)
+  } else {
+    List<Change>()
+  }
+
+  wins = give_expired(now, @plan, edit @stock, edit @awards, edit @second_chance)
+  if not wins.is_empty() {
+    @record.push(Step { action: :drew_second_chance(now, wins), changes })
+  } else if is_later {
+    @record.push(Step { action: :advanced(now), changes })
+  }
+
+  wins
+}
+
+spec fn Campaign.takes_part(self, person: Str) -> Bool {
+  may_have_second_chance(@second_chance.wins, @winners.wins, @plan, person)
+    and any _, receipt in @receipts { receipt.is_loss_by(person) }
+}
+
+fn give_expired(
+  now: Moment,
+  plan: Plan,
+  edit stock: Stock,
+  edit awards: Awards,
+  edit chance: SecondChance,
+) -> List<SecondChanceWin> {
+  claim identical(stock.places, after_draw(old stock.places, result))
+  claim gives_only_expired(result, old stock.places, now)
+
+  var wins = List<SecondChanceWin>()
+  while not stock.expired.is_empty() and not chance.entrants.is_empty() {
+    (person, entry_id) = chance.choose()
+    win = SecondChanceWin { entry_id, person, prize: stock.award_expired(entry_id), at: now }
+    awards.add(Award.new(entry_id, person, win.prize, now, plan))
+    chance.add_win(win)
+    wins.push(win)
+  }
+
+  wins
 }
 
 fn check_time(now: Moment, latest: Moment?) fails Refusal {
@@ -620,7 +782,7 @@ pub fn Campaign.steps_after(self, saved: Size) -> List<Step> {
   copy @record[saved..]
 }
 
-// Returns every win in order, including those that were later forfeited.
+// Returns every win in order, including those that were later taken back, but not second chances.
 pub fn Campaign.wins(self) -> [Win] {
   claim are_wins_of(@record, result) and are_timely(result, @plan)
 
@@ -650,6 +812,13 @@ pub fn Campaign.wins(self) -> [Win] {
   }
 
   @winners.wins
+}
+
+// Returns every second-chance win in order, including those that were later taken back.
+pub fn Campaign.second_chance_wins(self) -> [SecondChanceWin] {
+  claim result == second_chances_in(@record)
+
+  @second_chance.wins
 }
 
 // Returns the waiting prizes, earliest first. Anyone who sees this knows when to enter.

@@ -11,10 +11,13 @@ pub const min_secret_size = 16
 
 pub type Dice { keyed: sha256.Hmac, rolls: u64 = 0 }
 
-pub fn Dice.new(secret: [u8]) -> Dice {
+// Dice with different purposes give unrelated numbers from the same secret.
+pub fn Dice.new(secret: [u8], purpose: Str = "") -> Dice {
   require secret.size >= min_secret_size
 
-  Dice { keyed: sha256.Hmac.new(secret) }
+  var keyed = sha256.Hmac.new(secret)
+  keyed.add(purpose)
+  Dice { keyed }
 }
 
 // Returns a number from 0 to `limit - 1`. It's the remainder of 127 random bits, and no plan needs

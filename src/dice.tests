@@ -5,6 +5,11 @@ test "the numbers match those worked out with Python's hmac" {
   }
 }
 
+test "dice for another purpose give other numbers, which also match Python's" {
+  var dice = Dice.new("0123456789abcdef", purpose: "second chance")
+  for expected in [322117933506, 237781642894] { expect dice.below(1_000_000_000_000) == expected }
+}
+
 test "each order of a shuffle is about as likely" {
   var dice = Dice.new("0123456789abcdef"), seen = Map<List<Int>, Int>()
   for _ in 0..6000 {

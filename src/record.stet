@@ -3,6 +3,7 @@
 
 import json { Json }
 import ./plan { Plan }
+import ./second_chance { SecondChanceWin }
 import ./stock { Prize, Slot }
 import ./winners { Entry, Limit }
 
@@ -17,6 +18,7 @@ pub type Action =
   | forfeited(entry_id: Text, at: Moment)
   | advanced(Moment)
   | collected(entry_id: Text, at: Moment, prize: Prize)
+  | drew_second_chance(at: Moment, wins: List<SecondChanceWin>)
 
 // A prize that was taken back at its deadline. It got a new moment, or with none, it expired.
 pub data Miss { entry_id: Text, prize: Prize, deadline: Moment, new_moment: Moment? }
@@ -29,7 +31,8 @@ pub type Change =
   | expired(Prize)
   | missed_deadline(Miss)
 
-// The changes are in the order they were made. An entry is decided after its step's changes.
+// The changes are in the order they were made. An entry or a draw is decided after its step's
+// changes.
 pub data Step { action: Action, changes: List<Change> }
 
 pub Step is Json

@@ -48,6 +48,7 @@ pub fn replay(record: [Step], secret: [u8]) -> Campaign fails ReplayError {
         :entered(entry, _) => _ = campaign.enter(entry)
         :forfeited(entry_id, at) => campaign.forfeit(entry_id, at)
         :advanced(at) => campaign.advance(at)
+        :drew_second_chance(at, _) => _ = campaign.draw_second_chance(at)
         :collected(entry_id, at, _) => _ = campaign.collect(entry_id, at)
       }
     } catch _ {

@@ -35,6 +35,11 @@ pub spec fn wins_by_on(wins: [Win], person: Str, day: Int) -> Int {
 
 pub spec fn is_within(count: Int, limit: Size?) -> Bool { limit is not some(most) or count <= most }
 
+// This person is below the limit for the whole campaign.
+pub spec fn may_win_again(wins: [Win], plan: Plan, person: Str) -> Bool {
+  is_within(wins_by(wins, person) + 1, plan.max_wins_per_person)
+}
+
 // One more win for this person on this day would break no limit.
 pub spec fn is_eligible(wins: [Win], plan: Plan, person: Str, day: Size) -> Bool {
   day < plan.days.size
@@ -50,14 +55,21 @@ pub fn Winners.limit_reached(self, plan: Plan, person: Text, day: Size) -> Limit
   require day < plan.days.size
 
   claim (result is none) == is_eligible(@wins, plan, person, day)
+  claim (result == :per_person) == not may_win_again(@wins, plan, person)
 
-  if has_reached(@by_person.get(person) else 0, plan.max_wins_per_person) { return :per_person }
+  if @is_at_personal_limit(plan, person) { return :per_person }
   if has_reached(@by_person_and_day.get((person, day)) else 0, plan.max_wins_per_person_per_day) {
     return :per_person_per_day
   }
 
   if has_reached(@by_day.get(day) else 0, plan.days[day].max_wins) { return :per_day }
   none
+}
+
+pub fn Winners.is_at_personal_limit(self, plan: Plan, person: Text) -> Bool {
+  claim result == not may_win_again(@wins, plan, person)
+
+  has_reached(@by_person.get(person) else 0, plan.max_wins_per_person)
 }
 
 fn has_reached(count: Int, limit: Size?) -> Bool { limit is some(most) and count >= most }

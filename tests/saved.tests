@@ -78,6 +78,15 @@ test "a record from before prizes could be collected replays, and is written as 
   expect campaign.record.map(step => json.encode(step)).join("\n") == before_collecting.trim()
 }
 
+test "an older record has no deadline, and its prizes can be drawn and collected" {
+  var campaign = restore(before_collecting)
+  next_year = at(366, 0)
+  expect campaign.draw_second_chance(next_year).map(win => win.entry_id) == ["e1"]
+  expect campaign.tally() == Tally { awarded: 2, waiting: 0, expired: 2 }
+  expect campaign.collect("b1", next_year + 12h) == :collected(Prize { number: 3, name: "mug" })
+  expect giveaway.replay(campaign.record, sample_secret).uncollected().size == 1
+}
+
 test "a closing entry's step is refused on a plan with a deadline, which that version didn't have" {
   steps = steps_of(closed_by_entry.replace(`"last_call"`, `"time_to_collect":86400,"last_call"`))
   expect giveaway.replay(steps, sample_secret) fails :differs(2)
