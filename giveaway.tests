@@ -16,7 +16,7 @@ test "the whole stock is handed out over all the weeks, whether few people enter
   }
 }
 
-shared port Desk = Campaign { enter, collect, forfeit, tally }
+shared port Desk = Campaign { enter, collect, forfeit, draw_second_chance, tally }
 
 test "tasks that race to submit the same entries get one answer for each" {
   one_each = Plan { ..sample_plan(5, 1), max_wins_per_person: 1, last_call: 7h }
@@ -93,5 +93,26 @@ test "of the shops that race to hand a prize over, and a forfeit, just one gets 
       expect got_its_way.count(did => did) == 1
       expect Desk.tally().awarded == if got_its_way[1] { 0 } else { 1 }
     })
+  }
+}
+
+test "a collection that races with draws at its deadline leaves the prize with just one person" {
+  plan = Plan { ..sample_plan(1, 1), last_call: 1h, time_to_collect: 2h }
+  with Desk = Campaign.new(plan, sample_secret) {
+    anns = entry_by("ann", at(0, 16))
+    expect Desk.enter(anns) is :won(_)
+    for person in ["bob", "cy"] { expect Desk.enter(entry_by(person, anns.at)) == :nothing_due }
+    simulate(() => {
+      given = tasks.map([0, 1, 2], caller => {
+        if caller != 1 { return Desk.draw_second_chance(at(0, 18)).size }
+        _ = Desk.collect(anns.id, at(0, 18) - 1us) catch :too_late(_) { return 0 }
+        1
+      })
+
+      expect given.sum() == 1
+    })
+
+    expect replay(Desk.record, sample_secret).tally()
+      == Tally { awarded: 1, waiting: 0, expired: 0 }
   }
 }

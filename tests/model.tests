@@ -2,9 +2,11 @@
 // record, once it has checked that the moment is allowed, and works out everything else by itself.
 
 import giveaway {
-  Award, Campaign, Change, Day, Entry, Lot, Miss, Outcome, Plan, Prize, Slot, Step, Tally, Win,
+  Award, Campaign, Change, Day, Entry, Lot, Miss, Outcome, Plan, Prize, SecondChanceWin, Slot, Step,
+  Tally, Win,
 }
 import json
+import random
 import ../src/samples { at, date, period }
 
 type Few = Int where 0 <= it <= 3
@@ -32,6 +34,7 @@ type Call =
   | forfeit(Size)
   | collect(Size, clock: ShopClock)
   | advance
+  | draw
 
 type ShopClock = right | slow(Minutes) | fast(Minutes)
 
@@ -72,8 +75,9 @@ type Model {
   held: List<Award> = [],
   collected: Map<Text, Moment> = Map(),
   missed: Map<Text, Moment> = Map(),
-  expired: Size = 0,
+  expired: List<Prize> = [],
   wins: List<Win> = [],
+  second_chances: List<SecondChanceWin> = [],
   answers: List<(Entry, Outcome)> = [],
 }
 
@@ -153,7 +157,7 @@ fn Model.take_back(edit self, miss: Miss, now: Moment) {
   @missed[award.entry_id] = miss.deadline
   match miss.new_moment {
     some(moment) => @schedule(Slot { prize: award.prize, moment }, miss.deadline)
-    none => @expired += 1
+    none => @expired.push(award.prize)
   }
 }
 
@@ -169,8 +173,7 @@ fn Model.pass_time(edit self, now: Moment, changes: [Change]) {
       }
       :expired(prize) => {
         expect @has_closed(now)
-        _ = @take_waiting(prize)
-        @expired += 1
+        @expired.push(@take_waiting(prize).prize)
       }
       :missed_deadline(miss) => @take_back(miss, now)
       :drawn(_) | :redrawn_forfeited(_) => panic("passing time doesn't do that")
@@ -222,8 +225,30 @@ fn Model.forfeit(edit self, entry_id: Str, now: Moment, changes: [Change]) {
     @schedule(slot, now)
   } else {
     expect changes.last() == :expired(prize) and @has_closed(now)
-    @expired += 1
+    @expired.push(prize)
   }
+}
+
+// Returns the entry by which a person takes part in a draw, if they do.
+fn Model.entry_in_draw(self, person: Str) -> Entry? {
+  if @plan.max_wins_per_person == @wins.count(win => win.entry.person == person) { return none }
+  if @second_chances.any(win => win.person == person) { return none }
+  @answers.first_where(((entry, outcome)) => {
+    entry.person == person and outcome is :nothing_due | :over_limit(_)
+  })?.0
+}
+
+// Only the choice of each person is taken from the answer.
+fn Model.draw(edit self, now: Moment, wins: [SecondChanceWin]) {
+  @expired.sort_by(prize => prize.number)
+  for win in wins {
+    entry = @entry_in_draw(win.person) else panic("the winner takes no part")
+    expect win.entry_id == entry.id and win.prize == @expired.remove(0) and win.at == now
+    @hold(entry, win.prize, now)
+    @second_chances.push(win)
+  }
+
+  expect @expired.is_empty() or @answers.all(answer => @entry_in_draw(answer.0.person) is none)
 }
 
 fn Model.time_after(self, now: Moment, wait: Wait) -> Moment {
@@ -288,7 +313,27 @@ fn collect_both(edit campaign: Campaign, edit model: Model, entry_id: Text, date
   expect campaign.record.size == steps
 }
 
-fn Model.winners(self) -> List<Text> { @wins.map(win => win.entry.id) }
+fn draw_both(edit campaign: Campaign, edit model: Model, now: Moment) {
+  if not model.has_closed(now) {
+    expect campaign.draw_second_chance(now) fails :before_closing(_)
+    return
+  }
+
+  steps = campaign.record.size
+  wins = campaign.draw_second_chance(now)
+  if wins.is_empty() and model.latest == now {
+    expect campaign.record.size == steps
+  } else {
+    expect campaign.record.size == steps + 1
+    model.pass_time(now, last_changes(campaign))
+  }
+
+  model.draw(now, wins)
+}
+
+fn Model.winners(self) -> List<Text> {
+  @wins.map(win => copy win.entry.id) + @second_chances.map(win => copy win.entry_id)
+}
 
 fn call_both(edit campaign: Campaign, edit model: Model, call: Call, now: Moment) {
   match call {
@@ -299,7 +344,7 @@ fn call_both(edit campaign: Campaign, edit model: Model, call: Call, now: Moment
       (entry, outcome) = model.answers[choice % model.answers.size]
       expect campaign.enter(Entry { ..entry, at: now }) == outcome
     }
-    :forfeit(choice) => if not model.wins.is_empty() {
+    :forfeit(choice) => if not model.winners().is_empty() {
       entry_id = model.winners()[choice % model.winners().size]
       if model.collected.get(entry_id) is some(first) {
         expect campaign.forfeit(entry_id, now) fails :was_collected(when) and when == first
@@ -308,7 +353,7 @@ fn call_both(edit campaign: Campaign, edit model: Model, call: Call, now: Moment
         model.forfeit(entry_id, now, last_changes(campaign))
       }
     }
-    :collect(choice, clock) => if not model.wins.is_empty() {
+    :collect(choice, clock) => if not model.winners().is_empty() {
       dated = match clock {
         :right => now
         :slow(minutes) => now - 1m * minutes
@@ -318,6 +363,7 @@ fn call_both(edit campaign: Campaign, edit model: Model, call: Call, now: Moment
       entry_id = model.winners()[choice % model.winners().size]
       collect_both(edit campaign, edit model, entry_id, dated)
     }
+    :draw => draw_both(edit campaign, edit model, now)
     :advance => if campaign.latest != now {
       campaign.advance(now)
       model.pass_time(now, last_changes(campaign))
@@ -354,10 +400,15 @@ fn compare(setting: Setting, calls: [(Wait, Call)]) {
     for (wait, call) in calls {
       now = model.time_after(now, wait)
       call_both(edit campaign, edit model, call, now)
-      expect campaign.tally()
-        == Tally { awarded: model.held.size, waiting: model.waiting.size, expired: model.expired }
+      expect campaign.tally() == Tally {
+        awarded: model.held.size,
+        waiting: model.waiting.size,
+        expired: model.expired.size,
+      }
+
       expect model.held.all(award => campaign.prize_held_by(award.entry_id) == award.prize)
       expect campaign.uncollected() == model.uncollected()
+      expect campaign.second_chance_wins() == model.second_chances
       expect campaign.wins() == model.wins and campaign.latest == model.latest
       expect campaign.secret_schedule()
         == model.waiting.sorted_by(slot => (slot.moment, slot.prize.number))
@@ -369,7 +420,28 @@ fn compare(setting: Setting, calls: [(Wait, Call)]) {
   expect restored.record == campaign.record and restored.wins() == campaign.wins()
   expect restored.secret_schedule() == campaign.secret_schedule()
   expect restored.latest == campaign.latest and restored.uncollected() == campaign.uncollected()
+  expect restored.second_chance_wins() == campaign.second_chance_wins()
   for (entry, outcome) in model.answers { expect restored.enter(entry) == outcome }
+  compare_without_advancing(campaign, secret)
+}
+
+// Makes a campaign's calls again, but leaves out those that only let time pass.
+fn compare_without_advancing(campaign: Campaign, secret: Str) {
+  var other = Campaign.new(campaign.plan, secret)
+  for step in campaign.record {
+    match step.action {
+      :started(_) | :advanced(_) => {}
+      :entered(entry, outcome) => expect other.enter(entry) == outcome
+      :forfeited(entry_id, now) => other.forfeit(entry_id, now)
+      :collected(entry_id, dated, prize) =>
+        expect other.collect(entry_id, dated) == :collected(prize)
+      :drew_second_chance(now, wins) => expect other.draw_second_chance(now) == wins
+    }
+  }
+
+  if campaign.latest is some(now) { other.advance(now) }
+  expect other.wins() == campaign.wins() and other.tally() == campaign.tally()
+  expect other.secret_schedule() == campaign.secret_schedule()
 }
 
 test "a campaign agrees with the model, and replays" (setting: Setting, calls: List<(Wait, Call)>) {
@@ -398,4 +470,35 @@ test "a campaign agrees with the model where one day meets the next" (seed: u8) 
       (:minutes(0), :forfeit(0)),
     ])
   }
+}
+
+// Nor do they often have many entries and deadlines, and then several draws with winners.
+test "a campaign agrees with the model through deadlines and draws" (seed: u8, per_person: Few?) {
+  open = DayShape { max_wins: none, morning_traffic: 1, evening_traffic: 1, break_hours: 1 }
+  setting = Setting {
+    seed,
+    mugs: 3,
+    hats: 2,
+    days: [open; 3],
+    per_person,
+    per_person_per_day: 1,
+    stale_minutes: 40,
+    last_call_hours: 1,
+    collect_minutes: 90,
+  }
+
+  var rng = random.new(u64(seed)), calls = List<(Wait, Call)>()
+  for _ in 0..30 {
+    call: Call = match rng.below(8) {
+      0 => :collect(rng.below(99), :right)
+      1 => :forfeit(rng.below(99))
+      2 => :advance
+      3 => :draw
+      else => :enter(rng.below(4))
+    }
+
+    calls.push((:minutes(10 * rng.below(4)), call))
+  }
+
+  compare(setting, calls)
 }
