@@ -11,7 +11,6 @@ import ./src/hours
 import ./src/plan
 import ./src/record
 import ./src/replay as replaying
-import ./src/second_chance
 import ./src/stock
 import ./src/winners
 
@@ -37,7 +36,7 @@ pub type Win = winners.Win
 pub type Tally = campaign.Tally
 pub type Award = awards.Award
 pub type Collection = campaign.Collection
-pub type SecondChanceWin = second_chance.SecondChanceWin
+pub type SecondChanceWin = record.SecondChanceWin
 
 // Its record.
 pub type Step = record.Step

@@ -2,8 +2,7 @@
 // it to. This is only for claims.
 
 import ./plan { Plan }
-import ./record { Change, Miss, Step }
-import ./second_chance { SecondChanceWin }
+import ./record { Change, Miss, SecondChanceWin, Step }
 import ./stock { Places, Prize }
 import ./winners { Win }
 

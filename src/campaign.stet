@@ -8,16 +8,16 @@ import ./audit {
 import ./awards { Award, Awards }
 import ./dice { Dice, min_secret_size }
 import ./plan { Plan, PlanError, check_plan }
-import ./record { Action, Change, Miss, Outcome, Step }
+import ./record { Action, Change, Miss, Outcome, Receipt, SecondChanceWin, Step }
 import ./rules {
   are_booked, are_real_misses, are_timely, are_within_limits, expires_at_closing, has_ended,
   has_fresh_prize, holders_agree, is_free, is_logged, is_overdue, is_past, keep_deadlines, may_win,
   needs_redraw, none_left_stale, nothing_came_due, only_overdue_missed, wins_booked,
 }
 import ./scheduler { Scheduler }
-import ./second_chance { SecondChance, SecondChanceWin, second_chances_of }
+import ./second_chance { SecondChance, is_loss_by, second_chances_of }
 import ./stock { Places, Prize, Slot, Stock }
-import ./winners { Entry, Limit, Win, Winners, is_within, may_win_again, wins_by, wins_by_on }
+import ./winners { Entry, Limit, Win, Winners, is_within, wins_by, wins_by_on }
 
 pub data Tally { awarded: Size, waiting: Size, expired: Size }
 
@@ -46,12 +46,6 @@ Refusal is Shown {
       :before_closing(closes) => "a second-chance draw can't be held before closing, at {closes}"
     }
   }
-}
-
-data Receipt { person: Text, outcome: Outcome }
-
-spec fn Receipt.is_loss_by(self, person: Str) -> Bool {
-  @person == person and @outcome is :nothing_due | :over_limit(_)
 }
 
 // It's unique because a copy would award the same prizes again.
@@ -85,7 +79,6 @@ pub unique type Campaign {
   claim @second_chance.wins == second_chances_in(@record)
 
   // Nobody has two second chances, or one that takes them beyond the personal limit.
-  claim has_ended(@plan, @latest) or @second_chance.wins.size == 0
   claim every person: Text {
     second_chances_of(@second_chance.wins, person) <= 1
       and is_within(
@@ -94,7 +87,11 @@ pub unique type Campaign {
       )
   }
 
-  claim are_entrants(@second_chance, @receipts, @winners.wins, @plan)
+  claim if @second_chance.has_gathered {
+    has_ended(@plan, @latest) and @second_chance.has_right_entrants(@receipts, @winners.wins, @plan)
+  } else {
+    @second_chance.wins.size == 0
+  }
 
   // Only an entry that was told it won a prize, or that a draw gave one, holds it. It keeps it
   // unless it forfeits or misses its deadline.
@@ -157,36 +154,6 @@ pub unique type Campaign {
   claim every pub method {
     every at, step in old @record { identical(@record.get(at), some(step)) }
   }
-
-// The entrants are exactly the people who have lost, are below the personal limit and have had no
-// second chance. Each has a losing entry of their own.
-spec fn are_entrants(
-  chance: SecondChance,
-  receipts: Map<Text, Receipt>,
-  wins: [Win],
-  plan: Plan,
-) -> Bool {
-  (every person, id in chance.entrants {
-    receipts.get(id) is some(receipt)
-      and receipt.is_loss_by(person)
-      and may_have_second_chance(chance.wins, wins, plan, person)
-  })
-    and every _, receipt in receipts {
-      if receipt.is_loss_by(receipt.person)
-          and may_have_second_chance(chance.wins, wins, plan, receipt.person) {
-        chance.entrants.has(receipt.person)
-      }
-    }
-}
-
-spec fn may_have_second_chance(
-  drawn: [SecondChanceWin],
-  wins: [Win],
-  plan: Plan,
-  person: Str,
-) -> Bool {
-  may_win_again(wins, plan, person) and second_chances_of(drawn, person) == 0
-}
 
 // Draws a moment for each prize. Anyone who has the secret and the plan can work them all out.
 pub fn Campaign.new(take plan: Plan, secret: [u8]) -> Campaign fails PlanError {
@@ -325,14 +292,8 @@ pub fn Campaign.enter(edit self, entry: Entry) -> Outcome fails Refusal {
 
   changes = catch_up(entry.at, @plan, edit @latest, edit @stock, edit @awards, edit @scheduler)
   outcome = decide(entry, @plan, edit @stock, edit @winners, edit @scheduler)
-  match outcome {
-    :won(prize) => {
-      @awards.add(Award.new(entry.id, entry.person, prize, entry.at, @plan))
-      if @winners.is_at_personal_limit(@plan, entry.person) { @second_chance.leave(entry.person) }
-    }
-    :nothing_due | :over_limit(:per_person_per_day | :per_day) =>
-      @second_chance.join(entry.person, entry.id)
-    :over_limit(:per_person) | :closed => {}
+  if outcome is :won(prize) {
+    @awards.add(Award.new(entry.id, entry.person, prize, entry.at, @plan))
   }
 
   @receipts[entry.id] = Receipt { person: entry.person, outcome }
@@ -380,9 +341,6 @@ fn decide(
   }
 
   claim is_logged(entry, result, old winners.wins, winners.wins)
-  claim result == :closed
-    or (result == :over_limit(:per_person))
-      == not may_win_again(old winners.wins, plan, entry.person)
   claim if none_left_stale(old stock, plan, entry.at) { none_left_stale(stock, plan, entry.at) }
   claim if are_timely(old winners.wins, plan) { are_timely(winners.wins, plan) }
   claim if are_within_limits(old winners.wins, plan) { are_within_limits(winners.wins, plan) }
@@ -541,11 +499,12 @@ pub fn Campaign.advance(edit self, now: Moment) fails Refusal {
 // lost. It can be held from the final closing on, as often as you like.
 pub fn Campaign.draw_second_chance(edit self, now: Moment) -> List<SecondChanceWin> fails Refusal {
   claim succeeds == (@plan.has_closed(now) and not is_past(now, old @latest))
+  claim if fails { identical(self, old self) }
+  claim if succeeds { @second_chance.wins == old @second_chance.wins + result }
   claim if fails or (result.size == 0 and old @latest == now) {
-    identical(self, old self)
+    identical(self, Campaign { ..old self, second_chance: @second_chance })
   } else {
     @latest == now
-      and @second_chance.wins == old @second_chance.wins + result
       and @record.size == old @record.size + 1
       and @record.last()?.action
         == if result.size == 0 { Action.advanced(now) } else { :drew_second_chance(now, result) }
@@ -555,8 +514,7 @@ pub fn Campaign.draw_second_chance(edit self, now: Moment) -> List<SecondChanceW
   claim if succeeds {
     every win in result {
       (old self).takes_part(win.person)
-        and @receipts.get(win.entry_id) is some(receipt)
-        and receipt.is_loss_by(win.person)
+        and is_loss_by(@receipts.get(win.entry_id), win.person)
         and @prize_held_by(win.entry_id) == win.prize
         and @awards.is_uncollected(win.entry_id)
         and win.at == now
@@ -583,6 +541,7 @@ pub fn Campaign.draw_second_chance(edit self, now: Moment) -> List<SecondChanceW
     List<Change>()
   }
 
+  if not @second_chance.has_gathered { @second_chance.gather(@receipts, @winners, @plan) }
   wins = give_expired(now, @plan, edit @stock, edit @awards, edit @second_chance)
   if not wins.is_empty() {
     @record.push(Step { action: :drew_second_chance(now, wins), changes })
@@ -594,8 +553,8 @@ pub fn Campaign.draw_second_chance(edit self, now: Moment) -> List<SecondChanceW
 }
 
 spec fn Campaign.takes_part(self, person: Str) -> Bool {
-  may_have_second_chance(@second_chance.wins, @winners.wins, @plan, person)
-    and any _, receipt in @receipts { receipt.is_loss_by(person) }
+  @second_chance.allows(person, @winners.wins, @plan)
+    and any _, receipt in @receipts { is_loss_by(receipt, person) }
 }
 
 fn give_expired(

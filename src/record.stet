@@ -3,7 +3,6 @@
 
 import json { Json }
 import ./plan { Plan }
-import ./second_chance { SecondChanceWin }
 import ./stock { Prize, Slot }
 import ./winners { Entry, Limit }
 
@@ -11,6 +10,12 @@ import ./winners { Entry, Limit }
 pub type Outcome = won(Prize) | nothing_due | over_limit(Limit) | closed
 
 pub Outcome is Json
+
+// Whose an entry was, and what it was told.
+pub data Receipt { person: Text, outcome: Outcome }
+
+// The prize is held by the person's first losing entry, and `at` is the time of the draw.
+pub data SecondChanceWin { entry_id: Text, person: Text, prize: Prize, at: Moment }
 
 pub type Action =
   | started(Plan)

@@ -1,12 +1,14 @@
 // Who takes part in the second-chance draw, and who has won in it.
 
 import ./dice { Dice }
-import ./stock { Prize }
-
-// The prize is held by the person's first losing entry, and `at` is the time of the draw.
-pub data SecondChanceWin { entry_id: Text, person: Text, prize: Prize, at: Moment }
+import ./plan { Plan }
+import ./record { Receipt, SecondChanceWin }
+import ./winners { Win, Winners, may_win_again }
 
 pub type SecondChance {
+  // The entrants are gathered at the first draw, so that they don't slow entries down. Nobody can
+  // win or lose by entering after that.
+  pub readonly has_gathered: Bool = false,
   // Each person who takes part, with the id of their first losing entry. Saved draws replay only
   // while these keep the same order.
   pub readonly entrants: Map<Text, Text> = Map(),
@@ -18,16 +20,54 @@ pub spec fn second_chances_of(wins: [SecondChanceWin], person: Str) -> Int {
   wins.count(win => win.person == person)
 }
 
+pub spec fn is_loss_by(receipt: Receipt?, person: Str) -> Bool {
+  receipt is some(given)
+    and given.person == person
+    and given.outcome is :nothing_due | :over_limit(_)
+}
+
+// This person is below the personal limit, and has had no second chance.
+pub spec fn SecondChance.allows(self, person: Str, wins: [Win], plan: Plan) -> Bool {
+  may_win_again(wins, plan, person) and second_chances_of(@wins, person) == 0
+}
+
+// The entrants are exactly the people who have lost and are allowed a second chance. Each has a
+// losing entry of their own.
+pub spec fn SecondChance.has_right_entrants(
+  self,
+  receipts: Map<Text, Receipt>,
+  wins: [Win],
+  plan: Plan,
+) -> Bool {
+  (every person, id in @entrants {
+    is_loss_by(receipts.get(id), person) and @allows(person, wins, plan)
+  })
+    and every _, receipt in receipts {
+      if is_loss_by(receipt, receipt.person) and @allows(receipt.person, wins, plan) {
+        @entrants.has(receipt.person)
+      }
+    }
+}
+
 pub fn SecondChance.new(secret: [u8]) -> SecondChance {
   SecondChance { dice: Dice.new(secret, purpose: "second chance") }
 }
 
-// Someone who already takes part keeps their first entry.
-pub fn SecondChance.join(edit self, person: Text, entry_id: Text) {
-  if not @entrants.has(person) { @entrants[person] = entry_id }
-}
+// The receipts are in the order that their entries came.
+pub fn SecondChance.gather(edit self, receipts: Map<Text, Receipt>, winners: Winners, plan: Plan) {
+  require @wins.is_empty()
 
-pub fn SecondChance.leave(edit self, person: Text) { @entrants.swap_remove(person) }
+  claim @has_gathered and @has_right_entrants(receipts, winners.wins, plan)
+
+  var entrants = Map<Text, Text>()
+  for id, receipt in receipts {
+    if receipt.outcome is :won(_) | :closed or entrants.has(receipt.person) { continue }
+    if not winners.is_at_personal_limit(plan, receipt.person) { entrants[receipt.person] = id }
+  }
+
+  @entrants = entrants
+  @has_gathered = true
+}
 
 // Chooses a person, each with the same chance, and returns them with their entry's id.
 pub fn SecondChance.choose(edit self) -> (Text, Text) {
@@ -41,6 +81,6 @@ pub fn SecondChance.choose(edit self) -> (Text, Text) {
 
 // Its winner takes no further part.
 pub fn SecondChance.add_win(edit self, win: SecondChanceWin) {
-  @leave(win.person)
+  @entrants.swap_remove(win.person)
   @wins.push(win)
 }

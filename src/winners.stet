@@ -55,7 +55,6 @@ pub fn Winners.limit_reached(self, plan: Plan, person: Text, day: Size) -> Limit
   require day < plan.days.size
 
   claim (result is none) == is_eligible(@wins, plan, person, day)
-  claim (result == :per_person) == not may_win_again(@wins, plan, person)
 
   if @is_at_personal_limit(plan, person) { return :per_person }
   if has_reached(@by_person_and_day.get((person, day)) else 0, plan.max_wins_per_person_per_day) {
