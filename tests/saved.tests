@@ -12,6 +12,9 @@ const closed_by_entry_all_won: Str = embed "closed_by_entry_all_won.jsonl"
 // This is from before prizes could be collected. Ed's e1 loses at 9:00, and Bob's b1 wins at 16:30.
 const before_collecting: Str = embed "before_collecting.jsonl"
 
+// This has a collection, missed deadlines, and two draws among five people.
+const with_draws: Str = embed "with_draws.jsonl"
+
 fn steps_of(saved: Str) -> List<Step> { saved.lines().map(line => json.decode<Step>(line)) }
 
 fn restore(saved: Str) -> Campaign { giveaway.replay(steps_of(saved), sample_secret) }
@@ -90,6 +93,13 @@ test "an older record has no deadline, and its prizes can be drawn and collected
 test "a closing entry's step is refused on a plan with a deadline, which that version didn't have" {
   steps = steps_of(closed_by_entry.replace(`"last_call"`, `"time_to_collect":86400,"last_call"`))
   expect giveaway.replay(steps, sample_secret) fails :differs(2)
+}
+
+// A change to how the entrants are ordered or chosen would strand a campaign between two draws.
+test "a saved record with deadlines and draws still replays" {
+  campaign = restore(with_draws)
+  expect campaign.second_chance_wins().size == 5
+  expect campaign.tally() == Tally { awarded: 3, waiting: 0, expired: 1 }
 }
 
 test "a plan is read from JSON, unless a limit is misspelled" {
