@@ -1,11 +1,13 @@
-// Runs a two-week giveaway against made-up visitors, whose numbers don't follow the forecast, and
-// then audits its record.
+// Runs a two-week giveaway against made-up visitors, whose numbers don't follow the forecast and
+// who don't all collect their prizes. Then it draws for the leftovers, and audits its record.
 
 import giveaway { Calendar, Campaign, Entry, Hours, Lot, Plan, Step }
 import json
 import random
 import time
 import tzdata
+
+const time_to_collect = 72h
 
 fn spring_plan() -> Plan {
   calendar = Calendar {
@@ -25,6 +27,7 @@ fn spring_plan() -> Plan {
     max_wins_per_person: 1,
     stale_after: 30m,
     last_call: 2h,
+    time_to_collect,
   }
 }
 
@@ -56,11 +59,38 @@ fn print_day(date: time.Date, steps: [Step], waiting: Int) {
   counts = [
     steps.count(step => step.action is :entered(_, _)),
     steps.count(step => step.action is :entered(_, :won(_))),
+    steps.count(step => step.action is :collected(_, _, _)),
     steps.count(step => step.action is :forfeited(_, _)),
+    steps.sum(step => step.changes.count(change => change is :missed_deadline(_))),
     steps.sum(step => step.changes.count(change => change is :redrawn_stale(_))),
     waiting,
   ]
   print_row("{date}", counts.map(count => "{count}"))
+}
+
+// One winner in twenty turns the prize down, a quarter never come, and the rest collect it.
+fn respond(edit campaign: Campaign, entry_id: Str, now: Moment, edit rng: random.Rng) {
+  match rng.below(20) {
+    0 => campaign.forfeit(entry_id, now)
+    1..=5 => {}
+    else => _ = campaign.collect(entry_id, now)
+  }
+}
+
+// Draws at closing, and again whenever the last winners' time is up, until nothing is left over.
+fn draw_leftovers(edit campaign: Campaign, edit rng: random.Rng) {
+  Console.print("")
+  print_row("draw on", ["winners", "to collect", "expired"])
+  var now = campaign.plan.closes()
+  loop {
+    wins = campaign.draw_second_chance(now)
+    for win in wins { respond(edit campaign, win.entry_id, now, edit rng) }
+    to_collect = campaign.uncollected().size
+    counts = [wins.size, to_collect, campaign.tally().expired]
+    print_row("{time.date(now)}", counts.map(count => "{count}"))
+    if wins.is_empty() and to_collect == 0 { return }
+    now += time_to_collect
+  }
 }
 
 fn main() {
@@ -68,26 +98,25 @@ fn main() {
   plan = spring_plan()
   var campaign = Campaign.new(plan, secret), visitors = random.new(1)
 
-  print_row("date", ["entries", "wins", "forfeits", "went stale", "waiting"])
+  print_row("date", ["entries", "wins", "collected", "forfeits", "missed", "went stale", "waiting"])
   for position, day in plan.days {
     steps_before = campaign.record.size
     for number, at in arrivals(day, turnout(position), edit visitors) {
       entry = Entry { id: "{day.date}/{number}", person: "visitor {visitors.below(2000)}", at }
-
-      // One winner in twenty turns the prize down.
-      if campaign.enter(entry) is :won(_) and visitors.chance(0.05) {
-        campaign.forfeit(entry.id, at)
-      }
+      if campaign.enter(entry) is :won(_) { respond(edit campaign, entry.id, at, edit visitors) }
     }
 
     campaign.advance(day.closes())
     print_day(day.date, campaign.record[steps_before..], campaign.tally().waiting)
   }
 
+  draw_leftovers(edit campaign, edit visitors)
+
   tally = campaign.tally()
   Console.print(
     "\nOf {plan.stock()} prizes, {tally.awarded} were awarded and {tally.expired} expired."
   )
+  Console.print("The draws gave {campaign.second_chance_wins().size} people a second chance.")
 
   saved = campaign.record.map(step => json.encode(step))
   audited = giveaway.replay(saved.map(line => json.decode<Step>(line)), secret)
