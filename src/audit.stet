@@ -163,3 +163,25 @@ pub spec fn second_chances_in(record: [Step]) -> [SecondChanceWin] {
   :drew_second_chance(_, wins) = step.action else return earlier
   earlier + wins
 }
+
+// Time can be passed in two stretches, of which the second may stop short of now.
+pub proof fn stretches_join(
+  places: Places,
+  first: [Change],
+  second: [Change],
+  plan: Plan,
+  until: Moment,
+  now: Moment,
+) {
+  spec between = after_changes(places, first)
+  claim identical(after_changes(places, first + second), after_changes(between, second))
+  claim if until <= now
+      and time_explains_all(first, places, plan, now)
+      and time_explains_all(second, between, plan, until) {
+    time_explains_all(first + second, places, plan, now)
+  }
+
+  if second.size > 0 {
+    stretches_join(places, first, second[..second.size - 1], plan, until, now)
+  }
+}

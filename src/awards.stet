@@ -13,6 +13,9 @@ internal fn Award.new(
   won_at: Moment,
   plan: Plan,
 ) -> Award {
+  claim result.entry_id == entry_id and result.person == person and result.prize == prize
+  claim result.won_at == won_at and result.deadline == plan.deadline(won_at)
+
   Award { entry_id, person, prize, won_at, deadline: plan.deadline(won_at) }
 }
 
@@ -72,11 +75,21 @@ pub fn Awards.add(edit self, award: Award) {
   require not @by_entry.has(award.entry_id)
   require @by_entry.is_empty() or @by_entry.value_at(@by_entry.size - 1).is_due_by(award)
 
+  claim every id: Text {
+    @by_entry.get(id) == if id == award.entry_id { some(award) } else { (old @by_entry).get(id) }
+  }
+
+  claim @is_uncollected(award.entry_id)
+
   @by_entry[award.entry_id] = award
 }
 
 pub fn Awards.settle(edit self, entry_id: Str, fate: Fate) {
   require @by_entry.has(entry_id) and not @fates.has(entry_id)
+
+  claim every id: Text {
+    @fates.get(id) == if id == entry_id { some(fate) } else { (old @fates).get(id) }
+  }
 
   @fates[entry_id] = fate
 }

@@ -3,19 +3,20 @@
 
 import ./audit {
   after_changes, after_draw, are_first_draws, are_wins_of, gives_only_expired, is_fair, places_in,
-  second_chances_in, time_explains_all,
+  second_chances_in, stretches_join, time_explains_all,
 }
 import ./awards { Award, Awards }
 import ./dice { Dice, min_secret_size }
 import ./plan { Plan, PlanError, check_plan }
 import ./record { Action, Change, Miss, Outcome, Receipt, SecondChanceWin, Step }
 import ./rules {
-  are_booked, are_real_misses, are_timely, are_within_limits, expires_at_closing, has_ended,
-  has_fresh_prize, holders_agree, is_free, is_logged, is_overdue, is_past, keep_deadlines, may_win,
-  needs_redraw, none_left_stale, nothing_came_due, only_overdue_missed, wins_booked,
+  are_awarded, are_booked, are_real_misses, are_timely, are_within_limits, expires_at_closing,
+  fresh_stayed, has_ended, has_fresh_prize, holders_agree, is_free, is_logged, is_overdue, is_past,
+  keep_deadlines, may_win, needs_redraw, none_left_stale, only_due_moved, only_overdue_missed,
+  wins_booked,
 }
 import ./scheduler { Scheduler }
-import ./second_chance { SecondChance, is_loss_by, second_chances_of }
+import ./second_chance { SecondChance, entrants_stay_right, is_loss_by, second_chances_of }
 import ./stock { Places, Prize, Slot, Stock }
 import ./winners { Entry, Limit, Win, Winners, is_within, wins_by, wins_by_on }
 
@@ -297,6 +298,12 @@ pub fn Campaign.enter(edit self, entry: Entry) -> Outcome fails Refusal {
   }
 
   @receipts[entry.id] = Receipt { person: entry.person, outcome }
+  prove @second_chance.wins.size == 0
+  prove every id, award in old @awards.by_entry {
+    id != entry.id
+      and @receipts.get(id) == Receipt { person: award.person, outcome: :won(award.prize) }
+  }
+
   @record.push(Step { action: :entered(entry, outcome), changes })
   outcome
 }
@@ -341,12 +348,27 @@ fn decide(
   }
 
   claim is_logged(entry, result, old winners.wins, winners.wins)
+  claim if plan.is_sound() {
+    match result {
+      :closed => not plan.days.any(day => day.is_open(entry.at))
+      :over_limit(_) =>
+        plan.days.any(day => day.is_open(entry.at)) and not may_win(entry, old winners.wins, plan)
+      :nothing_due => may_win(entry, old winners.wins, plan)
+        and every slot in stock.waiting.items() { entry.at < slot.moment }
+      :won(_) => may_win(entry, old winners.wins, plan)
+    }
+  }
+
   claim if none_left_stale(old stock, plan, entry.at) { none_left_stale(stock, plan, entry.at) }
   claim if are_timely(old winners.wins, plan) { are_timely(winners.wins, plan) }
   claim if are_within_limits(old winners.wins, plan) { are_within_limits(winners.wins, plan) }
 
   claim if result is :won(prize) {
     identical(stock.places, (old stock).places.with_entry(prize, :held(entry.id)))
+      and every id: Text {
+        stock.awarded.get(id)
+          == if id == entry.id { some(prize) } else { (old stock).awarded.get(id) }
+      }
   } else {
     identical(stock, old stock)
   }
@@ -466,15 +488,53 @@ pub fn Campaign.forfeit(edit self, entry_id: Str, now: Moment) fails Refusal {
 
   var changes = catch_up(now, @plan, edit @latest, edit @stock, edit @awards, edit @scheduler)
   @awards.settle(entry_id, :forfeited)
-  if now < @plan.closes() {
-    moment = @scheduler.draw(now)
-    prove not needs_redraw(moment, @plan, now)  // The new moment isn't stale already.
-    changes.push(:redrawn_forfeited(Slot { prize: @stock.take_back(entry_id, moment), moment }))
-  } else {
-    changes.push(:expired(@stock.take_back(entry_id, none)))
+  (prize, new_moment) = take_back(entry_id, now, @plan, edit @stock, edit @scheduler)
+  changes.push(
+    if new_moment is some(moment) {
+      :redrawn_forfeited(Slot { prize, moment })
+    } else {
+      :expired(prize)
+    }
+  )
+  @record.push(Step { action: :forfeited(entry_id, now), changes })
+}
+
+// Returns the entry's prize and its new moment, or none if it has expired.
+fn take_back(
+  entry_id: Str,
+  now: Moment,
+  plan: Plan,
+  edit stock: Stock,
+  edit scheduler: Scheduler,
+) -> (Prize, Moment?) {
+  spec same_plan = identical(old scheduler.plan, plan)
+  claim (result.1 is none) == plan.has_closed(now)
+  claim if result.1 is none { stock.expired.items().has(result.0) }
+  claim (old stock).awarded.get(entry_id) == result.0
+  claim every id: Text {
+    stock.awarded.get(id) == if id == entry_id { none } else { (old stock).awarded.get(id) }
   }
 
-  @record.push(Step { action: :forfeited(entry_id, now), changes })
+  claim if same_plan and result.1 is some(moment) {
+    plan.allows_draw(now, moment)
+      and not plan.has_closed(moment)
+      and stock.waiting.items().has(Slot { prize: result.0, moment })
+  }
+
+  claim if same_plan and plan.is_sound() and none_left_stale(old stock, plan, now) {
+    none_left_stale(stock, plan, now)
+  }
+
+  claim if same_plan and not plan.has_closed(now) {
+    every day in 0..plan.days.size {
+      wins_booked(plan, scheduler, stock, day) == wins_booked(plan, old scheduler, old stock, day)
+    }
+  }
+
+  if now >= plan.closes() { return (stock.take_back(entry_id, none), none) }
+  moment = scheduler.draw(now)
+  prove if same_plan { not needs_redraw(moment, plan, now) }  // The new moment isn't stale already.
+  (stock.take_back(entry_id, moment), moment)
 }
 
 // Brings the campaign up to this time: uncollected prizes are taken back at their deadlines, stale
@@ -542,7 +602,11 @@ pub fn Campaign.draw_second_chance(edit self, now: Moment) -> List<SecondChanceW
   }
 
   if not @second_chance.has_gathered { @second_chance.gather(@receipts, @winners, @plan) }
+  spec gathered = @second_chance
+  prove gathered.has_right_entrants(@receipts, @winners.wins, @plan)
+  prove every person, _ in gathered.entrants { (old self).takes_part(person) }
   wins = give_expired(now, @plan, edit @stock, edit @awards, edit @second_chance)
+  proof entrants_stay_right(gathered, @second_chance, wins, @receipts, @winners.wins, @plan)
   if not wins.is_empty() {
     @record.push(Step { action: :drew_second_chance(now, wins), changes })
   } else if is_later {
@@ -566,9 +630,45 @@ fn give_expired(
 ) -> List<SecondChanceWin> {
   claim identical(stock.places, after_draw(old stock.places, result))
   claim gives_only_expired(result, old stock.places, now)
+  claim stock.expired.size == 0 or chance.entrants.size == 0
+  claim chance.wins == old chance.wins + result
+  claim if result.size == 0 {
+    identical(stock, old stock) and identical(awards, old awards)
+  }
+
+  claim if holders_agree(old stock, old awards) { holders_agree(stock, awards) }
+  claim every win in result { stock.awarded.get(win.entry_id) == win.prize }
+  claim if plan.is_sound() and keep_deadlines(old awards, plan, now) {
+    keep_deadlines(awards, plan, now)
+  }
+
+  claim are_awarded(result, old awards, awards, plan)
+  claim chance.has_drawn(old chance, result)
+  claim every win in result {
+    win.at == now and every prize in stock.expired.items() { win.prize.number < prize.number }
+  }
 
   var wins = List<SecondChanceWin>()
   while not stock.expired.is_empty() and not chance.entrants.is_empty() {
+    invariant identical(stock.places, after_draw(old stock.places, wins))
+    invariant gives_only_expired(wins, old stock.places, now)
+    invariant chance.wins == old chance.wins + wins
+    invariant if wins.size == 0 {
+      identical(stock, old stock) and identical(awards, old awards)
+    }
+
+    invariant if holders_agree(old stock, old awards) { holders_agree(stock, awards) }
+    invariant every win in wins { stock.awarded.get(win.entry_id) == win.prize }
+    invariant if plan.is_sound() and keep_deadlines(old awards, plan, now) {
+      keep_deadlines(awards, plan, now)
+    }
+
+    invariant are_awarded(wins, old awards, awards, plan)
+    invariant chance.has_drawn(old chance, wins)
+    invariant every win in wins {
+      win.at == now and every prize in stock.expired.items() { win.prize.number < prize.number }
+    }
+
     (person, entry_id) = chance.choose()
     win = SecondChanceWin { entry_id, person, prize: stock.award_expired(entry_id), at: now }
     awards.add(Award.new(entry_id, person, win.prize, now, plan))
@@ -607,7 +707,7 @@ fn catch_up(
     time_explains_all(result, old stock.places, plan, now) and none_left_stale(stock, plan, now)
   }
 
-  claim if same_plan and succeeds and holders_agree(old stock, old awards) {
+  claim if same_plan and succeeds {
     every slot in stock.waiting.items() {
       slot.moment > now or is_free(old stock, old awards, slot.prize, now)
     }
@@ -619,8 +719,9 @@ fn catch_up(
     }
   }
 
-  claim only_overdue_missed(old awards, awards, now)
+  claim only_overdue_missed(old awards, awards, now) and awards.follows(old awards)
   claim if succeeds { awards.none_overdue(now) and are_real_misses(result, awards) }
+  claim if keep_deadlines(old awards, plan, old latest) { keep_deadlines(awards, plan, latest) }
   claim if holders_agree(old stock, old awards) { holders_agree(stock, awards) }
   claim if expires_at_closing(old stock, plan, old latest) {
     expires_at_closing(stock, plan, latest)
@@ -636,13 +737,44 @@ fn catch_up(
 
   // Time stops at each deadline, so that moments are drawn in the same order however far it jumps.
   while awards.miss_next(now) is some((entry_id, deadline)) {
-    changes.append(age_waiting(deadline, plan, edit stock, edit scheduler))
-    new_moment = if deadline < plan.closes() { scheduler.draw(deadline) } else { none }
-    prize = stock.take_back(entry_id, new_moment)
+    invariant identical(stock.places, after_changes(old stock.places, changes))
+    invariant if same_plan { time_explains_all(changes, old stock.places, plan, now) }
+    invariant only_overdue_missed(old awards, awards, now) and are_real_misses(changes, awards)
+    invariant if holders_agree(old stock, old awards) { holders_agree(stock, awards) }
+    invariant every id, prize in stock.awarded { (old stock).awarded.get(id) == prize }
+    invariant if same_plan {
+      every slot in stock.waiting.items() {
+        slot.moment > now or is_free(old stock, old awards, slot.prize, now)
+      }
+    }
+
+    invariant if not plan.has_closed(now) {
+      identical(stock.expired, old stock.expired) and fresh_stayed(old stock, stock, plan, now)
+    }
+
+    invariant if same_plan and not plan.has_closed(now) {
+      every day in 0..plan.days.size {
+        wins_booked(plan, scheduler, stock, day) == wins_booked(plan, old scheduler, old stock, day)
+      }
+    }
+
+    aged = age_waiting(deadline, plan, edit stock, edit scheduler)
+    proof stretches_join(old stock.places, changes, aged, plan, deadline, now)
+    changes.append(aged)
+    prove if same_plan {
+      every slot in stock.waiting.items() {
+        slot.moment > now or is_free(old stock, old awards, slot.prize, now)
+      }
+    }
+
+    prove is_overdue(old awards, entry_id, now)
+    (prize, new_moment) = take_back(entry_id, deadline, plan, edit stock, edit scheduler)
     changes.push(:missed_deadline(Miss { entry_id, prize, deadline, new_moment }))
   }
 
-  changes.append(age_waiting(now, plan, edit stock, edit scheduler))
+  aged = age_waiting(now, plan, edit stock, edit scheduler)
+  proof stretches_join(old stock.places, changes, aged, plan, now, now)
+  changes.append(aged)
   changes
 }
 
@@ -653,6 +785,28 @@ fn age_waiting(
   edit stock: Stock,
   edit scheduler: Scheduler,
 ) -> List<Change> {
+  spec same_plan = identical(old scheduler.plan, plan)
+  claim identical(stock.places, after_changes(old stock.places, result))
+  claim identical(stock.awarded, old stock.awarded)
+  claim every change in result { change is not :missed_deadline(_) }
+  claim if plan.has_closed(now) {
+    stock.waiting.size == 0
+  } else {
+    identical(stock.expired, old stock.expired) and fresh_stayed(old stock, stock, plan, now)
+  }
+
+  claim if same_plan {
+    time_explains_all(result, old stock.places, plan, now)
+      and none_left_stale(stock, plan, now)
+      and only_due_moved(old stock, stock, now)
+  }
+
+  claim if same_plan and not plan.has_closed(now) {
+    every day in 0..plan.days.size {
+      wins_booked(plan, scheduler, stock, day) == wins_booked(plan, old scheduler, old stock, day)
+    }
+  }
+
   var changes = redraw_stale(now, plan, edit stock, edit scheduler)
   if now >= plan.closes() {
     while stock.expire_next() is some(prize) { changes.push(:expired(prize)) }
@@ -671,11 +825,12 @@ fn redraw_stale(
 ) -> List<Change> {
   spec same_plan = identical(old scheduler.plan, plan)
   claim identical(stock.places, after_changes(old stock.places, result))
-  claim if has_fresh_prize(old stock, plan, now) { has_fresh_prize(stock, plan, now) }
+  claim fresh_stayed(old stock, stock, plan, now)
+  claim every change in result { change is :redrawn_stale(_) }
   claim if same_plan {
     time_explains_all(result, old stock.places, plan, now)
       and none_left_stale(stock, plan, now)
-      and nothing_came_due(old stock, stock, now)
+      and only_due_moved(old stock, stock, now)
       and every day in 0..plan.days.size {
         wins_booked(plan, scheduler, stock, day) == wins_booked(plan, old scheduler, old stock, day)
       }
@@ -684,10 +839,10 @@ fn redraw_stale(
   var changes = List<Change>()
   while stock.next_moment() is some(moment) {
     invariant identical(stock.places, after_changes(old stock.places, changes))
-    invariant if has_fresh_prize(old stock, plan, now) { has_fresh_prize(stock, plan, now) }
+    invariant fresh_stayed(old stock, stock, plan, now)
     invariant if same_plan {
       time_explains_all(changes, old stock.places, plan, now)
-        and nothing_came_due(old stock, stock, now)
+        and only_due_moved(old stock, stock, now)
         and every day in 0..plan.days.size {
           wins_booked(plan, scheduler, stock, day)
             == wins_booked(plan, old scheduler, old stock, day)

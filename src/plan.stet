@@ -169,7 +169,14 @@ pub fn Plan.closes(self) -> Moment {
 }
 
 // Returns when it becomes too late to collect a prize that's won at this time, if it ever does.
-pub fn Plan.deadline(self, won_at: Moment) -> Moment? {
+internal fn Plan.deadline(self, won_at: Moment) -> Moment? {
+  claim if @is_sound() {
+    every at: Moment {
+      (result is some(reached) and reached <= at)
+        == (@time_to_collect is some(limit) and at - won_at >= limit)
+    }
+  }
+
   allowed = try @time_to_collect
   deadline = won_at + allowed
 

@@ -3,7 +3,7 @@
 
 import ./awards { Award, Awards }
 import ./plan { Plan }
-import ./record { Change, Outcome }
+import ./record { Change, Outcome, SecondChanceWin }
 import ./scheduler { Scheduler }
 import ./stock { Prize, Stock }
 import ./winners { Entry, Win, is_eligible, is_within, wins_by, wins_by_on, wins_on }
@@ -29,8 +29,18 @@ pub spec fn is_due(stock: Stock, prize: Prize, now: Moment) -> Bool {
   any slot in stock.waiting.items() { slot.prize == prize and slot.moment <= now }
 }
 
-pub spec fn nothing_came_due(before: Stock, after: Stock, now: Moment) -> Bool {
-  every slot in after.waiting.items() { slot.moment > now or is_due(before, slot.prize, now) }
+// A waiting prize only has another moment than before if it was due by now.
+pub spec fn only_due_moved(before: Stock, after: Stock, now: Moment) -> Bool {
+  every slot in after.waiting.items() {
+    before.waiting.items().has(slot) or is_due(before, slot.prize, now)
+  }
+}
+
+// Each prize that isn't stale by now still waits for the same moment.
+pub spec fn fresh_stayed(before: Stock, after: Stock, plan: Plan, now: Moment) -> Bool {
+  every slot in before.waiting.items() {
+    slot.moment + plan.stale_after <= now or after.waiting.items().has(slot)
+  }
 }
 
 // The entry has still to collect its prize, but it's too late.
@@ -146,4 +156,27 @@ pub spec fn is_logged(entry: Entry, outcome: Outcome, before: [Win], after: [Win
     and win.entry == entry
     and win.prize == prize
     and after == before + [win]
+}
+
+// The new awards are exactly those of a draw's wins.
+pub spec fn are_awarded(
+  wins: [SecondChanceWin],
+  before: Awards,
+  after: Awards,
+  plan: Plan,
+) -> Bool {
+  (every id, award in before.by_entry { after.by_entry.get(id) == award })
+    and (every win in wins {
+      not before.by_entry.has(win.entry_id)
+        and after.by_entry.get(win.entry_id)
+          == Award.new(win.entry_id, win.person, win.prize, win.at, plan)
+    })
+    and every id, award in after.by_entry {
+      before.by_entry.has(id) or wins.has(SecondChanceWin {
+        entry_id: id,
+        person: award.person,
+        prize: award.prize,
+        at: award.won_at,
+      })
+    }
 }

@@ -49,6 +49,38 @@ pub spec fn SecondChance.has_right_entrants(
     }
 }
 
+// These wins went to different entrants of `before`, who are the only ones to have left since.
+pub spec fn SecondChance.has_drawn(self, before: SecondChance, wins: [SecondChanceWin]) -> Bool {
+  (every win in wins { before.entrants.get(win.person) == win.entry_id }) and every person: Text {
+    if second_chances_of(wins, person) == 0 {
+      @entrants.get(person) == before.entrants.get(person)
+    } else {
+      second_chances_of(wins, person) == 1
+        and before.entrants.has(person)
+        and not @entrants.has(person)
+    }
+  }
+}
+
+pub proof fn entrants_stay_right(
+  before: SecondChance,
+  after: SecondChance,
+  drawn: [SecondChanceWin],
+  receipts: Map<Text, Receipt>,
+  wins: [Win],
+  plan: Plan,
+) {
+  require before.has_right_entrants(receipts, wins, plan)
+  require after.has_drawn(before, drawn) and after.wins == before.wins + drawn
+
+  claim after.has_right_entrants(receipts, wins, plan)
+
+  prove every person: Text {
+    second_chances_of(after.wins, person)
+      == second_chances_of(before.wins, person) + second_chances_of(drawn, person)
+  }
+}
+
 pub fn SecondChance.new(secret: [u8]) -> SecondChance {
   SecondChance { dice: Dice.new(secret, purpose: "second chance") }
 }
@@ -61,6 +93,18 @@ pub fn SecondChance.gather(edit self, receipts: Map<Text, Receipt>, winners: Win
 
   var entrants = Map<Text, Text>()
   for id, receipt in receipts {
+    invariant every person, first in entrants {
+      is_loss_by(receipts.get(first), person) and may_win_again(winners.wins, plan, person)
+    }
+
+    invariant every done, given in receipts {
+      if not _rest.has(done)
+          and is_loss_by(given, given.person)
+          and may_win_again(winners.wins, plan, given.person) {
+        entrants.has(given.person)
+      }
+    }
+
     if receipt.outcome is :won(_) | :closed or entrants.has(receipt.person) { continue }
     if not winners.is_at_personal_limit(plan, receipt.person) { entrants[receipt.person] = id }
   }
