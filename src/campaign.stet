@@ -767,6 +767,13 @@ fn catch_up(
       }
     }
 
+    // A prize that isn't stale by now wasn't stale at the deadline either.
+    prove if not plan.has_closed(now) {
+      not plan.has_closed(deadline)
+        and identical(stock.expired, old stock.expired)
+        and fresh_stayed(old stock, stock, plan, now)
+    }
+
     prove is_overdue(old awards, entry_id, now)
     (prize, new_moment) = take_back(entry_id, deadline, plan, edit stock, edit scheduler)
     changes.push(:missed_deadline(Miss { entry_id, prize, deadline, new_moment }))
@@ -839,7 +846,6 @@ fn redraw_stale(
   var changes = List<Change>()
   while stock.next_moment() is some(moment) {
     invariant identical(stock.places, after_changes(old stock.places, changes))
-    invariant fresh_stayed(old stock, stock, plan, now)
     invariant if same_plan {
       time_explains_all(changes, old stock.places, plan, now)
         and only_due_moved(old stock, stock, now)

@@ -74,11 +74,6 @@ pub proof fn entrants_stay_right(
   require after.has_drawn(before, drawn) and after.wins == before.wins + drawn
 
   claim after.has_right_entrants(receipts, wins, plan)
-
-  prove every person: Text {
-    second_chances_of(after.wins, person)
-      == second_chances_of(before.wins, person) + second_chances_of(drawn, person)
-  }
 }
 
 pub fn SecondChance.new(secret: [u8]) -> SecondChance {
