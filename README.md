@@ -1,6 +1,6 @@
 # giveaway
 
-A Stet package that spreads a fixed stock of prizes over a campaign, without knowing how many people will enter. Each prize gets a secret winning moment, and the first eligible entry from then on takes it. Prizes that go stale or are forfeited get new moments, and every decision goes into a record that can be replayed.
+A Stet package that spreads a fixed stock of prizes over a campaign, without knowing how many people will enter. Each prize gets a secret winning moment, and the first eligible entry from then on takes it. Prizes that go stale, are forfeited or aren't collected in time get new moments, and what's left at the end can be drawn among the people who lost. Every decision goes into a record that can be replayed.
 
 It reads no clock, file or random source. You pass those in.
 
@@ -31,6 +31,7 @@ fn main() {
     max_wins_per_person: 1,
     stale_after: 1h,
     last_call: 3h,
+    time_to_collect: 72h,
   }
 
   // Make a new secret for each campaign, and keep it safe. You need it to replay the record.
@@ -50,7 +51,26 @@ fn main() {
 }
 ```
 
-demo/main.stet plays a whole campaign with an outage, a quiet holiday and forfeits, and prints each day.
+A shop hands a prize over like this, and after closing you give the leftovers a second chance:
+
+```stet
+import prizes/giveaway { Campaign }
+
+fn at_the_counter(edit campaign: Campaign, entry_id: Str) -> Text {
+  match campaign.collect(entry_id, Clock.now()) catch reason { return "Sorry, {reason}." } {
+    :collected(prize) => "Hand over a {prize.name}."
+    :already_collected(prize, at) => "That {prize.name} was collected at {at}."
+  }
+}
+
+fn after_closing(edit campaign: Campaign) {
+  for win in campaign.draw_second_chance(Clock.now()) {
+    Console.print("{win.person} gets a {win.prize.name}, with the entry {win.entry_id}.")
+  }
+}
+```
+
+demo/main.stet plays a whole campaign with an outage, a quiet holiday, collections, forfeits and missed deadlines, prints each day, and then draws for the leftovers.
 
 ## The plan
 
@@ -62,8 +82,9 @@ demo/main.stet plays a whole campaign with an outage, a quiet holiday and forfei
 | `max_wins_per_person`, `max_wins_per_person_per_day` | The personal limits. For any limit, `none` means that there isn't one. A personal limit of 0 is refused, but a day's `max_wins` may be 0. |
 | `stale_after` | A prize that nobody has taken this long after its moment gets a new one. Make it several times the usual gap between entries, or prizes will drift toward the end. |
 | `last_call` | No moment is drawn, and nothing goes stale, in this much time before the final closing. Every prize that's left is then due. |
+| `time_to_collect` | A winner's deadline is this long after the win, counting closed hours. It must be more than zero. With `none`, the default, there's no deadline. |
 
-No limit or moment is ever waived, even in the last call. What's still waiting at closing expires, once you call `advance` or `forfeit` with that time or a later one. To hand out the whole stock, give `last_call` time for plenty of entries, and set the daily limits well above the daily average, most of all on the last day. The last call is counted back from the final closing, even through closed hours or a day that allows no wins.
+No limit or moment is ever waived, even in the last call. What's still waiting at closing expires, once you call `advance`, `forfeit` or `draw_second_chance` with that time or a later one. To hand out the whole stock, give `last_call` time for plenty of entries, and set the daily limits well above the daily average, most of all on the last day. The last call is counted back from the final closing, even through closed hours or a day that allows no wins.
 
 A plan's `closes()` and `open_day()` are only for a plan that was accepted, such as `campaign.plan`. On any other, they may panic.
 
@@ -73,11 +94,15 @@ A plan's `closes()` and `open_day()` are only for a plan that was accepted, such
 |-|-|
 | `Campaign.new(plan, secret)` | Checks the plan and draws the moments. The secret is at least 16 random bytes. |
 | `enter(entry)` | Decides an entry. An id that was seen before gets its first answer, or is refused if it's from another person. A new entry that's dated at or after the final closing is answered `closed`, uses up its id and adds a step, and changes nothing else. |
-| `forfeit(entry_id, now)` | Takes a prize back and gives it a new moment. After closing, it expires. You decide when a prize is forfeited, since the package keeps no deadline for collecting one. |
+| `collect(entry_id, at)` | Records that an entry's prize was handed over, and names it. It works after closing too, and never moves the campaign's time. |
+| `uncollected()` | Lists the prizes that are still to be collected as of `latest`, in the order won, each with its entry, person and any deadline. |
+| `forfeit(entry_id, now)` | Takes a prize back and gives it a new moment. After closing, it expires. A collected prize is refused, as `:was_collected(at)`. |
+| `draw_second_chance(now)` | Lets time pass, gives the expired prizes to people who lost, and returns the winners. |
 | `advance(now)` | Lets time pass with no entry. The final tally needs this, since no entry closes a campaign. Call it with `campaign.plan.closes()`, once that time has come. |
-| `tally()` | Counts the awarded, waiting and expired prizes. |
-| `prize_held_by(entry_id)` | Says what an entry holds now. Ask this before you hand a prize over, since a forfeited entry still repeats its first answer. |
-| `wins()` | Lists every win with its moment, including forfeited ones. |
+| `tally()` | Counts the awarded, waiting and expired prizes. A prize is awarded whether or not it has been collected yet. |
+| `prize_held_by(entry_id)` | Says what an entry holds now. An entry always repeats its first answer, even if its prize was taken back or a draw gave it one. |
+| `wins()` | Lists every win by entering, with its moment, including those that were taken back. |
+| `second_chance_wins()` | Lists every win in a draw, with its entry, person, prize and time, including those that were taken back. |
 | `secret_schedule()` | Lists the waiting prizes and their moments. |
 | `record` | Has one `Step` for each call that changed anything. |
 | `steps_after(saved)` | Gives the rest of the record, after the number of steps that you've saved. |
@@ -85,18 +110,41 @@ A plan's `closes()` and `open_day()` are only for a plan that was accepted, such
 
 A `Plan`, an `Outcome` and a `Step` can be written and read as JSON. Read a plan with `json.decode_strict`, so that a misspelled limit is refused.
 
+## Collecting
+
+Hand a prize over only when `collect` answers `:collected(prize)`. Collecting again, whatever the date, changes nothing and answers `:already_collected(prize, at)`. That's also what a shop hears if it retries after an answer was lost, and it can tell so by the date. These are the refusals:
+
+| Refusal | Reason |
+|-|-|
+| `:not_a_winner` | The entry never won. |
+| `:was_forfeited` | Its prize was forfeited. |
+| `:too_late(deadline)` | Its deadline has come. Collecting exactly then is too late. |
+| `:earlier_than(latest)` | It's dated before the time that the campaign has reached. If the shop's clock is just slow, send it again with `latest`. |
+
+Any call that moves time to or past a deadline takes that prize back, just as if you had forfeited it at the deadline. Equal deadlines go in the order won. The call's step has a `:missed_deadline` change, with the entry, the prize, the deadline and the new moment, or no moment if the prize expired.
+
+## The second-chance draw
+
+You can hold a draw at any time from the final closing on, and as often as you like. An earlier one is refused as `:before_closing(closes)`. It first lets time pass, and then gives out the expired prizes, lowest number first, until prizes or people run out. The rest stay expired, and a draw that gives out nothing only lets time pass.
+
+- A losing entry is one that was told `nothing_due` or `over_limit`. A person takes part if they have one, are below `max_wins_per_person`, and have never had a second-chance prize. Wins that were taken back still count toward that limit.
+- Each person has an equal chance, however often they entered. The choice comes from the secret.
+- The prize is won at the time of the draw, and held by the person's first losing entry. It counts as awarded, and toward no day's limits. It's collected, forfeited or missed like any other, so draw again once the last winners' deadlines have come.
+
 ## Running it for real
 
-- **Save before you answer.** After each call, append `steps_after(saved)` to your storage, where `saved` is how many steps it has, and only then tell the entrant. There may be none, as for a repeated entry. If saving fails, give no answer, and the next save will include those steps. After a restart, replay what was saved.
-- **Keep one campaign, and call it in turn.** Tasks can share it through `shared port Desk = Campaign { enter, forfeit, steps_after }`. Let only one of them count and append steps at a time, as tests/saving.tests does with a semaphore. A `Campaign` can't be copied, but two that were started or replayed alike would award the same prizes twice.
-- **Time only goes forward.** A call with a time before `campaign.latest` fails with `:earlier_than(latest)` and changes nothing, so you can send it again with that time. An `advance` or a `forfeit` at or after the final closing ends the campaign for good.
+- **Save before you answer.** After each call, append `steps_after(saved)` to your storage, where `saved` is how many steps it has, and only then tell the entrant, the shop or a draw's winners. There may be none, as for a repeated entry. If saving fails, give no answer, and the next save will include those steps. After a restart, replay what was saved.
+- **Keep one campaign, and call it in turn.** Tasks can share it through `shared port Desk = Campaign { enter, collect, forfeit, steps_after }`. Let only one of them count and append steps at a time, as tests/saving.tests does with a semaphore. A `Campaign` can't be copied, but two that were started or replayed alike would award the same prizes twice.
+- **Time only goes forward.** A call with a time before `campaign.latest` fails with `:earlier_than(latest)` and changes nothing, so you can send it again with that time. An `advance`, a `forfeit` or a draw at or after the final closing ends the campaign for good.
 - **A wrong date before the final closing still moves time,** also in closed hours, since the package can't know that it's wrong. An entry that's dated a week ahead skips that week: it may win a prize that's due by then, and earlier entries are refused from then on.
-- **Don't let winners choose when they forfeit.** A prize that's forfeited in the last call is due at once, so a winner who picks that time can pass it to a friend.
+- **A wrong date before the final closing can cost winners their prizes.** Every uncollected prize whose deadline it skips is taken back, and that can't be undone. The same goes for an `advance`, a `forfeit` or a draw with a wrong date, also after closing.
+- **Report a collection as it happens.** Once time has passed its deadline, it's too late, whatever date you give it.
+- **Don't let winners choose when they forfeit.** A prize that's forfeited in the last call is due at once, so a winner who picks that time can pass it to a friend. So can one whose deadline falls in the last call, by not collecting.
 - **Name people by an account id.** "Ann" and "ann" are two people, each with their own limit.
-- **Keep the record and the secret private until closing.** Either one gives away the moments. Afterward, anyone with both can check each decision. A replay only shows that the decisions follow from the recorded plan and calls. It can't tell if a winner or a prize was renamed, or if the last steps are missing, so guarding the saved record against that is your job.
-- **Older records still replay.** The first version let a late entry close a campaign, and such a record gives the same tally, holders and answers as it did. So a replay accepts a late entry's step either with that closing's changes or with none.
+- **Keep the secret private until the last draw, and the record at least until closing.** Either one gives away the moments, and the secret also decides who wins each draw. Afterward, anyone with both can check each decision. A replay only shows that the decisions follow from the recorded plan and calls. It can't tell if a winner or a prize was renamed, or if the last steps are missing, so guarding the saved record against that is your job.
+- **Older plans and records still open.** They have no deadline, and their prizes can be collected and drawn. They don't say which prizes were handed over, so each one that's held is listed as uncollected until you call `collect`. The first version let a late entry close a campaign, and such a record gives the same tally, holders and answers as it did. So on a plan with no deadline, a replay accepts a late entry's step either with that closing's changes or with none.
 
-Everything is kept in memory. Running a million entries for 100,000 prizes, and then replaying them through JSON beside the original, takes about 3 seconds and 850 MB.
+Everything is kept in memory. Running a million entries for 100,000 prizes, and then replaying them through JSON beside the original, takes about 2 seconds and 950 MB. With 500,000 people, most deadlines missed, and draws until everyone has had a prize, it's about 5 seconds and 1.8 GB. The first draw goes through all the entries once.
 
 ## What's proved
 
@@ -105,31 +153,44 @@ These hold for every plan and every sequence of calls that return.
 **Winning**
 - Awarded, waiting and expired prizes add up to the stock, and each prize is in exactly one of those places.
 - A plan is only accepted if its limits let anyone be the first winner, at any time when a moment may fall. So a personal limit of 0 is refused.
-- Nobody wins before the prize's moment, or outside the opening hours.
-- Nobody wins beyond a personal limit or a day's limit. An accepted plan's days never overlap, so the daily limits also hold if you count the wins in each day's opening hours. Those hours can run past midnight, so one calendar date may see more.
+- No entry wins before the prize's moment, or outside the opening hours.
+- No entry wins beyond a personal limit or a day's limit. An accepted plan's days never overlap, so the daily limits also hold if you count the wins in each day's opening hours. Those hours can run past midnight, so one calendar date may see more.
 - Submitting the same entry again returns the same result and changes nothing, whatever happened in between.
 - A new entry that's in the opening hours and within the limits, and isn't earlier than `latest`, wins if a prize is due and its `stale_after` hasn't run out.
 - A new entry is told `closed` only outside the hours, `over_limit` only if a win would break a limit, and `nothing_due` only if it was eligible and no prize is due once the stale ones are redrawn.
 - No call of `enter`, whatever its date, makes a prize expire or ends the campaign. Replaying a first-version record still does, where a late entry did so then.
 - An entry that's dated at or after the final closing changes nothing but the record and the answer that's kept for its own id.
-- A winner holds their prize until that entry is forfeited. Their forfeit is accepted unless its time is earlier than `latest`.
+- A winner holds their prize until that entry is forfeited, or its deadline comes while it's uncollected. Their forfeit is accepted unless the prize was collected or its time is earlier than `latest`.
+
+**Collecting and deadlines**
+- `collect` answers `:collected` exactly when the entry holds an uncollected prize, and the date is before any deadline and not before `latest`. It never moves time.
+- A collected prize stays with that entry for good, so it's never collected twice. Collecting again changes nothing, and answers with the prize and the first date.
+- A deadline is exactly `time_to_collect` after the win. After every call, no prize is still to be collected whose deadline `latest` has reached, and each missed deadline in the record is that entry's real one.
+- A prize that misses its deadline gets a moment from the deadline until closing, or expires if the deadline is from closing on.
+- `uncollected()` lists exactly the prizes that are held and haven't been collected.
+
+**The draw**
+- A draw is accepted exactly from the final closing on, unless it's earlier than `latest`.
+- It gives only expired prizes, and only to people who take part, each of whom then holds the prize by a losing entry of their own.
+- Nobody has two second-chance prizes, or is taken beyond the personal limit by one.
+- It only leaves a prize expired if nobody is left to take part, and those that it leaves have higher numbers than those that it gave.
 
 **Moments**
 - A drawn moment falls in opening hours that expect traffic, before the last call, on a day that allows wins.
 - A waiting prize only gets a new moment when it's stale, and then always does if there's time left to draw from. The new moment is never before the prize went stale. It can be before the time of the call that noticed.
-- A prize that's forfeited before closing waits for a moment from then until closing. Nothing expires before closing, and nothing is left waiting once `latest` has reached it.
-- The draw picks a day whose count is below its limit, if such a day has time left. After every call before closing, a day's count is exactly its wins and waiting prizes. That every moment comes from that draw, and that the count is right at each one, is only tested.
+- A prize that's forfeited before closing, and before any deadline, waits for a moment from then until closing. Nothing expires before closing, and nothing is left waiting once `latest` has reached it.
+- A moment's draw picks a day whose count is below its limit, if such a day has time left. After every call before closing, a day's count is exactly its wins and waiting prizes. That every moment comes from that draw, and that the count is right at each one, is only tested.
 
 **The record**
-- A refused call changes nothing. Any call that changes something adds one step, which has its arguments and its answer, and no recorded step ever changes.
+- A refused call changes nothing. Any call that changes something adds one step, which has its arguments and its answer, and no recorded step ever changes. A draw with no winners, or a forfeit from the prize's deadline on, is recorded as time passing.
 - `steps_after(n)` gives exactly the record's steps after the first n.
 - Following the record's steps puts each prize exactly where the campaign has it, with the same moment or holder. `secret_schedule()` and `prize_held_by()` agree with that.
-- `wins()` lists exactly the record's winning entries, in order, each with the moment that its prize had when it was won.
+- `wins()` lists exactly the record's winning entries, in order, each with the moment that its prize had when it was won. `second_chance_wins()` lists exactly the winners of the record's draws, in order.
 - A replay never starts a campaign with more prizes than the record's first step has changes.
 
 That a replayed campaign has exactly the given record is checked on every replay.
 
-The main claims are in src/campaign.stet, and their terms are in src/rules.stet, src/audit.stet and src/plan.stet.
+The main claims are in src/campaign.stet, and their terms are in src/rules.stet, src/audit.stet, src/awards.stet, src/second_chance.stet and src/plan.stet.
 
 ## What's only tested
 
@@ -137,9 +198,12 @@ Generated campaigns are compared with a slow model of the spec, and examples cov
 
 - Moments depend on the secret, and are spread in proportion to the expected traffic.
 - Which of several due prizes an entry gets, which limit or refusal is named, and that each prize has its lot's name.
+- How often you let time pass never changes who wins, for calls that are made in the order of their dates. A missed deadline has the same result as a forfeit at that time, and equal deadlines go in the order won.
+- Each person in a draw has the same chance, the prize goes to their first losing entry, and the prizes are given in order of number.
+- `uncollected()` is in the order won.
 - `tally()` gives each of its three counts the right name.
-- An honest record always replays, also by way of JSON, and the replayed campaign carries on as the original does. So a repeated entry gets its first answer after a restart. The first version's records replay too. How often you call `advance` doesn't change the moments.
+- An honest record always replays, also by way of JSON, and the replayed campaign carries on as the original does. So a repeated entry gets its first answer after a restart. Older versions' records replay too.
 - A good plan starts, and one with too little room under its daily limits, or a short secret, is refused.
 - The calendar's handling of time zones, and tasks that share a campaign and save it.
 
-No proof says that a call returns: some indexes and sums are checked at run time, and aren't proved safe. The moments' secrecy rests on HMAC-SHA-256 from Stet's library, which hasn't had a cryptographer's review.
+No proof says that a call returns: some indexes and sums are checked at run time, and aren't proved safe. The secrecy of the moments and the draws rests on HMAC-SHA-256 from Stet's library, which hasn't had a cryptographer's review.
