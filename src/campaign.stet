@@ -509,7 +509,17 @@ fn take_back(
 ) -> (Prize, Moment?) {
   spec same_plan = identical(old scheduler.plan, plan)
   claim (result.1 is none) == plan.has_closed(now)
-  claim if result.1 is none { stock.expired.items().has(result.0) }
+  claim if result.1 is none {
+    stock.expired.items().has(result.0)
+  } else {
+    identical(stock.expired, old stock.expired)
+  }
+
+  claim every slot in (old stock).waiting.items() { stock.waiting.items().has(slot) }
+  claim every slot in stock.waiting.items() {
+    slot.prize == result.0 or (old stock).waiting.items().has(slot)
+  }
+
   claim (old stock).awarded.get(entry_id) == result.0
   claim every id: Text {
     stock.awarded.get(id) == if id == entry_id { none } else { (old stock).awarded.get(id) }
