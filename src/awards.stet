@@ -32,6 +32,10 @@ pub type Awards {
   pub readonly fates: Map<Text, Fate> = Map(),
   // The number of awards whose deadlines time has reached.
   passed: Size = 0,
+  // Each person's positions among the first `indexed` awards. This only catches up when it's
+  // needed, so that it doesn't slow wins down.
+  by_person: Map<Text, List<Size>> = Map(),
+  indexed: Size = 0,
 }
   claim every id, award in @by_entry { award.entry_id == id }
   claim every id, _ in @fates { @by_entry.has(id) }
@@ -132,4 +136,15 @@ pub fn Awards.uncollected(self) -> List<Award> {
   }
 
   @by_entry.values().filter(award => not @fates.has(award.entry_id))
+}
+
+// Returns what one person has still to collect, in the order won.
+pub fn Awards.uncollected_by(edit self, person: Str) -> List<Award> {
+  while @indexed < @by_entry.size {
+    @by_person.get_or_insert(@by_entry.value_at(@indexed).person, []).push(@indexed)
+    @indexed += 1
+  }
+
+  positions = @by_person.get(person) else return []
+  positions.map(at => copy @by_entry.value_at(at)).filter(award => not @fates.has(award.entry_id))
 }
