@@ -37,6 +37,8 @@ pub type Tally = campaign.Tally
 pub type Award = awards.Award
 pub type Collection = campaign.Collection
 pub type SecondChanceWin = record.SecondChanceWin
+pub type Disqualification = record.Disqualification
+pub type TakenBack = record.TakenBack
 
 // Its record.
 pub type Step = record.Step

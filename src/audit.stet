@@ -2,7 +2,7 @@
 // it to. This is only for claims.
 
 import ./plan { Plan }
-import ./record { Change, Miss, SecondChanceWin, Step }
+import ./record { Change, Miss, SecondChanceWin, Step, TakenBack }
 import ./stock { Places, Prize }
 import ./winners { Win }
 
@@ -90,6 +90,22 @@ pub spec fn forfeit_explains(
   }
 }
 
+// Time passes, and then each of these entries forfeits its prize in turn.
+pub spec fn forfeits_explain_all(
+  changes: [Change],
+  taken_back: [TakenBack],
+  places: Places,
+  plan: Plan,
+  now: Moment,
+) -> Bool {
+  taken = taken_back.last() else return time_explains_all(changes, places, plan, now)
+  last = changes.last() else return false
+  earlier = changes[..changes.size - 1]
+  forfeits_explain_all(earlier, taken_back[..taken_back.size - 1], places, plan, now)
+    and after_changes(places, earlier).get(taken.prize) == :held(taken.entry_id)
+    and forfeit_explains(last, taken.entry_id, after_changes(places, earlier), plan, now)
+}
+
 // Each win is at the time of the draw, and is of a prize that's expired when its turn comes.
 pub spec fn gives_only_expired(wins: [SecondChanceWin], places: Places, now: Moment) -> Bool {
   last = wins.last() else return true
@@ -130,6 +146,8 @@ pub spec fn is_fair_step(step: Step, places: Places, plan: Plan) -> Bool {
       and gives_only_expired(wins, after_changes(places, step.changes), now)
     :collected(entry_id, _, prize) =>
       step.changes.size == 0 and places.get(prize) == :held(entry_id)
+    :disqualified(_, now, taken_back) =>
+      forfeits_explain_all(step.changes, taken_back, places, plan, now)
   }
 }
 

@@ -8,7 +8,9 @@ import ./audit {
 import ./awards { Award, Awards }
 import ./dice { Dice, min_secret_size }
 import ./plan { Plan, PlanError, check_plan }
-import ./record { Action, Change, Miss, Outcome, Receipt, SecondChanceWin, Step }
+import ./record {
+  Action, Change, Disqualification, Miss, Outcome, Receipt, SecondChanceWin, Step, TakenBack,
+}
 import ./rules {
   are_awarded, are_booked, are_real_misses, are_timely, are_within_limits, expires_at_closing,
   fresh_stayed, has_ended, has_fresh_prize, holders_agree, is_free, is_logged, is_overdue, is_past,
@@ -60,6 +62,8 @@ pub unique type Campaign {
   awards: Awards = Awards.new(),
   second_chance: SecondChance,
   receipts: Map<Text, Receipt> = Map(),
+  // Nobody is removed from this, so it stays in the order disqualified.
+  disqualified: Map<Text, Disqualification> = Map(),
   // Every decision so far. It shows the moments to come, so keep it private until closing.
   pub readonly record: List<Step>,
 }
@@ -95,7 +99,7 @@ pub unique type Campaign {
   }
 
   // Only an entry that was told it won a prize, or that a draw gave one, holds it. It keeps it
-  // unless it forfeits or misses its deadline.
+  // unless it forfeits or misses its deadline, or its person is disqualified.
   claim holders_agree(@stock, @awards)
   claim every id, award in @awards.by_entry {
     @receipts.get(id) == Receipt { person: award.person, outcome: :won(award.prize) }
@@ -114,7 +118,7 @@ pub unique type Campaign {
       and award.prize == win.prize
       and award.won_at == win.at
   }
-  claim every pub method except [forfeit] {
+  claim every pub method except [disqualify, forfeit] {
     every id, prize in old @stock.awarded {
       @stock.awarded.get(id) == prize or (@latest is some(now) and is_overdue(old @awards, id, now))
     }
@@ -142,7 +146,13 @@ pub unique type Campaign {
   claim every pub method except [enter] { @winners.wins == old @winners.wins }
 
   // Of the calls that users can make, only the organizer's can end a campaign or expire a prize.
-  claim every pub method except [advance, draw_second_chance, forfeit, replay_closing_entry] {
+  claim every pub method except [
+    advance,
+    disqualify,
+    draw_second_chance,
+    forfeit,
+    replay_closing_entry,
+  ] {
     has_ended(@plan, @latest) == has_ended(@plan, old @latest)
       and identical(@stock.expired, old @stock.expired)
   }
@@ -257,12 +267,18 @@ pub fn Campaign.enter(edit self, entry: Entry) -> Outcome fails Refusal {
   claim if succeeds and not (old @receipts).has(entry.id) {
     match result {
       :closed => not @plan.days.any(day => day.is_open(entry.at))
+      :disqualified =>
+        @plan.days.any(day => day.is_open(entry.at)) and @disqualified.has(entry.person)
       :over_limit(_) => @plan.days.any(day => day.is_open(entry.at))
         and not may_win(entry, old @winners.wins, @plan)
       :nothing_due => may_win(entry, old @winners.wins, @plan)
         and every slot in @stock.waiting.items() { entry.at < slot.moment }
       :won(_) => may_win(entry, old @winners.wins, @plan)
     }
+  }
+
+  claim if succeeds and not (old @receipts).has(entry.id) and @disqualified.has(entry.person) {
+    result is :disqualified | :closed
   }
 
   // Nobody wins a prize whose moment, as it stood before the call, was still to come, or one whose
@@ -292,7 +308,8 @@ pub fn Campaign.enter(edit self, entry: Entry) -> Outcome fails Refusal {
   }
 
   changes = catch_up(entry.at, @plan, edit @latest, edit @stock, edit @awards, edit @scheduler)
-  outcome = decide(entry, @plan, edit @stock, edit @winners, edit @scheduler)
+  is_disqualified = @disqualified.has(entry.person)
+  outcome = decide(entry, is_disqualified, @plan, edit @stock, edit @winners, edit @scheduler)
   if outcome is :won(prize) {
     @awards.add(Award.new(entry.id, entry.person, prize, entry.at, @plan))
   }
@@ -331,12 +348,14 @@ spec fn Campaign.has_won(self, entry_id: Str) -> Bool {
 spec fn Campaign.deserves_to_win(self, entry: Entry) -> Bool {
   not @receipts.has(entry.id)
     and not is_past(entry.at, @latest)
+    and not @disqualified.has(entry.person)
     and may_win(entry, @winners.wins, @plan)
     and has_fresh_prize(@stock, @plan, entry.at)
 }
 
 fn decide(
   entry: Entry,
+  is_disqualified: Bool,
   plan: Plan,
   edit stock: Stock,
   edit winners: Winners,
@@ -348,9 +367,11 @@ fn decide(
   }
 
   claim is_logged(entry, result, old winners.wins, winners.wins)
+  claim if is_disqualified { result is :disqualified | :closed }
   claim if plan.is_sound() {
     match result {
       :closed => not plan.days.any(day => day.is_open(entry.at))
+      :disqualified => plan.days.any(day => day.is_open(entry.at)) and is_disqualified
       :over_limit(_) =>
         plan.days.any(day => day.is_open(entry.at)) and not may_win(entry, old winners.wins, plan)
       :nothing_due => may_win(entry, old winners.wins, plan)
@@ -380,6 +401,7 @@ fn decide(
   }
 
   day = plan.open_day(entry.at) else return :closed
+  if is_disqualified { return :disqualified }
 
   // Limits come first, so that someone who can't win learns nothing about whether a prize is due.
   if winners.limit_reached(plan, entry.person, day) is some(limit) { return :over_limit(limit) }
@@ -487,16 +509,42 @@ pub fn Campaign.forfeit(edit self, entry_id: Str, now: Moment) fails Refusal {
   if award.deadline is some(deadline) and deadline <= now { return @advance(now) }
 
   var changes = catch_up(now, @plan, edit @latest, edit @stock, edit @awards, edit @scheduler)
-  @awards.settle(entry_id, :forfeited)
-  (prize, new_moment) = take_back(entry_id, now, @plan, edit @stock, edit @scheduler)
-  changes.push(
-    if new_moment is some(moment) {
-      :redrawn_forfeited(Slot { prize, moment })
-    } else {
-      :expired(prize)
-    }
-  )
+  changes.push(forfeit_prize(entry_id, now, @plan, edit @stock, edit @awards, edit @scheduler))
   @record.push(Step { action: :forfeited(entry_id, now), changes })
+}
+
+// Puts a person out for good. It lets time pass, and then forfeits each prize that they have still
+// to collect, in the order won, and returns those. Disqualifying them again changes nothing,
+// whatever the date.
+pub fn Campaign.disqualify(edit self, person: Str, now: Moment) -> List<TakenBack> fails Refusal {
+  if @disqualified.has(person) { return [] }
+
+  var changes = catch_up(now, @plan, edit @latest, edit @stock, edit @awards, edit @scheduler)
+  taken_back = @awards.uncollected_by(person)
+    .map(award => TakenBack { entry_id: award.entry_id, prize: award.prize })
+  for taken in taken_back {
+    changes.push(
+      forfeit_prize(taken.entry_id, now, @plan, edit @stock, edit @awards, edit @scheduler)
+    )
+  }
+
+  @disqualified[person] = Disqualification { person, at: now }
+  @record.push(Step { action: :disqualified(person, now, taken_back), changes })
+  taken_back
+}
+
+fn forfeit_prize(
+  entry_id: Str,
+  now: Moment,
+  plan: Plan,
+  edit stock: Stock,
+  edit awards: Awards,
+  edit scheduler: Scheduler,
+) -> Change {
+  awards.settle(entry_id, :forfeited)
+  (prize, new_moment) = take_back(entry_id, now, plan, edit stock, edit scheduler)
+  moment = new_moment else return :expired(prize)
+  :redrawn_forfeited(Slot { prize, moment })
 }
 
 // Returns the entry's prize and its new moment, or none if it has expired.
@@ -950,6 +998,9 @@ pub fn Campaign.second_chance_wins(self) -> [SecondChanceWin] {
 
   @second_chance.wins
 }
+
+// Returns the people who have been disqualified, in that order.
+pub fn Campaign.disqualifications(self) -> List<Disqualification> { @disqualified.values() }
 
 // Returns the waiting prizes, earliest first. Anyone who sees this knows when to enter.
 pub fn Campaign.secret_schedule(self) -> List<Slot> {

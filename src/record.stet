@@ -7,7 +7,7 @@ import ./stock { Prize, Slot }
 import ./winners { Entry, Limit }
 
 // What an entry is told.
-pub type Outcome = won(Prize) | nothing_due | over_limit(Limit) | closed
+pub type Outcome = won(Prize) | nothing_due | over_limit(Limit) | closed | disqualified
 
 pub Outcome is Json
 
@@ -17,6 +17,11 @@ pub data Receipt { person: Text, outcome: Outcome }
 // The prize is held by the person's first losing entry, and `at` is the time of the draw.
 pub data SecondChanceWin { entry_id: Text, person: Text, prize: Prize, at: Moment }
 
+pub data Disqualification { person: Text, at: Moment }
+
+// A prize that a disqualification took back, and the entry that held it.
+pub data TakenBack { entry_id: Text, prize: Prize }
+
 pub type Action =
   | started(Plan)
   | entered(Entry, Outcome)
@@ -24,6 +29,7 @@ pub type Action =
   | advanced(Moment)
   | collected(entry_id: Text, at: Moment, prize: Prize)
   | drew_second_chance(at: Moment, wins: List<SecondChanceWin>)
+  | disqualified(person: Text, at: Moment, taken_back: List<TakenBack>)
 
 // A prize that was taken back at its deadline. It got a new moment, or with none, it expired.
 pub data Miss { entry_id: Text, prize: Prize, deadline: Moment, new_moment: Moment? }

@@ -50,6 +50,7 @@ pub fn replay(record: [Step], secret: [u8]) -> Campaign fails ReplayError {
         :advanced(at) => campaign.advance(at)
         :drew_second_chance(at, _) => _ = campaign.draw_second_chance(at)
         :collected(entry_id, at, _) => _ = campaign.collect(entry_id, at)
+        :disqualified(person, at, _) => _ = campaign.disqualify(person, at)
       }
     } catch _ {
       fail :differs(position)

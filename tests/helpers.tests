@@ -6,6 +6,8 @@ import ../src/samples { four_mugs, sample_secret }
 
 pub fn half_hour_plan() -> Plan { Plan { ..four_mugs(), time_to_collect: 30m } }
 
+pub fn two_wins_plan() -> Plan { Plan { ..half_hour_plan(), max_wins_per_person: 2 } }
+
 // The id's first letter is the person.
 pub fn enter(edit campaign: Campaign, id: Str, at: Moment) -> Outcome {
   campaign.enter(Entry { id, person: id.first_bytes(1), at })

@@ -436,6 +436,7 @@ fn compare_without_advancing(campaign: Campaign, secret: Str) {
       :collected(entry_id, dated, prize) =>
         expect other.collect(entry_id, dated) == :collected(prize)
       :drew_second_chance(now, wins) => expect other.draw_second_chance(now) == wins
+      :disqualified(person, now, taken_back) => expect other.disqualify(person, now) == taken_back
     }
   }
 

@@ -1,0 +1,151 @@
+// Putting a person out: what goes back, and what their later entries are told.
+
+import giveaway { Campaign, Disqualification, Entry, Miss, Plan, Slot, TakenBack }
+import ../src/samples { clock, sample_plan, sample_secret }
+import ./helpers { enter, restarted, tally, two_wins_plan, win }
+
+fn start() -> Campaign { Campaign.new(two_wins_plan(), sample_secret) }
+
+fn after_three_wins() -> Campaign {
+  var campaign = start()
+  _ = win(edit campaign, "a1", clock(16, 0))
+  _ = win(edit campaign, "a2", clock(16, 5))
+  _ = win(edit campaign, "b1", clock(16, 6))
+  campaign
+}
+
+fn after_ann_is_out() -> Campaign {
+  var campaign = after_three_wins()
+  _ = campaign.disqualify("a", clock(16, 10))
+  campaign
+}
+
+test "a disqualification takes back that person's prizes in the order won, in one step" {
+  var campaign = after_three_wins()
+  steps = campaign.record.size
+  expect campaign.disqualify("a", clock(16, 10)) == [
+    TakenBack { entry_id: "a1", prize: campaign.wins()[0].prize },
+    TakenBack { entry_id: "a2", prize: campaign.wins()[1].prize },
+  ]
+  expect campaign.record.size == steps + 1 and campaign.tally() == tally(1, 3, 0)
+  expect campaign.uncollected().map(award => award.entry_id) == ["b1"]
+  expect campaign.collect("a1", clock(16, 11)) fails :was_forfeited
+  expect campaign.wins().map(each => each.entry.id) == ["a1", "a2", "b1"]
+}
+
+test "a disqualified person's entries are told so ahead of any limit, unless it's closed" {
+  var campaign = after_ann_is_out()
+  steps = campaign.record.size
+  expect enter(edit campaign, "a3", clock(16, 12)) == :disqualified
+  expect campaign.tally() == tally(1, 3, 0)
+  expect campaign.record.size == steps + 1 and campaign.latest == clock(16, 12)
+  expect campaign.enter(Entry { id: "a3", person: "b", at: clock(16, 12) }) fails :id_reused
+
+  // "A" is another person than "a".
+  expect enter(edit campaign, "A1", clock(16, 13)) is :won(_)
+  expect enter(edit campaign, "a4", clock(17, 5)) == :closed
+}
+
+test "someone can be disqualified before they enter, and only the first time counts" {
+  var campaign = start()
+  expect campaign.disqualify("c", clock(8, 0)).is_empty()
+  expect enter(edit campaign, "c1", clock(8, 30)) == :closed
+  expect enter(edit campaign, "c2", clock(16, 0)) == :disqualified
+
+  steps = campaign.record.size
+  for hour in [7, 18] { expect campaign.disqualify("c", clock(hour, 0)).is_empty() }
+  expect campaign.record.size == steps and campaign.tally() == tally(0, 4, 0)
+
+  expect campaign.disqualify("b", clock(15, 59)) fails :earlier_than(latest)
+    and latest == clock(16, 0)
+  expect enter(edit campaign, "b1", clock(16, 1)) is :won(_)
+  expect campaign.disqualifications() == [Disqualification { person: "c", at: clock(8, 0) }]
+}
+
+test "a prize whose deadline has come is missed, and isn't listed as taken back" {
+  var campaign = start()
+  first = win(edit campaign, "a1", clock(16, 0))
+  second = win(edit campaign, "a2", clock(16, 20))
+  now = clock(16, 30)
+  expect campaign.disqualify("a", now) == [TakenBack { entry_id: "a2", prize: second }]
+  expect campaign.record.last()?.changes == [
+    :missed_deadline(Miss { entry_id: "a1", prize: first, deadline: now, new_moment: now }),
+    :redrawn_forfeited(Slot { prize: second, moment: now }),
+  ]
+  expect campaign.tally() == tally(0, 4, 0)
+}
+
+test "a disqualified person's wins still count toward the day's limit" {
+  var plan = two_wins_plan()
+  plan.days[0].max_wins = 4
+  var campaign = Campaign.new(plan, sample_secret)
+  for id in ["a1", "a2"] { _ = win(edit campaign, id, clock(16, 0)) }
+  _ = campaign.disqualify("a", clock(16, 5))
+  for id in ["b1", "b2"] { _ = win(edit campaign, id, clock(16, 10)) }
+  expect enter(edit campaign, "c1", clock(16, 15)) == :over_limit(:per_day)
+  expect campaign.tally() == tally(2, 2, 0)
+}
+
+test "a prize that was collected stays with a person who is then disqualified" {
+  var campaign = after_three_wins()
+  mug = campaign.wins()[0].prize
+  expect campaign.collect("a1", clock(16, 8)) == :collected(mug)
+  expect campaign.disqualify("a", clock(16, 10)).map(taken => taken.entry_id) == ["a2"]
+  expect campaign.prize_held_by("a1") == mug and campaign.tally() == tally(2, 2, 0)
+  expect campaign.collect("a1", clock(16, 11)) == :already_collected(mug, clock(16, 8))
+}
+
+test "an entry from before a disqualification repeats its first answer, and gets nothing more" {
+  var campaign = restarted(after_ann_is_out())
+  expect enter(edit campaign, "a1", clock(16, 12)) == :won(campaign.wins()[0].prize)
+  campaign.forfeit("a1", clock(16, 12))
+  expect campaign.prize_held_by("a1") is none and campaign.record == after_ann_is_out().record
+}
+
+// Ann wins several prizes on the first day, so they have time left to get new moments in.
+fn after_anns_day(secret: Str) -> Campaign {
+  var campaign = Campaign.new(Plan { ..sample_plan(40, 4), stale_after: 3h }, secret)
+  for hour in 9..17 {
+    for person in ["a", "b"] { _ = enter(edit campaign, "{person}{hour}", clock(hour, 59)) }
+  }
+
+  campaign
+}
+
+test "the prizes get the same new moments as if they were forfeited one by one" (seed: u8) {
+  secret = "{sample_secret} {seed}"
+  var disqualified = after_anns_day(secret), by_hand = after_anns_day(secret)
+  now = clock(each(17, 40, 24 * 4), 0)
+  anns = by_hand.uncollected().filter(award => award.person == "a")
+  by_hand.advance(now)
+  for award in anns { by_hand.forfeit(award.entry_id, now) }
+
+  expect disqualified.disqualify("a", now).size == anns.size
+  expect disqualified.record.flat_map(step => copy step.changes)
+    == by_hand.record.flat_map(step => copy step.changes)
+  expect disqualified.uncollected() == by_hand.uncollected()
+}
+
+test "a record is refused if a disqualification's person, time or prizes were changed" {
+  var steps = copy after_ann_is_out().record
+  :disqualified(_, now, taken_back) = steps[4].action else panic("that's Ann's disqualification")
+  steps[4].action = each(
+    :disqualified("b", now, taken_back),
+    :disqualified("c", now, taken_back),
+    :disqualified("a", now + 1m, taken_back),
+    :disqualified("a", now, taken_back.reversed()),
+    :disqualified("a", now, []),
+  )
+  expect giveaway.replay(steps, sample_secret) fails :differs(4)
+}
+
+test "a record is refused if a disqualification was dropped or repeated" {
+  var campaign = start()
+  _ = campaign.disqualify("c", clock(8, 0))
+  expect enter(edit campaign, "c1", clock(9, 0)) == :disqualified
+  expect restarted(campaign).record == campaign.record
+
+  steps = campaign.record
+  expect giveaway.replay([steps[0], steps[2]], sample_secret) fails :differs(1)
+  expect giveaway.replay([steps[0], steps[1], steps[1]], sample_secret) fails :differs(2)
+}
