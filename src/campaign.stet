@@ -9,7 +9,8 @@ import ./awards { Award, Awards }
 import ./dice { Dice, min_secret_size }
 import ./plan { Plan, PlanError, check_plan }
 import ./record {
-  Action, Change, Disqualification, Miss, Outcome, Receipt, SecondChanceWin, Step, TakenBack,
+  Action, Change, Disqualification, Disqualified, Miss, Outcome, Receipt, SecondChanceWin, Step,
+  TakenBack,
 }
 import ./rules {
   are_awarded, are_booked, are_real_misses, are_timely, are_within_limits, expires_at_closing,
@@ -63,7 +64,7 @@ pub unique type Campaign {
   second_chance: SecondChance,
   receipts: Map<Text, Receipt> = Map(),
   // Nobody is removed from this, so it stays in the order disqualified.
-  disqualified: Map<Text, Disqualification> = Map(),
+  disqualified: Disqualified = Map(),
   // Every decision so far. It shows the moments to come, so keep it private until closing.
   pub readonly record: List<Step>,
 }
@@ -93,7 +94,8 @@ pub unique type Campaign {
   }
 
   claim if @second_chance.has_gathered {
-    has_ended(@plan, @latest) and @second_chance.has_right_entrants(@receipts, @winners.wins, @plan)
+    has_ended(@plan, @latest)
+      and @second_chance.has_right_entrants(@receipts, @disqualified, @winners.wins, @plan)
   } else {
     @second_chance.wins.size == 0
   }
@@ -528,6 +530,7 @@ pub fn Campaign.disqualify(edit self, person: Str, now: Moment) -> List<TakenBac
     )
   }
 
+  @second_chance.leave_out(person)
   @disqualified[person] = Disqualification { person, at: now }
   @record.push(Step { action: :disqualified(person, now, taken_back), changes })
   taken_back
@@ -659,12 +662,19 @@ pub fn Campaign.draw_second_chance(edit self, now: Moment) -> List<SecondChanceW
     List<Change>()
   }
 
-  if not @second_chance.has_gathered { @second_chance.gather(@receipts, @winners, @plan) }
+  // A draw with nothing to give isn't replayed, so it mustn't gather. A later disqualification
+  // would then leave the entrants in another order than the replay has.
+  if not @second_chance.has_gathered and not @stock.expired.is_empty() {
+    @second_chance.gather(@receipts, @disqualified, @winners, @plan)
+  }
+
   spec gathered = @second_chance
-  prove gathered.has_right_entrants(@receipts, @winners.wins, @plan)
+  prove gathered.has_right_entrants(@receipts, @disqualified, @winners.wins, @plan)
   prove every person, _ in gathered.entrants { (old self).takes_part(person) }
   wins = give_expired(now, @plan, edit @stock, edit @awards, edit @second_chance)
-  proof entrants_stay_right(gathered, @second_chance, wins, @receipts, @winners.wins, @plan)
+  proof entrants_stay_right(
+    gathered, @second_chance, wins, @receipts, @disqualified, @winners.wins, @plan,
+  )
   if not wins.is_empty() {
     @record.push(Step { action: :drew_second_chance(now, wins), changes })
   } else if is_later {
@@ -675,7 +685,7 @@ pub fn Campaign.draw_second_chance(edit self, now: Moment) -> List<SecondChanceW
 }
 
 spec fn Campaign.takes_part(self, person: Str) -> Bool {
-  @second_chance.allows(person, @winners.wins, @plan)
+  @second_chance.allows(person, @disqualified, @winners.wins, @plan)
     and any _, receipt in @receipts { is_loss_by(receipt, person) }
 }
 

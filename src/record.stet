@@ -19,6 +19,9 @@ pub data SecondChanceWin { entry_id: Text, person: Text, prize: Prize, at: Momen
 
 pub data Disqualification { person: Text, at: Moment }
 
+// The key is the person.
+pub type Disqualified = Map<Text, Disqualification>
+
 // A prize that a disqualification took back, and the entry that held it.
 pub data TakenBack { entry_id: Text, prize: Prize }
 

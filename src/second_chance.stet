@@ -2,12 +2,12 @@
 
 import ./dice { Dice }
 import ./plan { Plan }
-import ./record { Receipt, SecondChanceWin }
+import ./record { Disqualified, Receipt, SecondChanceWin }
 import ./winners { Win, Winners, may_win_again }
 
 pub type SecondChance {
-  // The entrants are gathered at the first draw, so that they don't slow entries down. Nobody can
-  // win or lose by entering after that.
+  // The entrants are gathered at the first draw that has a prize to give, so that they don't slow
+  // entries down. Nobody can win or lose by entering after that.
   pub readonly has_gathered: Bool = false,
   // Each person who takes part, with the id of their first losing entry. Saved draws replay only
   // while these keep the same order.
@@ -26,9 +26,17 @@ pub spec fn is_loss_by(receipt: Receipt?, person: Str) -> Bool {
     and given.outcome is :nothing_due | :over_limit(_)
 }
 
-// This person is below the personal limit, and has had no second chance.
-pub spec fn SecondChance.allows(self, person: Str, wins: [Win], plan: Plan) -> Bool {
-  may_win_again(wins, plan, person) and second_chances_of(@wins, person) == 0
+// This person isn't disqualified, is below the personal limit, and has had no second chance.
+pub spec fn SecondChance.allows(
+  self,
+  person: Str,
+  disqualified: Disqualified,
+  wins: [Win],
+  plan: Plan,
+) -> Bool {
+  not disqualified.has(person)
+    and may_win_again(wins, plan, person)
+    and second_chances_of(@wins, person) == 0
 }
 
 // The entrants are exactly the people who have lost and are allowed a second chance. Each has a
@@ -36,14 +44,15 @@ pub spec fn SecondChance.allows(self, person: Str, wins: [Win], plan: Plan) -> B
 pub spec fn SecondChance.has_right_entrants(
   self,
   receipts: Map<Text, Receipt>,
+  disqualified: Disqualified,
   wins: [Win],
   plan: Plan,
 ) -> Bool {
   (every person, id in @entrants {
-    is_loss_by(receipts.get(id), person) and @allows(person, wins, plan)
+    is_loss_by(receipts.get(id), person) and @allows(person, disqualified, wins, plan)
   })
     and every _, receipt in receipts {
-      if is_loss_by(receipt, receipt.person) and @allows(receipt.person, wins, plan) {
+      if is_loss_by(receipt, receipt.person) and @allows(receipt.person, disqualified, wins, plan) {
         @entrants.has(receipt.person)
       }
     }
@@ -67,13 +76,14 @@ pub proof fn entrants_stay_right(
   after: SecondChance,
   drawn: [SecondChanceWin],
   receipts: Map<Text, Receipt>,
+  disqualified: Disqualified,
   wins: [Win],
   plan: Plan,
 ) {
-  require before.has_right_entrants(receipts, wins, plan)
+  require before.has_right_entrants(receipts, disqualified, wins, plan)
   require after.has_drawn(before, drawn) and after.wins == before.wins + drawn
 
-  claim after.has_right_entrants(receipts, wins, plan)
+  claim after.has_right_entrants(receipts, disqualified, wins, plan)
 }
 
 pub fn SecondChance.new(secret: [u8]) -> SecondChance {
@@ -81,26 +91,36 @@ pub fn SecondChance.new(secret: [u8]) -> SecondChance {
 }
 
 // The receipts are in the order that their entries came.
-pub fn SecondChance.gather(edit self, receipts: Map<Text, Receipt>, winners: Winners, plan: Plan) {
+pub fn SecondChance.gather(
+  edit self,
+  receipts: Map<Text, Receipt>,
+  disqualified: Disqualified,
+  winners: Winners,
+  plan: Plan,
+) {
   require @wins.is_empty()
 
-  claim @has_gathered and @has_right_entrants(receipts, winners.wins, plan)
+  claim @has_gathered and @has_right_entrants(receipts, disqualified, winners.wins, plan)
 
   var entrants = Map<Text, Text>()
   for id, receipt in receipts {
     invariant every person, first in entrants {
-      is_loss_by(receipts.get(first), person) and may_win_again(winners.wins, plan, person)
+      is_loss_by(receipts.get(first), person)
+        and not disqualified.has(person)
+        and may_win_again(winners.wins, plan, person)
     }
 
     invariant every done, given in receipts {
       if not _rest.has(done)
           and is_loss_by(given, given.person)
+          and not disqualified.has(given.person)
           and may_win_again(winners.wins, plan, given.person) {
         entrants.has(given.person)
       }
     }
 
-    if receipt.outcome is :won(_) | :closed or entrants.has(receipt.person) { continue }
+    if receipt.outcome is :won(_) | :closed | :disqualified { continue }
+    if entrants.has(receipt.person) or disqualified.has(receipt.person) { continue }
     if not winners.is_at_personal_limit(plan, receipt.person) { entrants[receipt.person] = id }
   }
 
@@ -118,8 +138,10 @@ pub fn SecondChance.choose(edit self) -> (Text, Text) {
   (@entrants.key_at(position), @entrants.value_at(position))
 }
 
+pub fn SecondChance.leave_out(edit self, person: Str) { @entrants.swap_remove(person) }
+
 // Its winner takes no further part.
 pub fn SecondChance.add_win(edit self, win: SecondChanceWin) {
-  @entrants.swap_remove(win.person)
+  @leave_out(win.person)
   @wins.push(win)
 }

@@ -1,10 +1,12 @@
-// Putting a person out: what goes back, and what their later entries are told.
+// Putting a person out: what goes back, what their later entries are told, and the draws after it.
 
 import giveaway { Campaign, Disqualification, Entry, Miss, Plan, Slot, TakenBack }
 import ../src/samples { clock, sample_plan, sample_secret }
 import ./helpers { enter, restarted, tally, two_wins_plan, win }
 
 fn start() -> Campaign { Campaign.new(two_wins_plan(), sample_secret) }
+
+fn secret_for(seed: Int) -> Text { "{sample_secret} {seed}" }
 
 fn after_three_wins() -> Campaign {
   var campaign = start()
@@ -113,7 +115,7 @@ fn after_anns_day(secret: Str) -> Campaign {
 }
 
 test "the prizes get the same new moments as if they were forfeited one by one" (seed: u8) {
-  secret = "{sample_secret} {seed}"
+  secret = secret_for(seed)
   var disqualified = after_anns_day(secret), by_hand = after_anns_day(secret)
   now = clock(each(17, 40, 24 * 4), 0)
   anns = by_hand.uncollected().filter(award => award.person == "a")
@@ -148,4 +150,82 @@ test "a record is refused if a disqualification was dropped or repeated" {
   steps = campaign.record
   expect giveaway.replay([steps[0], steps[2]], sample_secret) fails :differs(1)
   expect giveaway.replay([steps[0], steps[1], steps[1]], sample_secret) fails :differs(2)
+}
+
+// At 16:40 all four mugs are won, and at 16:50 Ed, Flo and Gus lose.
+fn after_three_losses(seed: Int, winners: [Str], collected: [Str]) -> Campaign {
+  var campaign = Campaign.new(two_wins_plan(), secret_for(seed))
+  for id in winners { _ = win(edit campaign, id, clock(16, 40)) }
+  for id in collected { _ = campaign.collect(id, clock(16, 45)) }
+  for id in ["e1", "f1", "g1"] {
+    expect enter(edit campaign, id, clock(16, 50)) == :nothing_due
+  }
+
+  campaign
+}
+
+fn drawn_people(edit campaign: Campaign, now: Moment) -> List<Text> {
+  campaign.draw_second_chance(now).map(each => copy each.person)
+}
+
+test "a draw gives a disqualified winner's prizes to the losers who aren't disqualified" {
+  var campaign = after_three_losses(each(0..50), ["a1", "a2", "b1", "b2"], ["b1", "b2"])
+  _ = campaign.disqualify("e", clock(16, 55))
+  _ = campaign.disqualify("a", clock(17, 5))
+  expect campaign.tally() == tally(2, 0, 2)
+  expect drawn_people(edit campaign, clock(17, 6)).sorted() == ["f", "g"]
+}
+
+test "people can be disqualified between draws, and the record replays" {
+  seed = each(0..50)
+  var campaign = after_three_losses(seed, ["a1", "a2", "b1", "c1"], ["a1", "a2", "b1"])
+  mug = campaign.wins()[3].prize
+  [winner] = drawn_people(edit campaign, clock(17, 10)) else panic("only Cy's mug is left over")
+  expect campaign.disqualify(winner, clock(17, 15))
+    == [TakenBack { entry_id: "{winner}1", prize: mug }]
+  expect campaign.tally() == tally(3, 0, 1)
+
+  var others: List<Text> = ["e", "f", "g"]
+  others.retain(person => person != winner)
+  second = others.remove(each(0, 1))
+  _ = campaign.disqualify(second, clock(17, 16))
+  expect drawn_people(edit campaign, clock(17, 20)) == others
+
+  restored = restarted(campaign, secret_for(seed))
+  expect restored.disqualifications() == [
+    Disqualification { person: winner, at: clock(17, 15) },
+    Disqualification { person: second, at: clock(17, 16) },
+  ]
+  expect restored.second_chance_wins() == campaign.second_chance_wins()
+  expect restored.second_chance_wins().size == 2
+}
+
+// Such a draw is recorded as time passing, so a replay doesn't hold it.
+test "a draw with nothing to give has no say in who wins after a disqualification" {
+  seed = each(0..50)
+  var drawn = after_three_losses(seed, ["a1", "a2", "b1", "c1"], ["a1", "a2", "b1"])
+  var advanced = restarted(drawn, secret_for(seed))
+  expect drawn.draw_second_chance(clock(17, 0)).is_empty()
+  advanced.advance(clock(17, 0))
+
+  person = each("e", "f", "g")
+  _ = drawn.disqualify(person, clock(17, 5))
+  _ = advanced.disqualify(person, clock(17, 5))
+  expect drawn_people(edit drawn, clock(17, 10)) == drawn_people(edit advanced, clock(17, 10))
+  expect drawn.record == advanced.record
+}
+
+test "the others have equal chances, whether someone is put out before the draws or between them" {
+  is_between = each(false, true)
+  var wins = Map<Text, Int>()
+  for seed in 0..900 {
+    var campaign = after_three_losses(seed, ["a1", "a2", "b1", "c1"], ["a1", "a2", "b1"])
+    _ = enter(edit campaign, "h1", clock(16, 50))
+    if is_between { _ = campaign.draw_second_chance(clock(17, 10)) }
+    _ = campaign.disqualify("f", clock(17, 15))
+    for person in drawn_people(edit campaign, clock(17, 40)) { wins.increment(person) }
+  }
+
+  expect wins.keys().sorted() == ["e", "g", "h"] and wins.values().sum() == 900
+  expect wins.all((_, count) => 250 <= count <= 350)
 }

@@ -22,6 +22,6 @@ pub fn tally(awarded: Size, waiting: Size, expired: Size) -> Tally {
   Tally { awarded, waiting, expired }
 }
 
-pub fn restarted(campaign: Campaign) -> Campaign {
-  giveaway.replay(json.decode<List<Step>>(json.encode(campaign.record)), sample_secret)
+pub fn restarted(campaign: Campaign, secret: Str = sample_secret) -> Campaign {
+  giveaway.replay(json.decode<List<Step>>(json.encode(campaign.record)), secret)
 }
