@@ -16,7 +16,7 @@ test "the whole stock is handed out over all the weeks, whether few people enter
   }
 }
 
-shared port Desk = Campaign { enter, collect, forfeit, draw_second_chance, tally }
+shared port Desk = Campaign { enter, collect, forfeit, draw_second_chance, disqualify, tally }
 
 test "tasks that race to submit the same entries get one answer for each" {
   one_each = Plan { ..sample_plan(5, 1), max_wins_per_person: 1, last_call: 7h }
@@ -114,5 +114,32 @@ test "a collection that races with draws at its deadline leaves the prize with j
 
     expect replay(Desk.record, sample_secret).tally()
       == Tally { awarded: 1, waiting: 0, expired: 0 }
+  }
+}
+
+test "a cheat who races with their disqualification keeps only what they collected before it" {
+  with Desk = Campaign.new(Plan { ..four_mugs(), max_wins_per_person: none }, sample_secret) {
+    now = at(0, 16)
+    expect Desk.enter(Entry { id: "a1", person: "ann", at: now }) is :won(_)
+    simulate(() => {
+      // Each task counts the prizes that it took from Ann or handed to her.
+      settled = tasks.map(["organizer", "shop", "ann", "bob", "organizer"], caller => {
+        if caller == "organizer" { return Desk.disqualify("ann", now).size }
+        if caller == "shop" {
+          _ = Desk.collect("a1", now) catch :was_forfeited { return 0 }
+          return 1
+        }
+
+        outcome = Desk.enter(entry_by(caller, now))
+        expect outcome is :won(_) or (caller == "ann" and outcome == :disqualified)
+        0
+      })
+
+      restored = replay(Desk.record, sample_secret)
+      expect settled.sum() == restored.wins().count(win => win.entry.person == "ann")
+      expect restored.uncollected().map(award => award.person) == ["bob"]
+      expect restored.disqualifications() == [Disqualification { person: "ann", at: now }]
+      expect Desk.tally().awarded == 1 + settled[1]
+    })
   }
 }

@@ -2,8 +2,8 @@
 // record, once it has checked that the moment is allowed, and works out everything else by itself.
 
 import giveaway {
-  Award, Campaign, Change, Day, Entry, Lot, Miss, Outcome, Plan, Prize, SecondChanceWin, Slot, Step,
-  Tally, Win,
+  Award, Campaign, Change, Day, Disqualification, Entry, Lot, Miss, Outcome, Plan, Prize,
+  SecondChanceWin, Slot, Step, TakenBack, Tally, Win,
 }
 import json
 import random
@@ -35,6 +35,7 @@ type Call =
   | collect(Size, clock: ShopClock)
   | advance
   | draw
+  | disqualify(person: Few, minutes_slow: Minutes?)
 
 type ShopClock = right | slow(Minutes) | fast(Minutes)
 
@@ -79,6 +80,7 @@ type Model {
   wins: List<Win> = [],
   second_chances: List<SecondChanceWin> = [],
   answers: List<(Entry, Outcome)> = [],
+  disqualified: List<Disqualification> = [],
 }
 
 fn Model.closes(self) -> Moment { @plan.days[2].periods[1].closes }
@@ -192,8 +194,11 @@ fn Model.uncollected(self) -> List<Award> {
   @held.filter(award => not @collected.has(award.entry_id))
 }
 
+fn Model.is_out(self, person: Str) -> Bool { @disqualified.any(each => each.person == person) }
+
 fn Model.enter(edit self, entry: Entry) -> Outcome {
   today = @plan.days.find_where(day => is_open(day, entry.at)) else return :closed
+  if @is_out(entry.person) { return :disqualified }
 
   own = @wins.filter(win => win.entry.person == entry.person)
   if @plan.max_wins_per_person == own.size { return :over_limit(:per_person) }
@@ -217,22 +222,39 @@ fn Model.forfeit(edit self, entry_id: Str, now: Moment, changes: [Change]) {
   award = copy @held.first_where(each => each.entry_id == entry_id) else return
   if award.deadline is some(deadline) and deadline <= now { return @pass_time(now, changes) }
 
-  prize = award.prize
   @pass_time(now, changes[..changes.size - 1])
+  @give_up(award, now, changes[changes.size - 1])
+}
+
+fn Model.give_up(edit self, award: Award, now: Moment, change: Change) {
+  prize = award.prize
   @held.retain(other => other != award)
-  if changes.last() is some(:redrawn_forfeited(slot)) {
+  if change is :redrawn_forfeited(slot) {
     expect slot.prize == prize and not @has_closed(now)
     @schedule(slot, now)
   } else {
-    expect changes.last() == :expired(prize) and @has_closed(now)
+    expect change == :expired(prize) and @has_closed(now)
     @expired.push(prize)
   }
+}
+
+// Time passes first, and then the person forfeits each prize that they still can.
+fn Model.disqualify(edit self, person: Str, now: Moment, changes: [Change]) -> List<TakenBack> {
+  theirs = @uncollected().filter(award => {
+    award.person == person and (award.deadline is not some(deadline) or now < deadline)
+  })
+
+  passing = changes.size - theirs.size
+  @pass_time(now, changes[..passing])
+  for position, award in theirs { @give_up(award, now, changes[passing + position]) }
+  @disqualified.push(Disqualification { person, at: now })
+  theirs.map(award => TakenBack { entry_id: award.entry_id, prize: award.prize })
 }
 
 // Returns the entry by which a person takes part in a draw, if they do.
 fn Model.entry_in_draw(self, person: Str) -> Entry? {
   if @plan.max_wins_per_person == @wins.count(win => win.entry.person == person) { return none }
-  if @second_chances.any(win => win.person == person) { return none }
+  if @is_out(person) or @second_chances.any(win => win.person == person) { return none }
   @answers.first_where(((entry, outcome)) => {
     entry.person == person and outcome is :nothing_due | :over_limit(_)
   })?.0
@@ -331,6 +353,22 @@ fn draw_both(edit campaign: Campaign, edit model: Model, now: Moment) {
   model.draw(now, wins)
 }
 
+fn disqualify_both(edit campaign: Campaign, edit model: Model, person: Str, dated: Moment) {
+  var steps = campaign.record.size
+  if model.is_out(person) {
+    expect campaign.disqualify(person, dated).is_empty()
+  } else if model.latest is some(latest) and dated < latest {
+    expect campaign.disqualify(person, dated) fails :earlier_than(_)
+  } else {
+    taken_back = campaign.disqualify(person, dated)
+    expect taken_back == model.disqualify(person, dated, last_changes(campaign))
+    expect campaign.record[steps].action == :disqualified(person, dated, taken_back)
+    steps += 1
+  }
+
+  expect campaign.record.size == steps
+}
+
 fn Model.winners(self) -> List<Text> {
   @wins.map(win => copy win.entry.id) + @second_chances.map(win => copy win.entry_id)
 }
@@ -364,6 +402,8 @@ fn call_both(edit campaign: Campaign, edit model: Model, call: Call, now: Moment
       collect_both(edit campaign, edit model, entry_id, dated)
     }
     :draw => draw_both(edit campaign, edit model, now)
+    :disqualify(person, minutes_slow) =>
+      disqualify_both(edit campaign, edit model, "{person}", now - 1m * (minutes_slow else 0))
     :advance => if campaign.latest != now {
       campaign.advance(now)
       model.pass_time(now, last_changes(campaign))
@@ -371,7 +411,7 @@ fn call_both(edit campaign: Campaign, edit model: Model, call: Call, now: Moment
   }
 }
 
-fn compare(setting: Setting, calls: [(Wait, Call)]) {
+fn compare(setting: Setting, calls: [(Wait, Call)], rounds: Size = 4) {
   var model = Model { plan: setting.plan() }, now = at(0, -1)
   secret = "a secret for tests {setting.seed}"
   stock = setting.mugs + setting.hats
@@ -396,7 +436,7 @@ fn compare(setting: Setting, calls: [(Wait, Call)]) {
   model.scatter(first_slots, now)
 
   // Going through the calls several times takes even a short list deep into the campaign.
-  for _ in 0..4 {
+  for _ in 0..rounds {
     for (wait, call) in calls {
       now = model.time_after(now, wait)
       call_both(edit campaign, edit model, call, now)
@@ -409,6 +449,7 @@ fn compare(setting: Setting, calls: [(Wait, Call)]) {
       expect model.held.all(award => campaign.prize_held_by(award.entry_id) == award.prize)
       expect campaign.uncollected() == model.uncollected()
       expect campaign.second_chance_wins() == model.second_chances
+      expect campaign.disqualifications() == model.disqualified
       expect campaign.wins() == model.wins and campaign.latest == model.latest
       expect campaign.secret_schedule()
         == model.waiting.sorted_by(slot => (slot.moment, slot.prize.number))
@@ -421,6 +462,7 @@ fn compare(setting: Setting, calls: [(Wait, Call)]) {
   expect restored.secret_schedule() == campaign.secret_schedule()
   expect restored.latest == campaign.latest and restored.uncollected() == campaign.uncollected()
   expect restored.second_chance_wins() == campaign.second_chance_wins()
+  expect restored.disqualifications() == campaign.disqualifications()
   for (entry, outcome) in model.answers { expect restored.enter(entry) == outcome }
   compare_without_advancing(campaign, secret)
 }
@@ -447,6 +489,9 @@ fn compare_without_advancing(campaign: Campaign, secret: Str) {
 
 test "a campaign agrees with the model, and replays" (setting: Setting, calls: List<(Wait, Call)>) {
   compare(setting, calls)
+
+  // A long list soon puts everyone out, which leaves few wins to compare.
+  compare(setting, calls.filter(((_, call)) => call is not :disqualify(_, _)))
 }
 
 // Generated campaigns seldom have tight limits, days that touch, and a win just as one starts.
@@ -502,4 +547,35 @@ test "a campaign agrees with the model through deadlines and draws" (seed: u8, p
   }
 
   compare(setting, calls)
+}
+
+// In repeated calls a disqualification comes early, so it seldom finds prizes or follows a draw.
+test "a campaign agrees with the model when people are disqualified late" (seed: u8) {
+  open = DayShape { max_wins: none, morning_traffic: 1, evening_traffic: 1, break_hours: 1 }
+  setting = Setting {
+    seed,
+    mugs: 3,
+    hats: 2,
+    days: [open; 3],
+    per_person: none,
+    per_person_per_day: none,
+    stale_minutes: 100,
+    last_call_hours: 1,
+    collect_minutes: each(none, some(120), some(300)),
+  }
+
+  var rng = random.new(u64(seed)), calls = List<(Wait, Call)>()
+  for turn in 0..100 {
+    call: Call = match rng.below(16) {
+      0 => :collect(rng.below(99), :right)
+      1 => :forfeit(rng.below(99))
+      2 | 3 if turn > 45 => :disqualify(rng.below(4), none)
+      4..=7 => :draw
+      else => :enter(rng.below(4))
+    }
+
+    calls.push((:minutes(10 * rng.below(4)), call))
+  }
+
+  compare(setting, calls, rounds: 1)
 }
