@@ -15,6 +15,9 @@ const before_collecting: Str = embed "before_collecting.jsonl"
 // This has a collection, missed deadlines, and two draws among five people.
 const with_draws: Str = embed "with_draws.jsonl"
 
+// People are disqualified before closing, and between two draws.
+const with_disqualifications: Str = embed "with_disqualifications.jsonl"
+
 fn steps_of(saved: Str) -> List<Step> { saved.lines().map(line => json.decode<Step>(line)) }
 
 fn restore(saved: Str) -> Campaign { giveaway.replay(steps_of(saved), sample_secret) }
@@ -100,6 +103,19 @@ test "a saved record with deadlines and draws still replays" {
   campaign = restore(with_draws)
   expect campaign.second_chance_wins().size == 5
   expect campaign.tally() == Tally { awarded: 3, waiting: 0, expired: 1 }
+}
+
+test "a saved record with disqualifications and draws still replays" {
+  campaign = restore(with_disqualifications)
+  expect campaign.disqualifications().map(each => each.person) == ["ann", "ed", "kim", "flo"]
+  expect campaign.uncollected().map(award => award.person) == ["gus", "ida", "hal"]
+}
+
+test "a record from before disqualifying was added can be carried on with it" {
+  var campaign = restore(with_draws)
+  expect campaign.disqualify("ida", at(0, 18)).map(taken => taken.entry_id) == ["i1"]
+  expect giveaway.replay(campaign.record, sample_secret).tally()
+    == Tally { awarded: 2, waiting: 0, expired: 2 }
 }
 
 test "a plan is read from JSON, unless a limit is misspelled" {
