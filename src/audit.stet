@@ -2,7 +2,7 @@
 // it to. This is only for claims.
 
 import ./plan { Plan }
-import ./record { Change, Miss, SecondChanceWin, Step, TakenBack }
+import ./record { Change, Disqualification, Miss, SecondChanceWin, Step, TakenBack }
 import ./stock { Places, Prize }
 import ./winners { Win }
 
@@ -180,6 +180,14 @@ pub spec fn second_chances_in(record: [Step]) -> [SecondChanceWin] {
   earlier = second_chances_in(record[..record.size - 1])
   :drew_second_chance(_, wins) = step.action else return earlier
   earlier + wins
+}
+
+// The people that the record disqualifies, in order.
+pub spec fn disqualifications_in(record: [Step]) -> [Disqualification] {
+  step = record.last() else return []
+  earlier = disqualifications_in(record[..record.size - 1])
+  :disqualified(person, at, _) = step.action else return earlier
+  earlier + [Disqualification { person, at }]
 }
 
 // Time can be passed in two stretches, of which the second may stop short of now.

@@ -40,11 +40,27 @@ pub type Awards {
   claim every id, award in @by_entry { award.entry_id == id }
   claim every id, _ in @fates { @by_entry.has(id) }
   claim @passed <= @by_entry.size and every at in 0..@passed { @fates.has(@by_entry.key_at(at)) }
+  claim index_people(@by_person, @by_entry, @indexed)
   claim every later in 0..@by_entry.size {
     every earlier in 0..later {
       @by_entry.value_at(earlier).is_due_by(@by_entry.value_at(later))
     }
   }
+
+// Each of the first awards is listed for its own person, and nothing else is listed.
+spec fn index_people(
+  by_person: Map<Text, List<Size>>,
+  awards: Map<Text, Award>,
+  count: Int,
+) -> Bool {
+  count <= awards.size
+    and (every person, positions in by_person {
+      every at in positions { at < count and awards.value_at(at).person == person }
+    })
+    and every at in 0..count {
+      by_person.get(awards.value_at(at).person) is some(positions) and positions.has(at)
+    }
+}
 
 pub spec fn Awards.is_uncollected(self, entry_id: Str) -> Bool {
   @by_entry.has(entry_id) and not @fates.has(entry_id)
@@ -140,7 +156,20 @@ pub fn Awards.uncollected(self) -> List<Award> {
 
 // Returns what one person has still to collect, in the order won.
 pub fn Awards.uncollected_by(edit self, person: Str) -> List<Award> {
+  claim identical(@by_entry, old @by_entry) and identical(@fates, old @fates)
+  claim every award in result {
+    award.person == person
+      and @is_uncollected(award.entry_id)
+      and @by_entry.get(award.entry_id) == award
+  }
+
+  claim every id, award in @by_entry {
+    if award.person == person and @is_uncollected(id) { result.has(award) }
+  }
+
   while @indexed < @by_entry.size {
+    invariant index_people(@by_person, @by_entry, @indexed)
+
     @by_person.get_or_insert(@by_entry.value_at(@indexed).person, []).push(@indexed)
     @indexed += 1
   }

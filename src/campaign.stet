@@ -2,7 +2,8 @@
 // always give the same decisions.
 
 import ./audit {
-  after_changes, after_draw, are_first_draws, are_wins_of, gives_only_expired, is_fair, places_in,
+  after_change, after_changes, after_draw, forfeit_explains, are_first_draws, are_wins_of,
+  disqualifications_in, forfeits_explain_all, gives_only_expired, is_fair, places_in,
   second_chances_in, stretches_join, time_explains_all,
 }
 import ./awards { Award, Awards }
@@ -16,7 +17,7 @@ import ./rules {
   are_awarded, are_booked, are_real_misses, are_timely, are_within_limits, expires_at_closing,
   fresh_stayed, has_ended, has_fresh_prize, holders_agree, is_free, is_logged, is_overdue, is_past,
   keep_deadlines, may_win, needs_redraw, none_left_stale, only_due_moved, only_overdue_missed,
-  wins_booked,
+  only_these_forfeited, wins_booked,
 }
 import ./scheduler { Scheduler }
 import ./second_chance { SecondChance, entrants_stay_right, is_loss_by, second_chances_of }
@@ -83,6 +84,22 @@ pub unique type Campaign {
   claim is_fair(@record, @plan)
 
   claim @second_chance.wins == second_chances_in(@record)
+  claim @disqualified.values() == disqualifications_in(@record)
+  claim every person, listed in @disqualified { listed.person == person }
+
+  // A disqualified person stays so, never wins again, and has nothing left to collect.
+  claim every pub method {
+    every person, listed in old @disqualified {
+      @disqualified.get(person) == listed
+        and wins_by(@winners.wins, person) == wins_by(old @winners.wins, person)
+        and second_chances_of(@second_chance.wins, person)
+          == second_chances_of(old @second_chance.wins, person)
+    }
+  }
+  claim every id, award in @awards.by_entry {
+    if @disqualified.has(award.person) { not @awards.is_uncollected(id) }
+  }
+  claim every pub method except [disqualify] { identical(@disqualified, old @disqualified) }
 
   // Nobody has two second chances, or one that takes them beyond the personal limit.
   claim every person: Text {
@@ -99,6 +116,9 @@ pub unique type Campaign {
   } else {
     @second_chance.wins.size == 0
   }
+
+  // A draw with no winners isn't replayed, so it leaves no entrants whose order could matter.
+  claim @second_chance.wins.size > 0 or @second_chance.entrants.size == 0
 
   // Only an entry that was told it won a prize, or that a draw gave one, holds it. It keeps it
   // unless it forfeits or misses its deadline, or its person is disqualified.
@@ -519,12 +539,75 @@ pub fn Campaign.forfeit(edit self, entry_id: Str, now: Moment) fails Refusal {
 // to collect, in the order won, and returns those. Disqualifying them again changes nothing,
 // whatever the date.
 pub fn Campaign.disqualify(edit self, person: Str, now: Moment) -> List<TakenBack> fails Refusal {
+  spec is_again = (old @disqualified).has(person)
+  claim succeeds == (is_again or not is_past(now, old @latest))
+  claim if fails or is_again { identical(self, old self) }
+  claim if is_again { succeeds and result.size == 0 }
+  claim if succeeds and not is_again {
+    @disqualified.get(person) is some(listed)
+      and listed.at == now
+      and @latest == now
+      and @record.size == old @record.size + 1
+      and @record.last()?.action is some(:disqualified(who, at, recorded))
+      and who == person
+      and at == now
+      and recorded == result
+  }
+
+  // The answer has exactly the person's prizes that could still have been collected.
+  claim if succeeds {
+    every taken in result {
+      (old @awards).by_entry.get(taken.entry_id)?.person == person
+        and (old self).prize_held_by(taken.entry_id) == taken.prize
+        and not is_overdue(old @awards, taken.entry_id, now)
+        and @awards.fates.get(taken.entry_id) == :forfeited
+    }
+  }
+
+  claim if succeeds {
+    every id, award in old @awards.by_entry {
+      if award.person == person
+          and (old @awards).is_uncollected(id)
+          and not is_overdue(old @awards, id, now) {
+        result.has(TakenBack { entry_id: id, prize: award.prize })
+      }
+    }
+  }
+
+  // Nobody else loses a prize, other than by its deadline, or their right to enter or be drawn.
+  claim every id, award in old @awards.by_entry {
+    award.person == person
+      or @prize_held_by(id) == (old self).prize_held_by(id)
+      or is_overdue(old @awards, id, now)
+  }
+
+  claim every other: Text {
+    other == person
+      or (@disqualified.get(other) == (old @disqualified).get(other)
+        and @takes_part(other) == (old self).takes_part(other))
+  }
+
   if @disqualified.has(person) { return [] }
 
   var changes = catch_up(now, @plan, edit @latest, edit @stock, edit @awards, edit @scheduler)
   taken_back = @awards.uncollected_by(person)
     .map(award => TakenBack { entry_id: award.entry_id, prize: award.prize })
-  for taken in taken_back {
+  spec caught_up = @awards
+  prove every taken in taken_back {
+    caught_up.by_entry.get(taken.entry_id) is some(award)
+      and award.person == person
+      and award.prize == taken.prize
+      and caught_up.is_uncollected(taken.entry_id)
+  }
+
+  for done, taken in taken_back {
+    invariant identical(@stock.places, after_changes(old @stock.places, changes))
+    invariant forfeits_explain_all(changes, taken_back[..done], old @stock.places, @plan, now)
+    invariant only_these_forfeited(caught_up, @awards, taken_back[..done])
+    invariant holders_agree(@stock, @awards) and are_real_misses(changes, @awards)
+    invariant expires_at_closing(@stock, @plan, now) and none_left_stale(@stock, @plan, now)
+    invariant @plan.has_closed(now) or are_booked(@plan, @scheduler, @stock, @winners.wins)
+
     changes.push(
       forfeit_prize(taken.entry_id, now, @plan, edit @stock, edit @awards, edit @scheduler)
     )
@@ -544,6 +627,23 @@ fn forfeit_prize(
   edit awards: Awards,
   edit scheduler: Scheduler,
 ) -> Change {
+  spec same_plan = identical(old scheduler.plan, plan)
+  claim identical(stock.places, after_change(old stock.places, result))
+  claim if expires_at_closing(old stock, plan, now) { expires_at_closing(stock, plan, now) }
+  claim if same_plan {
+    forfeit_explains(result, entry_id, old stock.places, plan, now)
+  }
+
+  claim if same_plan and plan.is_sound() and none_left_stale(old stock, plan, now) {
+    none_left_stale(stock, plan, now)
+  }
+
+  claim if same_plan and not plan.has_closed(now) {
+    every day in 0..plan.days.size {
+      wins_booked(plan, scheduler, stock, day) == wins_booked(plan, old scheduler, old stock, day)
+    }
+  }
+
   awards.settle(entry_id, :forfeited)
   (prize, new_moment) = take_back(entry_id, now, plan, edit stock, edit scheduler)
   moment = new_moment else return :expired(prize)
@@ -669,7 +769,10 @@ pub fn Campaign.draw_second_chance(edit self, now: Moment) -> List<SecondChanceW
   }
 
   spec gathered = @second_chance
-  prove gathered.has_right_entrants(@receipts, @disqualified, @winners.wins, @plan)
+  prove if gathered.has_gathered {
+    gathered.has_right_entrants(@receipts, @disqualified, @winners.wins, @plan)
+  }
+
   prove every person, _ in gathered.entrants { (old self).takes_part(person) }
   wins = give_expired(now, @plan, edit @stock, edit @awards, edit @second_chance)
   proof entrants_stay_right(
@@ -701,7 +804,7 @@ fn give_expired(
   claim stock.expired.size == 0 or chance.entrants.size == 0
   claim chance.wins == old chance.wins + result
   claim if result.size == 0 {
-    identical(stock, old stock) and identical(awards, old awards)
+    identical(stock, old stock) and identical(awards, old awards) and identical(chance, old chance)
   }
 
   claim if holders_agree(old stock, old awards) { holders_agree(stock, awards) }
@@ -722,7 +825,9 @@ fn give_expired(
     invariant gives_only_expired(wins, old stock.places, now)
     invariant chance.wins == old chance.wins + wins
     invariant if wins.size == 0 {
-      identical(stock, old stock) and identical(awards, old awards)
+      identical(stock, old stock)
+        and identical(awards, old awards)
+        and identical(chance, old chance)
     }
 
     invariant if holders_agree(old stock, old awards) { holders_agree(stock, awards) }
@@ -1010,7 +1115,11 @@ pub fn Campaign.second_chance_wins(self) -> [SecondChanceWin] {
 }
 
 // Returns the people who have been disqualified, in that order.
-pub fn Campaign.disqualifications(self) -> List<Disqualification> { @disqualified.values() }
+pub fn Campaign.disqualifications(self) -> List<Disqualification> {
+  claim result == disqualifications_in(@record)
+
+  @disqualified.values()
+}
 
 // Returns the waiting prizes, earliest first. Anyone who sees this knows when to enter.
 pub fn Campaign.secret_schedule(self) -> List<Slot> {

@@ -3,7 +3,7 @@
 
 import ./awards { Award, Awards }
 import ./plan { Plan }
-import ./record { Change, Outcome, SecondChanceWin }
+import ./record { Change, Outcome, SecondChanceWin, TakenBack }
 import ./scheduler { Scheduler }
 import ./stock { Prize, Stock }
 import ./winners { Entry, Win, is_eligible, is_within, wins_by, wins_by_on, wins_on }
@@ -69,6 +69,16 @@ pub spec fn only_overdue_missed(before: Awards, after: Awards, now: Moment) -> B
         and after.fates.get(id) is some(:missed(deadline))
         and before.by_entry.get(id)?.deadline == deadline)
   }
+}
+
+// The only fates that are new are those of these entries, and they were forfeited.
+pub spec fn only_these_forfeited(before: Awards, after: Awards, taken_back: [TakenBack]) -> Bool {
+  identical(after.by_entry, before.by_entry)
+    and (every taken in taken_back { after.fates.get(taken.entry_id) == :forfeited })
+    and every id: Text {
+      after.fates.get(id) == before.fates.get(id)
+        or any taken in taken_back { taken.entry_id == id }
+    }
 }
 
 // Each deadline that these changes give as a reason is one that was really missed.

@@ -80,10 +80,11 @@ pub proof fn entrants_stay_right(
   wins: [Win],
   plan: Plan,
 ) {
-  require before.has_right_entrants(receipts, disqualified, wins, plan)
   require after.has_drawn(before, drawn) and after.wins == before.wins + drawn
 
-  claim after.has_right_entrants(receipts, disqualified, wins, plan)
+  claim if before.has_right_entrants(receipts, disqualified, wins, plan) {
+    after.has_right_entrants(receipts, disqualified, wins, plan)
+  }
 }
 
 pub fn SecondChance.new(secret: [u8]) -> SecondChance {
