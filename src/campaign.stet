@@ -613,6 +613,13 @@ pub fn Campaign.disqualify(edit self, person: Str, now: Moment) -> List<TakenBac
     )
   }
 
+  // Without this step, it takes a long search to see that the person has nothing left to collect.
+  prove every id, award in caught_up.by_entry {
+    if award.person == person and caught_up.is_uncollected(id) {
+      taken_back.has(TakenBack { entry_id: id, prize: award.prize }) and @awards.fates.has(id)
+    }
+  }
+
   @second_chance.leave_out(person)
   @disqualified[person] = Disqualification { person, at: now }
   @record.push(Step { action: :disqualified(person, now, taken_back), changes })
