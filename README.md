@@ -43,6 +43,7 @@ fn main() {
     :won(prize) => Console.print("You've won a {prize.name}!")
     :nothing_due | :over_limit(_) => Console.print("No luck this time.")
     :closed => Console.print("The giveaway isn't open.")
+    :disqualified => Console.print("You can no longer take part.")
   }
 
   saved = campaign.record.map(step => json.encode(step))
@@ -84,7 +85,7 @@ demo/main.stet plays a whole campaign with an outage, a quiet holiday, collectio
 | `last_call` | No moment is drawn, and nothing goes stale, in this much time before the final closing. Every prize that's left is then due. |
 | `time_to_collect` | A winner's deadline is this long after the win, counting closed hours. It must be more than zero. With `none`, the default, there's no deadline. |
 
-No limit or moment is ever waived, even in the last call. What's still waiting at closing expires, once you call `advance`, `forfeit` or `draw_second_chance` with that time or a later one. To hand out the whole stock, give `last_call` time for plenty of entries, and set the daily limits well above the daily average, most of all on the last day. The last call is counted back from the final closing, even through closed hours or a day that allows no wins.
+No limit or moment is ever waived, even in the last call. What's still waiting at closing expires, once you call `advance`, `forfeit`, `disqualify` or `draw_second_chance` with that time or a later one. To hand out the whole stock, give `last_call` time for plenty of entries, and set the daily limits well above the daily average, most of all on the last day. The last call is counted back from the final closing, even through closed hours or a day that allows no wins.
 
 A plan's `closes()` and `open_day()` are only for a plan that was accepted, such as `campaign.plan`. On any other, they may panic.
 
@@ -97,12 +98,14 @@ A plan's `closes()` and `open_day()` are only for a plan that was accepted, such
 | `collect(entry_id, at)` | Records that an entry's prize was handed over, and names it. It works after closing too, and never moves the campaign's time. |
 | `uncollected()` | Lists the prizes that are still to be collected as of `latest`, in the order won, each with its entry, person and any deadline. |
 | `forfeit(entry_id, now)` | Takes a prize back and gives it a new moment. After closing, it expires. A collected prize is refused, as `:was_collected(at)`. |
+| `disqualify(person, now)` | Lets time pass, puts a person out for good, and returns the prizes that it took back from them, each with its entry. |
 | `draw_second_chance(now)` | Lets time pass, gives the expired prizes to people who lost, and returns the winners. |
 | `advance(now)` | Lets time pass with no entry. The final tally needs this, since no entry closes a campaign. Call it with `campaign.plan.closes()`, once that time has come. |
 | `tally()` | Counts the awarded, waiting and expired prizes. A prize is awarded whether or not it has been collected yet. |
 | `prize_held_by(entry_id)` | Says what an entry holds now. An entry always repeats its first answer, even if its prize was taken back or a draw gave it one. |
 | `wins()` | Lists every win by entering, with its moment, including those that were taken back. |
 | `second_chance_wins()` | Lists every win in a draw, with its entry, person, prize and time, including those that were taken back. |
+| `disqualifications()` | Lists the disqualified people in the order they were put out, each with the time. |
 | `secret_schedule()` | Lists the waiting prizes and their moments. |
 | `record` | Has one `Step` for each call that changed anything. |
 | `steps_after(saved)` | Gives the rest of the record, after the number of steps that you've saved. |
@@ -127,24 +130,44 @@ Any call that moves time to or past a deadline takes that prize back, just as if
 
 You can hold a draw at any time from the final closing on, and as often as you like. An earlier one is refused as `:before_closing(closes)`. It first lets time pass, and then gives out the expired prizes, lowest number first, until prizes or people run out. The rest stay expired, and a draw that gives out nothing only lets time pass.
 
-- A losing entry is one that was told `nothing_due` or `over_limit`. A person takes part if they have one, are below `max_wins_per_person`, and have never had a second-chance prize. Wins that were taken back still count toward that limit.
+- A losing entry is one that was told `nothing_due` or `over_limit`. A person takes part if they have one, aren't disqualified, are below `max_wins_per_person`, and have never had a second-chance prize. Wins that were taken back still count toward that limit.
 - Each person has an equal chance, however often they entered. The choice comes from the secret.
 - The prize is won at the time of the draw, and held by the person's first losing entry. It counts as awarded, and toward no day's limits. It's collected, forfeited or missed like any other, so draw again once the last winners' deadlines have come.
+
+## Disqualifying
+
+```stet
+import prizes/giveaway { Campaign }
+
+fn put_out(edit campaign: Campaign, person: Str) {
+  for taken in campaign.disqualify(person, Clock.now()) {
+    Console.print("The entry {taken.entry_id} loses its {taken.prize.name}.")
+  }
+}
+```
+
+You can disqualify someone before they've entered, or after closing. A time before `latest` is refused as `:earlier_than(latest)`. It adds one step, and can't be undone. Doing it again, whatever the date, changes nothing and lists no prizes. If the first answer was lost, it's in that step.
+
+- It first lets time pass. A prize whose deadline has come by then is missed as usual, and isn't listed.
+- Each prize that they have still to collect then goes back as if you had forfeited it, in the order won, second-chance ones too. The wins stay in the lists, and still count toward the day's limit.
+- **A prize that they've already collected stays theirs,** and isn't listed.
+- Their new entries are answered `disqualified`, ahead of any limit, or `closed` outside the opening hours. Such an entry uses up its id, adds a step and moves time as any other does. An earlier entry still repeats its first answer, even `won`, so hand a prize over only by `collect`.
+- They take no part in any later draw, and the others still have equal chances.
 
 ## Running it for real
 
 - **Save before you answer.** After each call, append `steps_after(saved)` to your storage, where `saved` is how many steps it has, and only then tell the entrant, the shop or a draw's winners. There may be none, as for a repeated entry. If saving fails, give no answer, and the next save will include those steps. After a restart, replay what was saved.
 - **Keep one campaign, and call it in turn.** Tasks can share it through `shared port Desk = Campaign { enter, collect, forfeit, steps_after }`. Let only one of them count and append steps at a time, as tests/saving.tests does with a semaphore. A `Campaign` can't be copied, but two that were started or replayed alike would award the same prizes twice.
-- **Time only goes forward.** A call with a time before `campaign.latest` fails with `:earlier_than(latest)` and changes nothing, so you can send it again with that time. An `advance`, a `forfeit` or a draw at or after the final closing ends the campaign for good.
+- **Time only goes forward.** A call with a time before `campaign.latest` fails with `:earlier_than(latest)` and changes nothing, so you can send it again with that time. An `advance`, a `forfeit`, a disqualification or a draw at or after the final closing ends the campaign for good.
 - **A wrong date before the final closing still moves time,** also in closed hours, since the package can't know that it's wrong. An entry that's dated a week ahead skips that week: it may win a prize that's due by then, and earlier entries are refused from then on.
-- **A wrong date before the final closing can cost winners their prizes.** Every uncollected prize whose deadline it skips is taken back, and that can't be undone. The same goes for an `advance`, a `forfeit` or a draw with a wrong date, also after closing.
+- **A wrong date before the final closing can cost winners their prizes.** Every uncollected prize whose deadline it skips is taken back, and that can't be undone. The same goes for an `advance`, a `forfeit`, a disqualification or a draw with a wrong date, also after closing.
 - **Report a collection as it happens.** Once time has passed its deadline, it's too late, whatever date you give it.
 - **Don't let winners choose when they forfeit.** A prize that's forfeited in the last call is due at once, so a winner who picks that time can pass it to a friend. So can one whose deadline falls in the last call, by not collecting.
 - **Name people by an account id.** "Ann" and "ann" are two people, each with their own limit.
-- **Keep the secret private until the last draw, and the record at least until closing.** Either one gives away the moments, and the secret also decides who wins each draw. Afterward, anyone with both can check each decision. A replay only shows that the decisions follow from the recorded plan and calls. It can't tell if a winner or a prize was renamed, or if the last steps are missing, so guarding the saved record against that is your job.
+- **Keep the secret private until the last draw, and the record at least until closing.** Either one gives away the moments, and the secret also decides who wins each draw. Afterward, anyone with both can check each decision. A replay only shows that the decisions follow from the recorded plan and calls. It can't tell if a winner or a prize was renamed, or a disqualified person whose name decided nothing, or if the last steps are missing, so guarding the saved record against that is your job.
 - **Older plans and records still open.** They have no deadline, and their prizes can be collected and drawn. They don't say which prizes were handed over, so each one that's held is listed as uncollected until you call `collect`. The first version let a late entry close a campaign, and such a record gives the same tally, holders and answers as it did. So on a plan with no deadline, a replay accepts a late entry's step either with that closing's changes or with none.
 
-Everything is kept in memory. Running a million entries for 100,000 prizes, and then replaying them through JSON beside the original, takes about 2 seconds and 950 MB. With 500,000 people, most deadlines missed, and draws until everyone has had a prize, it's about 5 seconds and 1.8 GB. The first draw goes through all the entries once.
+Everything is kept in memory. Running a million entries for 100,000 prizes, and then replaying them through JSON beside the original, takes about 2 seconds and 950 MB. With 500,000 people, most deadlines missed, and draws until everyone has had a prize, it's about 5 seconds and 1.8 GB. The first draw with a prize to give goes through all the entries once, and the first disqualification through all the wins. A million entries with 250,000 people disqualified take about 2 seconds and 800 MB.
 
 ## What's proved
 
@@ -156,11 +179,11 @@ These hold for every plan and every sequence of calls that return.
 - No entry wins before the prize's moment, or outside the opening hours.
 - No entry wins beyond a personal limit or a day's limit. An accepted plan's days never overlap, so the daily limits also hold if you count the wins in each day's opening hours. Those hours can run past midnight, so one calendar date may see more.
 - Submitting the same entry again returns the same result and changes nothing, whatever happened in between.
-- A new entry that's in the opening hours and within the limits, and isn't earlier than `latest`, wins if a prize is due and its `stale_after` hasn't run out.
-- A new entry is told `closed` only outside the hours, `over_limit` only if a win would break a limit, and `nothing_due` only if it was eligible and no prize is due once the stale ones are redrawn.
+- A new entry that's in the opening hours and within the limits, and isn't earlier than `latest` or from a disqualified person, wins if a prize is due and its `stale_after` hasn't run out.
+- A new entry is told `closed` only outside the hours, `disqualified` only in the hours and if its person is, `over_limit` only if a win would break a limit, and `nothing_due` only if it was eligible and no prize is due once the stale ones are redrawn.
 - No call of `enter`, whatever its date, makes a prize expire or ends the campaign. Replaying a first-version record still does, where a late entry did so then.
 - An entry that's dated at or after the final closing changes nothing but the record and the answer that's kept for its own id.
-- A winner holds their prize until that entry is forfeited, or its deadline comes while it's uncollected. Their forfeit is accepted unless the prize was collected or its time is earlier than `latest`.
+- A winner holds their prize until that entry is forfeited, or its deadline comes or they're disqualified while it's uncollected. Their forfeit is accepted unless the prize was collected or its time is earlier than `latest`.
 
 **Collecting and deadlines**
 - `collect` answers `:collected` exactly when the entry holds an uncollected prize, and the date is before any deadline and not before `latest`. It never moves time.
@@ -175,6 +198,12 @@ These hold for every plan and every sequence of calls that return.
 - Nobody has two second-chance prizes, or is taken beyond the personal limit by one.
 - It only leaves a prize expired if nobody is left to take part, and those that it leaves have higher numbers than those that it gave.
 
+**Disqualifying**
+- A disqualified person stays so, never wins again by an entry or in a draw, and has no prize left to collect. Their new entries are answered `disqualified` in the opening hours, and `closed` outside them.
+- Disqualifying one person takes no prize from anyone else, unless its deadline has come. It disqualifies nobody else, and changes nobody else's wins, or whether they take part in a draw.
+- The answer lists exactly the person's uncollected prizes whose deadlines haven't come. Each gets a moment from then until closing, or expires from closing on.
+- A first disqualification is accepted unless it's earlier than `latest`. Another of the same person changes nothing and lists nothing.
+
 **Moments**
 - A drawn moment falls in opening hours that expect traffic, before the last call, on a day that allows wins.
 - A waiting prize only gets a new moment when it's stale, and then always does if there's time left to draw from. The new moment is never before the prize went stale. It can be before the time of the call that noticed.
@@ -185,7 +214,7 @@ These hold for every plan and every sequence of calls that return.
 - A refused call changes nothing. Any call that changes something adds one step, which has its arguments and its answer, and no recorded step ever changes. A draw with no winners, or a forfeit from the prize's deadline on, is recorded as time passing.
 - `steps_after(n)` gives exactly the record's steps after the first n.
 - Following the record's steps puts each prize exactly where the campaign has it, with the same moment or holder. `secret_schedule()` and `prize_held_by()` agree with that.
-- `wins()` lists exactly the record's winning entries, in order, each with the moment that its prize had when it was won. `second_chance_wins()` lists exactly the winners of the record's draws, in order.
+- `wins()` lists exactly the record's winning entries, in order, each with the moment that its prize had when it was won. `second_chance_wins()` lists exactly the winners of the record's draws, in order, and `disqualifications()` exactly its disqualifications.
 - A replay never starts a campaign with more prizes than the record's first step has changes.
 
 That a replayed campaign has exactly the given record is checked on every replay.
@@ -199,8 +228,8 @@ Generated campaigns are compared with a slow model of the spec, and examples cov
 - Moments depend on the secret, and are spread in proportion to the expected traffic.
 - Which of several due prizes an entry gets, which limit or refusal is named, and that each prize has its lot's name.
 - How often you let time pass never changes who wins, for calls that are made in the order of their dates. A missed deadline has the same result as a forfeit at that time, and equal deadlines go in the order won.
-- Each person in a draw has the same chance, the prize goes to their first losing entry, and the prizes are given in order of number.
-- `uncollected()` is in the order won.
+- Each person in a draw has the same chance, also after a disqualification, the prize goes to their first losing entry, and the prizes are given in order of number.
+- `uncollected()` is in the order won. A disqualification takes prizes back in that order, and gives them the same moments as forfeits would.
 - `tally()` gives each of its three counts the right name.
 - An honest record always replays, also by way of JSON, and the replayed campaign carries on as the original does. So a repeated entry gets its first answer after a restart. Older versions' records replay too.
 - A good plan starts, and one with too little room under its daily limits, or a short secret, is refused.
