@@ -532,6 +532,9 @@ pub fn Campaign.forfeit(edit self, entry_id: Str, now: Moment) fails Refusal {
 
   var changes = catch_up(now, @plan, edit @latest, edit @stock, edit @awards, edit @scheduler)
   changes.push(forfeit_prize(entry_id, now, @plan, edit @stock, edit @awards, edit @scheduler))
+
+  // Without this step, it takes a long search to see that no disqualified person regains a prize.
+  prove identical(@awards.by_entry, old @awards.by_entry) and @awards.follows(old @awards)
   @record.push(Step { action: :forfeited(entry_id, now), changes })
 }
 
@@ -611,13 +614,6 @@ pub fn Campaign.disqualify(edit self, person: Str, now: Moment) -> List<TakenBac
     changes.push(
       forfeit_prize(taken.entry_id, now, @plan, edit @stock, edit @awards, edit @scheduler)
     )
-  }
-
-  // Without this step, it takes a long search to see that the person has nothing left to collect.
-  prove every id, award in caught_up.by_entry {
-    if award.person == person and caught_up.is_uncollected(id) {
-      taken_back.has(TakenBack { entry_id: id, prize: award.prize }) and @awards.fates.has(id)
-    }
   }
 
   @second_chance.leave_out(person)

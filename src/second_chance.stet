@@ -139,7 +139,15 @@ pub fn SecondChance.choose(edit self) -> (Text, Text) {
   (@entrants.key_at(position), @entrants.value_at(position))
 }
 
-pub fn SecondChance.leave_out(edit self, person: Str) { @entrants.swap_remove(person) }
+pub fn SecondChance.leave_out(edit self, person: Str) {
+  claim every other: Text {
+    @entrants.get(other) == if other == person { none } else { (old @entrants).get(other) }
+  }
+
+  claim @entrants.size <= old @entrants.size
+
+  @entrants.swap_remove(person)
+}
 
 // Its winner takes no further part.
 pub fn SecondChance.add_win(edit self, win: SecondChanceWin) {
