@@ -162,33 +162,34 @@ You can disqualify someone before they've entered, or after closing. A time befo
 - **A wrong date before the final closing still moves time,** also in closed hours, since the package can't know that it's wrong. An entry that's dated a week ahead skips that week: it may win a prize that's due by then, and earlier entries are refused from then on.
 - **A wrong date before the final closing can cost winners their prizes.** Every uncollected prize whose deadline it skips is taken back, and that can't be undone. The same goes for an `advance`, a `forfeit`, a disqualification or a draw with a wrong date, also after closing.
 - **Report a collection as it happens.** Once time has passed its deadline, it's too late, whatever date you give it.
-- **Don't let winners choose when they forfeit.** A prize that's forfeited in the last call is due at once, so a winner who picks that time can pass it to a friend. So can one whose deadline falls in the last call, by not collecting.
+- **Don't let winners choose when they forfeit.** A prize that's forfeited when no moment can fall any more, as in the last call or in final hours with a traffic of 0, is due at once. A winner who picks that time can pass it to a friend. So can one whose deadline falls then, by not collecting.
 - **Name people by an account id.** "Ann" and "ann" are two people, each with their own limit.
-- **Keep the secret private until the last draw, and the record at least until closing.** Either one gives away the moments, and the secret also decides who wins each draw. Afterward, anyone with both can check each decision. A replay only shows that the decisions follow from the recorded plan and calls. It can't tell if a winner or a prize was renamed, or a disqualified person whose name decided nothing, or if the last steps are missing, so guarding the saved record against that is your job.
+- **Keep the secret private until the last draw, and the record at least until closing.** Either one gives away the moments, and the secret also decides who wins each draw. Afterward, anyone with both can check each decision. A replay only shows that the decisions follow from the recorded plan and calls. It can't tell if the last steps are missing, or if a name or a limit was changed or a step removed in a way that alters no other decision. Without a collection's step, for example, that prize can be collected again. So guarding the saved record is your job.
 - **Older plans and records still open.** They have no deadline, and their prizes can be collected and drawn. They don't say which prizes were handed over, so each one that's held is listed as uncollected until you call `collect`. The first version let a late entry close a campaign, and such a record gives the same tally, holders and answers as it did. So on a plan with no deadline, a replay accepts a late entry's step either with that closing's changes or with none.
 
 Everything is kept in memory. Running a million entries for 100,000 prizes, and then replaying them through JSON beside the original, takes about 2 seconds and 950 MB. With 500,000 people, most deadlines missed, and draws until everyone has had a prize, it's about 5 seconds and 1.8 GB. The first draw with a prize to give goes through all the entries once, and the first disqualification through all the wins. A million entries with 250,000 people disqualified take about 2 seconds and 800 MB.
 
 ## What's proved
 
-These hold for every plan and every sequence of calls that return.
+These hold for every plan and every sequence of calls that return, while a campaign stays in memory. That it carries on the same after a restart is only tested, and needs the whole record to have been saved.
 
 **Winning**
 - Awarded, waiting and expired prizes add up to the stock, and each prize is in exactly one of those places.
-- A plan is only accepted if its limits let anyone be the first winner, at any time when a moment may fall. So a personal limit of 0 is refused.
+- A plan whose limits would stop even the first win, such as a personal limit of 0, is refused.
 - No entry wins before the prize's moment, or outside the opening hours.
-- No entry wins beyond a personal limit or a day's limit. An accepted plan's days never overlap, so the daily limits also hold if you count the wins in each day's opening hours. Those hours can run past midnight, so one calendar date may see more.
+- No entry wins beyond a personal limit or a day's limit. A day means its opening hours, which can run past midnight, so one calendar date may see more wins.
 - Submitting the same entry again returns the same result and changes nothing, whatever happened in between.
-- A new entry that's in the opening hours and within the limits, and isn't earlier than `latest` or from a disqualified person, wins if a prize is due and its `stale_after` hasn't run out.
-- A new entry is told `closed` only outside the hours, `disqualified` only in the hours and if its person is, `over_limit` only if a win would break a limit, and `nothing_due` only if it was eligible and no prize is due once the stale ones are redrawn.
+- An eligible new entry wins if a prize is due and hasn't gone stale. It's eligible if it's in the opening hours, within the limits, not earlier than `latest`, and not from a disqualified person.
+- A new entry that doesn't win is given a true reason, though which limit it names is only tested. `nothing_due` means that it was eligible, and that no prize was due once the stale ones had their new moments.
 - No call of `enter`, whatever its date, makes a prize expire or ends the campaign. Replaying a first-version record still does, where a late entry did so then.
 - An entry that's dated at or after the final closing changes nothing but the record and the answer that's kept for its own id.
-- A winner holds their prize until that entry is forfeited, or its deadline comes or they're disqualified while it's uncollected. Their forfeit is accepted unless the prize was collected or its time is earlier than `latest`.
+- A winner only loses a prize that they haven't collected, and only by a forfeit, its deadline or being disqualified.
+- Forfeiting an uncollected prize is accepted unless it's dated before `latest`.
 
 **Collecting and deadlines**
 - `collect` answers `:collected` exactly when the entry holds an uncollected prize, and the date is before any deadline and not before `latest`. It never moves time.
 - A collected prize stays with that entry for good, so it's never collected twice. Collecting again changes nothing, and answers with the prize and the first date.
-- A deadline is exactly `time_to_collect` after the win. After every call, no prize is still to be collected whose deadline `latest` has reached, and each missed deadline in the record is that entry's real one.
+- A deadline is exactly `time_to_collect` after the win. Once `latest` reaches it, an uncollected prize is taken back, and the record gives the right deadline.
 - A prize that misses its deadline gets a moment from the deadline until closing, or expires if the deadline is from closing on.
 - `uncollected()` lists exactly the prizes that are held and haven't been collected.
 
@@ -199,25 +200,26 @@ These hold for every plan and every sequence of calls that return.
 - It only leaves a prize expired if nobody is left to take part, and those that it leaves have higher numbers than those that it gave.
 
 **Disqualifying**
-- A disqualified person stays so, never wins again by an entry or in a draw, and has no prize left to collect. Their new entries are answered `disqualified` in the opening hours, and `closed` outside them.
+- A disqualified person stays so, never wins again by an entry or in a draw, and has no prize left to collect. They keep what they had already collected.
+- Their new entries are answered `disqualified` in the opening hours, and `closed` outside them. An earlier entry still repeats its first answer, even `won`.
 - Disqualifying one person takes no prize from anyone else, unless its deadline has come. It disqualifies nobody else, and changes nobody else's wins, or whether they take part in a draw.
 - The answer lists exactly the person's uncollected prizes whose deadlines haven't come. Each gets a moment from then until closing, or expires from closing on.
 - A first disqualification is accepted unless it's earlier than `latest`. Another of the same person changes nothing and lists nothing.
 
 **Moments**
-- A drawn moment falls in opening hours that expect traffic, before the last call, on a day that allows wins.
-- A waiting prize only gets a new moment when it's stale, and then always does if there's time left to draw from. The new moment is never before the prize went stale. It can be before the time of the call that noticed.
+- A moment falls in opening hours that expect traffic, before the last call, on a day that allows wins. The exception is a prize that's taken back before closing with no such time left: it's due at once.
+- A waiting prize only gets a new moment when it's stale, and then always does if there's time left for one. The new moment is never before the prize went stale. It can be before the time of the call that noticed.
 - A prize that's forfeited before closing, and before any deadline, waits for a moment from then until closing. Nothing expires before closing, and nothing is left waiting once `latest` has reached it.
-- A moment's draw picks a day whose count is below its limit, if such a day has time left. After every call before closing, a day's count is exactly its wins and waiting prizes. That every moment comes from that draw, and that the count is right at each one, is only tested.
+- A moment goes to a day whose wins and waiting prizes are below its limit, if such a day has time left. This is proved in part: the function that picks the day, and the days' counts between calls. That every moment is picked by that function, with the right counts, is only tested.
 
 **The record**
-- A refused call changes nothing. Any call that changes something adds one step, which has its arguments and its answer, and no recorded step ever changes. A draw with no winners, or a forfeit from the prize's deadline on, is recorded as time passing.
+- A refused call changes nothing. Any call that changes something adds one step, which has its arguments and its answer, and no recorded step ever changes. A draw with no winners, or a forfeit from the prize's deadline on, is recorded as time passing. That a draw with no winners has no say in later ones is only tested.
 - `steps_after(n)` gives exactly the record's steps after the first n.
 - Following the record's steps puts each prize exactly where the campaign has it, with the same moment or holder. `secret_schedule()` and `prize_held_by()` agree with that.
 - `wins()` lists exactly the record's winning entries, in order, each with the moment that its prize had when it was won. `second_chance_wins()` lists exactly the winners of the record's draws, in order, and `disqualifications()` exactly its disqualifications.
-- A replay never starts a campaign with more prizes than the record's first step has changes.
+- An altered plan can't make a replay create more prizes than the record's first step lists.
 
-That a replayed campaign has exactly the given record is checked on every replay.
+Every replay checks that the rebuilt campaign has exactly the record that it was given. That doesn't show that the record is complete or unaltered, as "Running it for real" explains.
 
 The main claims are in src/campaign.stet, and their terms are in src/rules.stet, src/audit.stet, src/awards.stet, src/second_chance.stet and src/plan.stet.
 
