@@ -1,0 +1,53 @@
+// Whether a plan's daily limits have room for its stock.
+
+import giveaway { Campaign, Day, Plan }
+import ../src/samples { date, period, sample_plan, sample_secret }
+import ./helpers { two_wins_plan }
+
+fn start(plan: Plan) -> Campaign { Campaign.new(plan, sample_secret) }
+
+// It has 280 mugs, 20 weekdays with a traffic of 1, and 8 days at weekends.
+fn four_weeks(weekday_limit: Size, weekend_limit: Size?, weekend_traffic: u32 = 0) -> Plan {
+  var plan = Plan { ..sample_plan(280, 28), max_wins_per_person: 1, stale_after: 1h, last_call: 2h }
+  for edit day in plan.days {
+    is_weekend = day.date.weekday() > 5
+    day.max_wins = if is_weekend { weekend_limit } else { some(weekday_limit) }
+    if is_weekend { day.periods[0].traffic = weekend_traffic }
+  }
+
+  plan
+}
+
+test "a day that expects no traffic adds no room, even if it has no limit" {
+  plan = each(four_weeks(10, 10), four_weeks(13, 13), four_weeks(10, none))
+  expect start(plan) fails :daily_limits_below_stock
+}
+
+test "a plan starts if the days that expect traffic have just enough room" {
+  plan = each(four_weeks(14, 14), four_weeks(10, 10, weekend_traffic: 1))
+  expect start(plan).tally().waiting == 280
+}
+
+// It has four mugs, and all of the second day is in the last call.
+fn two_days(first_traffic: u32, second_traffic: u32, max_wins: Size = 2) -> Plan {
+  days: List<Day> = [
+    Day { date: date(0), periods: [period(0, 9, 17, first_traffic)], max_wins },
+    Day { date: date(1), periods: [period(1, 9, 17, second_traffic)], max_wins },
+  ]
+  Plan { ..two_wins_plan(), days, last_call: 8h }
+}
+
+test "a day adds room even if it only expects traffic in the last call" {
+  expect start(two_days(1, 1)).tally().waiting == 4
+  expect start(two_days(1, 0)) fails :daily_limits_below_stock
+}
+
+test "a plan that has another fault as well is refused for that" {
+  expect start(two_days(0, each(0, 1))) fails :no_traffic
+  expect start(Plan { ..two_days(1, 0), stale_after: 0s }) fails :stale_after_not_positive
+  expect Campaign.new(two_days(1, 0), "short") fails :short_secret
+}
+
+test "limits that are too low even with every day counted are named ahead of a lack of traffic" {
+  expect start(two_days(0, 0, max_wins: 1)) fails :daily_limits_below_stock
+}
