@@ -202,6 +202,8 @@ pub fn Campaign.new(take plan: Plan, secret: [u8]) -> Campaign fails PlanError {
     result.latest is none and result.receipts.size == 0 and result.winners.wins.size == 0
   }
 
+  claim if succeeds { result.plan.has_room() }
+
   // No setting shuts everyone out: until someone has won, anyone may win at any prize's moment.
   claim if succeeds {
     every entry: Entry {

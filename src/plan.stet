@@ -100,6 +100,13 @@ pub spec fn Plan.is_sound(self) -> Bool {
     and are_in_order(@days)
 }
 
+// The days that expect traffic allow as many wins as there are prizes.
+pub spec fn Plan.has_room(self) -> Bool {
+  busy = @days.filter(day => day.periods.any(period => period.traffic > 0))
+  (any day in busy { day.max_wins is none })
+    or busy.sum(day => day.max_wins else 0) >= @lots.sum(lot => Int(lot.quantity))
+}
+
 pub spec fn Day.has_closed(self, at: Moment) -> Bool {
   @periods.last() is some(last) and at >= last.closes
 }

@@ -415,8 +415,9 @@ fn compare(setting: Setting, calls: [(Wait, Call)], rounds: Size = 4) {
   var model = Model { plan: setting.plan() }, now = at(0, -1)
   secret = "a secret for tests {setting.seed}"
   stock = setting.mugs + setting.hats
+  expecting_traffic = setting.days.filter(day => day.morning_traffic + day.evening_traffic > 0)
   is_possible = model.has_time_left(now)
-    and setting.days.sum(day => day.max_wins else 99) >= stock
+    and expecting_traffic.sum(day => day.max_wins else 99) >= stock
     and setting.per_person != 0
     and setting.per_person_per_day != 0
     and setting.collect_minutes != 0

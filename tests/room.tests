@@ -1,7 +1,7 @@
 // Whether a plan's daily limits have room for its stock.
 
 import giveaway { Campaign, Day, Plan }
-import ../src/samples { date, period, sample_plan, sample_secret }
+import ../src/samples { date, entry_by, period, sample_plan, sample_secret }
 import ./helpers { two_wins_plan }
 
 fn start(plan: Plan) -> Campaign { Campaign.new(plan, sample_secret) }
@@ -50,4 +50,32 @@ test "a plan that has another fault as well is refused for that" {
 
 test "limits that are too low even with every day counted are named ahead of a lack of traffic" {
   expect start(two_days(0, 0, max_wins: 1)) fails :daily_limits_below_stock
+}
+
+type Few = Int where 0 <= it <= 3
+
+data DayShape { max_wins: Few?, has_morning_traffic: Bool, has_evening_traffic: Bool }
+
+fn plan_of(shapes: [DayShape], mugs: u32) -> Plan {
+  days = List.filled_by(shapes.size, day => Day {
+    date: date(day),
+    periods: [
+      period(day, 9, 12, if shapes[day].has_morning_traffic { 1 } else { 0 }),
+      period(day, 14, 17, if shapes[day].has_evening_traffic { 1 } else { 0 }),
+    ],
+    max_wins: shapes[day].max_wins,
+  })
+
+  Plan { ..sample_plan(mugs, 0), days }
+}
+
+// Nothing goes stale, and a crowd comes at the very end of each period that expects traffic.
+test "a plan that starts can hand out its whole stock" (shapes: [DayShape; 3]) {
+  plan = Plan { ..plan_of(shapes, u32(each(1..=7))), last_call: each(0h, 8h, 30h) }
+  var campaign = start(plan) catch _ { return }
+  for busy in plan.days.flat_map(day => day.periods.filter(part => part.traffic > 0)) {
+    for person in 0..plan.stock() { _ = campaign.enter(entry_by("{person}", busy.closes - 1us)) }
+  }
+
+  expect campaign.tally().awarded == plan.stock()
 }
