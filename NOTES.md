@@ -20,6 +20,7 @@
 14. A draw gives only expired prizes, only to people who take part, and never beyond a personal limit.
 15. A disqualified person never wins again, by an entry or in a draw.
 16. Disqualifying one person takes nothing from anyone else, other than by a deadline that has come.
+17. A new campaign starts only if the days that expect traffic have room for the whole stock.
 
 ## Other rules
 - An entry wins at most one prize: the one with the earliest moment, or in a tie the lowest number.
@@ -28,7 +29,7 @@
 - A prize that's forfeited when no moment can fall any more, but before closing, is due at once.
 - A win that was forfeited, missed its deadline or was taken back by a disqualification still counts toward the person's and the day's limits.
 - A moment goes to a day whose wins and waiting prizes are below its limit. If no such day is left, it goes to any remaining day that allows wins.
-- A plan whose daily limits add up to less than its stock is refused, and so is one with no time for a moment to fall in.
+- A plan with no time for a moment to fall in is refused. Too little room is named ahead of that only if the limits fall short even with every day counted.
 - The record of a plan with a personal limit of 0 is refused as `cannot_start`, even if the first version wrote it.
 - An entry that's over a limit is told so whether or not a prize is due. A disqualified person's is told `disqualified` instead.
 - An entry from before its person was disqualified still repeats its first answer, even if that was `won`.

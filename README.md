@@ -85,6 +85,8 @@ demo/main.stet plays a whole campaign with an outage, a quiet holiday, collectio
 | `last_call` | No moment is drawn, and nothing goes stale, in this much time before the final closing. Every prize that's left is then due. |
 | `time_to_collect` | A winner's deadline is this long after the win, counting closed hours. It must be more than zero. With `none`, the default, there's no deadline. |
 
+The daily limits must have room for the whole stock, or the plan is refused as `:daily_limits_below_stock`. A day counts only if one of its periods expects traffic, even if only in the last call. Any other day adds no room, even if it has no limit.
+
 No limit or moment is ever waived, even in the last call. What's still waiting at closing expires, once you call `advance`, `forfeit`, `disqualify` or `draw_second_chance` with that time or a later one. To hand out the whole stock, give `last_call` time for plenty of entries, and set the daily limits well above the daily average, most of all on the last day. The last call is counted back from the final closing, even through closed hours or a day that allows no wins.
 
 A plan's `closes()` and `open_day()` are only for a plan that was accepted, such as `campaign.plan`. On any other, they may panic.
@@ -165,7 +167,7 @@ You can disqualify someone before they've entered, or after closing. A time befo
 - **Don't let winners choose when they forfeit.** A prize that's forfeited when no moment can fall any more, as in the last call or in final hours with a traffic of 0, is due at once. A winner who picks that time can pass it to a friend. So can one whose deadline falls then, by not collecting.
 - **Name people by an account id.** "Ann" and "ann" are two people, each with their own limit.
 - **Keep the secret private until the last draw, and the record at least until closing.** Either one gives away the moments, and the secret also decides who wins each draw. Afterward, anyone with both can check each decision. A replay only shows that the decisions follow from the recorded plan and calls. It can't tell if the last steps are missing, or if a name or a limit was changed or a step removed in a way that alters no other decision. Without a collection's step, for example, that prize can be collected again. So guarding the saved record is your job.
-- **Older plans and records still open.** They have no deadline, and their prizes can be collected and drawn. They don't say which prizes were handed over, so each one that's held is listed as uncollected until you call `collect`. The first version let a late entry close a campaign, and such a record gives the same tally, holders and answers as it did. So on a plan with no deadline, a replay accepts a late entry's step either with that closing's changes or with none.
+- **Older plans and records still open.** They have no deadline, and their prizes can be collected and drawn. They don't say which prizes were handed over, so each one that's held is listed as uncollected until you call `collect`. The first version let a late entry close a campaign, and such a record gives the same tally, holders and answers as it did. So on a plan with no deadline, a replay accepts a late entry's step either with that closing's changes or with none. A campaign that an older version started with too little room carries on too, though no new one can start on its plan.
 
 Everything is kept in memory. Running a million entries for 100,000 prizes, and then replaying them through JSON beside the original, takes about 2 seconds and 950 MB. With 500,000 people, most deadlines missed, and draws until everyone has had a prize, it's about 5 seconds and 1.8 GB. The first draw with a prize to give goes through all the entries once, and the first disqualification through all the wins. A million entries with 250,000 people disqualified take about 2 seconds and 800 MB.
 
@@ -176,6 +178,7 @@ These hold for every plan and every sequence of calls that return, while a campa
 **Winning**
 - Awarded, waiting and expired prizes add up to the stock, and each prize is in exactly one of those places.
 - A plan whose limits would stop even the first win, such as a personal limit of 0, is refused.
+- A new campaign starts only if the limits of the days that expect traffic have room for the whole stock.
 - No entry wins before the prize's moment, or outside the opening hours.
 - No entry wins beyond a personal limit or a day's limit. A day means its opening hours, which can run past midnight, so one calendar date may see more wins.
 - Submitting the same entry again returns the same result and changes nothing, whatever happened in between.
@@ -234,7 +237,7 @@ Generated campaigns are compared with a slow model of the spec, and examples cov
 - `uncollected()` is in the order won. A disqualification takes prizes back in that order, and gives them the same moments as forfeits would.
 - `tally()` gives each of its three counts the right name.
 - An honest record always replays, also by way of JSON, and the replayed campaign carries on as the original does. So a repeated entry gets its first answer after a restart. Older versions' records replay too.
-- A good plan starts, and one with too little room under its daily limits, or a short secret, is refused.
+- A good plan starts, and one with a short secret is refused. A plan that starts hands out its whole stock if nothing goes stale and enough people come whenever traffic is expected.
 - The calendar's handling of time zones, and tasks that share a campaign and save it.
 
 No proof says that a call returns: some indexes and sums are checked at run time, and aren't proved safe. The secrecy of the moments and the draws rests on HMAC-SHA-256 from Stet's library, which hasn't had a cryptographer's review.

@@ -8,7 +8,7 @@ import ./audit {
 }
 import ./awards { Award, Awards }
 import ./dice { Dice, min_secret_size }
-import ./plan { Plan, PlanError, check_plan }
+import ./plan { Plan, PlanError, check_plan, check_room }
 import ./record {
   Action, Change, Disqualification, Disqualified, Miss, Outcome, Receipt, SecondChanceWin, Step,
   TakenBack,
@@ -190,6 +190,21 @@ pub unique type Campaign {
 
 // Draws a moment for each prize. Anyone who has the secret and the plan can work them all out.
 pub fn Campaign.new(take plan: Plan, secret: [u8]) -> Campaign fails PlanError {
+  claim if succeeds { result.plan == old plan and result.plan.has_room() }
+
+  // No setting shuts everyone out: until someone has won, anyone may win at any prize's moment.
+  claim if succeeds {
+    every entry: Entry {
+      if result.plan.allows_moment(entry.at) { may_win(entry, [], result.plan) }
+    }
+  }
+
+  Campaign.start(plan, secret, is_new: true)
+}
+
+// Earlier versions started plans with too little room, and their records still have to replay.
+internal fn Campaign.start(take plan: Plan, secret: [u8], is_new: Bool) -> Campaign
+    fails PlanError {
   claim if succeeds {
     result.plan == old plan and result.stock.waiting.size == result.stock.size
   }
@@ -202,14 +217,7 @@ pub fn Campaign.new(take plan: Plan, secret: [u8]) -> Campaign fails PlanError {
     result.latest is none and result.receipts.size == 0 and result.winners.wins.size == 0
   }
 
-  claim if succeeds { result.plan.has_room() }
-
-  // No setting shuts everyone out: until someone has won, anyone may win at any prize's moment.
-  claim if succeeds {
-    every entry: Entry {
-      if result.plan.allows_moment(entry.at) { may_win(entry, [], result.plan) }
-    }
-  }
+  claim if succeeds and is_new { result.plan.has_room() }
 
   if secret.size < min_secret_size { fail :short_secret }
   check_plan(plan)
@@ -217,6 +225,7 @@ pub fn Campaign.new(take plan: Plan, secret: [u8]) -> Campaign fails PlanError {
   opens = plan.days[0].periods[0].opens
   var scheduler = Scheduler.new(plan, Dice.new(secret))
   if not scheduler.can_draw(opens) { fail :no_traffic }
+  if is_new { check_room(plan) }
 
   moments = scheduler.scatter(plan.stock(), opens)
   var stock = Stock.new(), changes = List<Change>()

@@ -62,7 +62,8 @@ PlanError is Shown {
       :zero_max_wins_per_person => "max_wins_per_person can't be 0; for no limit, set it to none"
       :zero_max_wins_per_person_per_day =>
         "max_wins_per_person_per_day can't be 0; for no limit, set it to none"
-      :daily_limits_below_stock => "the daily limits add up to less than the stock"
+      :daily_limits_below_stock =>
+        "the daily limits add up to less than the stock, counting only the days that expect traffic"
       :no_traffic => "no traffic is expected before the last call, on any day that allows wins"
       :short_secret => "the secret must have at least {dice.min_secret_size} random bytes"
     }
@@ -218,10 +219,20 @@ pub fn check_plan(plan: Plan) fails PlanError {
   if plan.max_wins_per_person_per_day == 0 { fail :zero_max_wins_per_person_per_day }
   check_days(plan.days)
 
-  limits = plan.days.filter_map(day => day.max_wins)
-  if limits.size == plan.days.size and limits.sum(limit => i128(limit)) < plan.stock() {
-    fail :daily_limits_below_stock
-  }
+  // No version has started a plan that fails this. A new campaign has to pass `check_room` too.
+  if not allow_wins(plan.days, plan.stock()) { fail :daily_limits_below_stock }
+}
+
+// Nobody is expected on a day without traffic, so it adds no room, whatever its limit.
+pub fn check_room(plan: Plan) fails PlanError {
+  claim succeeds == plan.has_room()
+
+  busy = plan.days.filter(day => day.periods.any(period => period.traffic > 0))
+  if not allow_wins(busy, plan.stock()) { fail :daily_limits_below_stock }
+}
+
+fn allow_wins(days: [Day], wins: Int) -> Bool {
+  days.any(day => day.max_wins is none) or days.sum(day => i128(day.max_wins else 0)) >= wins
 }
 
 pub fn Plan.passes_checks(self) -> Bool {

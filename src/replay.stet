@@ -23,7 +23,7 @@ pub fn replay(record: [Step], secret: [u8]) -> Campaign fails ReplayError {
   claim if succeeds { result.record == record }
 
   // An altered record can't make it draw more prizes than the record itself lists.
-  claim before Campaign.new(started, _) {
+  claim before Campaign.start(started, _, _) {
     record.first() is some(first)
       and started.lots.sum(lot => Int(lot.quantity)) <= first.changes.size
   }
@@ -31,7 +31,10 @@ pub fn replay(record: [Step], secret: [u8]) -> Campaign fails ReplayError {
   some(:started(plan)) = record.first()?.action else fail :no_start
   if plan.stock() != record[0].changes.size { fail :differs(0) }
 
-  var campaign = Campaign.new(plan, secret) catch reason { fail :cannot_start(reason) }
+  var campaign = Campaign.start(plan, secret, is_new: false) catch reason {
+    fail :cannot_start(reason)
+  }
+
   for position, step in record {
     invariant campaign.record.size == max(position, 1)
     invariant every earlier in 0..position { campaign.record[earlier] == record[earlier] }

@@ -21,6 +21,9 @@ fn four_weeks(weekday_limit: Size, weekend_limit: Size?, weekend_traffic: u32 = 
 test "a day that expects no traffic adds no room, even if it has no limit" {
   plan = each(four_weeks(10, 10), four_weeks(13, 13), four_weeks(10, none))
   expect start(plan) fails :daily_limits_below_stock
+  _ = start(plan) catch reason {
+    expect "{reason}".ends_with("counting only the days that expect traffic")
+  }
 }
 
 test "a plan starts if the days that expect traffic have just enough room" {

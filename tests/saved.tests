@@ -1,6 +1,7 @@
 import giveaway { Campaign, Entry, Plan, Prize, Step, Tally }
 import json
 import ../src/samples { at, sample_plan, sample_secret }
+import ./helpers { restarted }
 
 const saved_record: Str = embed "saved_record.jsonl"
 
@@ -17,6 +18,9 @@ const with_draws: Str = embed "with_draws.jsonl"
 
 // People are disqualified before closing, and between two draws.
 const with_disqualifications: Str = embed "with_disqualifications.jsonl"
+
+// This is from before days without traffic added no room. It has 280 mugs, and 200 can be won.
+const too_little_room: Str = embed "too_little_room.jsonl"
 
 fn steps_of(saved: Str) -> List<Step> { saved.lines().map(line => json.decode<Step>(line)) }
 
@@ -116,6 +120,17 @@ test "a record from before disqualifying was added can be carried on with it" {
   expect campaign.disqualify("ida", at(0, 18)).map(taken => taken.entry_id) == ["i1"]
   expect giveaway.replay(campaign.record, sample_secret).tally()
     == Tally { awarded: 2, waiting: 0, expired: 2 }
+}
+
+test "a campaign that was started with too little room carries on, but can't be started again" {
+  var campaign = restore(too_little_room)
+  expect campaign.record == steps_of(too_little_room)
+  expect campaign.tally() == Tally { awarded: 4, waiting: 276, expired: 0 }
+  expect campaign.secret_schedule()[0].moment == at(0, 13) + 21m + 49_311_146us
+
+  expect campaign.enter(Entry { id: "a1", person: "ann", at: at(0, 14) }) is :won(_)
+  expect restarted(campaign).tally() == Tally { awarded: 5, waiting: 275, expired: 0 }
+  expect Campaign.new(campaign.plan, sample_secret) fails :daily_limits_below_stock
 }
 
 test "a plan is read from JSON, unless a limit is misspelled" {
