@@ -57,8 +57,8 @@ A shop hands a prize over like this, and after closing you give the leftovers a 
 ```stet
 import prizes/giveaway { Campaign }
 
-fn at_the_counter(edit campaign: Campaign, entry_id: Str) -> Text {
-  match campaign.collect(entry_id, Clock.now()) catch reason { return "Sorry, {reason}." } {
+fn at_the_counter(edit campaign: Campaign, entry_id: Str, person: Str) -> Text {
+  match campaign.collect(entry_id, person, Clock.now()) catch reason { return "Sorry, {reason}." } {
     :collected(prize) => "Hand over a {prize.name}."
     :already_collected(prize, at) => "That {prize.name} was collected at {at}."
   }
@@ -97,7 +97,7 @@ A plan's `closes()` and `open_day()` are only for a plan that was accepted, such
 |-|-|
 | `Campaign.new(plan, secret)` | Checks the plan and draws the moments. The secret is at least 16 random bytes. |
 | `enter(entry)` | Decides an entry. An id that was seen before gets its first answer, or is refused if it's from another person. A new entry that's dated at or after the final closing is answered `closed`, uses up its id and adds a step, and changes nothing else. |
-| `collect(entry_id, at)` | Records that an entry's prize was handed over, and names it. It works after closing too, and never moves the campaign's time. |
+| `collect(entry_id, person, at)` | Records that an entry's prize was handed over, and names it. It works after closing too, and never moves the campaign's time. |
 | `uncollected()` | Lists the prizes that are still to be collected as of `latest`, in the order won, each with its entry, person and any deadline. |
 | `forfeit(entry_id, now)` | Takes a prize back and gives it a new moment. After closing, it expires. A collected prize is refused, as `:was_collected(at)`. |
 | `disqualify(person, now)` | Lets time pass, puts a person out for good, and returns the prizes that it took back from them, each with its entry. |

@@ -87,7 +87,8 @@ test "of the shops that race to hand a prize over, and a forfeit, just one gets 
           return true
         }
 
-        (Desk.collect(entry.id, entry.at) catch :was_forfeited { return false }) is :collected(_)
+        (Desk.collect(entry.id, "ann", entry.at) catch :was_forfeited { return false })
+          is :collected(_)
       })
 
       expect got_its_way.count(did => did) == 1
@@ -105,7 +106,7 @@ test "a collection that races with draws at its deadline leaves the prize with j
     simulate(() => {
       given = tasks.map([0, 1, 2], caller => {
         if caller != 1 { return Desk.draw_second_chance(at(0, 18)).size }
-        _ = Desk.collect(anns.id, at(0, 18) - 1us) catch :too_late(_) { return 0 }
+        _ = Desk.collect(anns.id, "ann", at(0, 18) - 1us) catch :too_late(_) { return 0 }
         1
       })
 
@@ -126,7 +127,7 @@ test "a cheat who races with their disqualification keeps only what they collect
       settled = tasks.map(["organizer", "shop", "ann", "bob", "organizer"], caller => {
         if caller == "organizer" { return Desk.disqualify("ann", now).size }
         if caller == "shop" {
-          _ = Desk.collect("a1", now) catch :was_forfeited { return 0 }
+          _ = Desk.collect("a1", "ann", now) catch :was_forfeited { return 0 }
           return 1
         }
 

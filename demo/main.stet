@@ -69,11 +69,11 @@ fn print_day(date: time.Date, steps: [Step], waiting: Int) {
 }
 
 // One winner in twenty turns the prize down, a quarter never come, and the rest collect it.
-fn respond(edit campaign: Campaign, entry_id: Str, now: Moment, edit rng: random.Rng) {
+fn respond(edit campaign: Campaign, entry_id: Str, person: Str, now: Moment, edit rng: random.Rng) {
   match rng.below(20) {
     0 => campaign.forfeit(entry_id, now)
     1..=5 => {}
-    else => _ = campaign.collect(entry_id, now)
+    else => _ = campaign.collect(entry_id, person, now)
   }
 }
 
@@ -84,7 +84,10 @@ fn draw_leftovers(edit campaign: Campaign, edit rng: random.Rng) {
   var now = campaign.plan.closes()
   loop {
     wins = campaign.draw_second_chance(now)
-    for win in wins { respond(edit campaign, win.entry_id, now, edit rng) }
+    for win in wins {
+      respond(edit campaign, win.entry_id, win.person, now, edit rng)
+    }
+
     to_collect = campaign.uncollected().size
     counts = [wins.size, to_collect, campaign.tally().expired]
     print_row("{time.date(now)}", counts.map(count => "{count}"))
@@ -103,7 +106,9 @@ fn main() {
     steps_before = campaign.record.size
     for number, at in arrivals(day, turnout(position), edit visitors) {
       entry = Entry { id: "{day.date}/{number}", person: "visitor {visitors.below(2000)}", at }
-      if campaign.enter(entry) is :won(_) { respond(edit campaign, entry.id, at, edit visitors) }
+      if campaign.enter(entry) is :won(_) {
+        respond(edit campaign, entry.id, entry.person, at, edit visitors)
+      }
     }
 
     campaign.advance(day.closes())

@@ -448,7 +448,8 @@ fn decide(
 
 // Records that an entry's prize was handed over. A shop's clock may be wrong, so this never moves
 // the campaign's time. Collecting again changes nothing, whatever the date.
-pub fn Campaign.collect(edit self, entry_id: Str, at: Moment) -> Collection fails Refusal {
+pub fn Campaign.collect(edit self, entry_id: Str, _person: Str, at: Moment) -> Collection
+    fails Refusal {
   spec is_new = (old @awards).is_uncollected(entry_id)
     and not is_past(at, old @latest)
     and not is_overdue(old @awards, entry_id, at)
@@ -1066,6 +1067,9 @@ pub fn Campaign.prize_held_by(self, entry_id: Str) -> Prize? {
 
   @stock.awarded.get(entry_id)
 }
+
+// Returns whose an entry is, which a collection's step doesn't repeat.
+internal fn Campaign.person_of(self, entry_id: Str) -> Text? { @receipts.get(entry_id)?.person }
 
 // Returns the prizes that are still to be collected as of the latest call, in the order won.
 pub fn Campaign.uncollected(self) -> List<Award> {

@@ -52,7 +52,10 @@ pub fn replay(record: [Step], secret: [u8]) -> Campaign fails ReplayError {
         :forfeited(entry_id, at) => campaign.forfeit(entry_id, at)
         :advanced(at) => campaign.advance(at)
         :drew_second_chance(at, _) => _ = campaign.draw_second_chance(at)
-        :collected(entry_id, at, _) => _ = campaign.collect(entry_id, at)
+        :collected(entry_id, at, _) => {
+          person = campaign.person_of(entry_id) else fail ReplayError.differs(position)
+          _ = campaign.collect(entry_id, person, at)
+        }
         :disqualified(person, at, _) => _ = campaign.disqualify(person, at)
       }
     } catch _ {

@@ -35,7 +35,9 @@ fn main() {
   for number in 0..entries {
     at = first_entry + gap * number
     entry = Entry { id: "entry {number}", person: "person {number % people}", at }
-    if campaign.enter(entry) is :won(_) and number % 4 == 0 { _ = campaign.collect(entry.id, at) }
+    if campaign.enter(entry) is :won(_) and number % 4 == 0 {
+      _ = campaign.collect(entry.id, entry.person, at)
+    }
   }
 
   // None of the second chances is collected, so the people run out first.

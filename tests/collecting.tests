@@ -10,7 +10,7 @@ test "collecting names the prize and adds a step, but doesn't move time, even af
   var campaign = start()
   mug = win(edit campaign, "a1", clock(16, 0))
   dated = each(clock(16, 0), clock(17, 0), at(366, 10))
-  expect campaign.collect("a1", dated) == :collected(mug)
+  expect campaign.collect("a1", "a", dated) == :collected(mug)
   expect campaign.record[2..] == [Step { action: :collected("a1", dated, mug), changes: [] }]
   expect campaign.latest == clock(16, 0) and campaign.tally() == tally(1, 3, 0)
   expect enter(edit campaign, "b1", clock(16, 10)) is :won(_)
@@ -19,11 +19,11 @@ test "collecting names the prize and adds a step, but doesn't move time, even af
 test "collecting again says when it was first collected, whatever the date, also after a restart" {
   var campaign = start()
   mug = win(edit campaign, "a1", clock(16, 0))
-  _ = campaign.collect("a1", clock(16, 20))
+  _ = campaign.collect("a1", "a", clock(16, 20))
 
   var restored = restarted(campaign)
   dated = each(at(-9, 0), clock(16, 20), at(366, 10))
-  expect restored.collect("a1", dated) == :already_collected(mug, clock(16, 20))
+  expect restored.collect("a1", "a", dated) == :already_collected(mug, clock(16, 20))
   expect restored.forfeit("a1", dated) fails :was_collected(when) and when == clock(16, 20)
   expect restored.record == campaign.record and restored.prize_held_by("a1") == mug
 }
@@ -37,12 +37,12 @@ test "only a prize's holder can collect it, and not in the past" {
   expect win(edit campaign, "e2", clock(16, 20)) == mug
 
   steps = campaign.record.size
-  expect campaign.collect(each("e1", "unknown"), clock(16, 30)) fails :not_a_winner
-  expect campaign.collect("a1", each(clock(16, 5), clock(16, 30))) fails :was_forfeited
-  expect campaign.collect("e2", clock(16, 19)) fails :earlier_than(latest)
+  expect campaign.collect(each("e1", "unknown"), "e", clock(16, 30)) fails :not_a_winner
+  expect campaign.collect("a1", "a", each(clock(16, 5), clock(16, 30))) fails :was_forfeited
+  expect campaign.collect("e2", "e", clock(16, 19)) fails :earlier_than(latest)
     and latest == clock(16, 20)
   expect campaign.record.size == steps
-  expect campaign.collect("e2", clock(16, 20)) == :collected(mug)
+  expect campaign.collect("e2", "e", clock(16, 20)) == :collected(mug)
 }
 
 test "the prizes still to be collected are listed in the order won" {
@@ -52,7 +52,7 @@ test "the prizes still to be collected are listed in the order won" {
   campaign.forfeit("d1", clock(16, 10))
   expect campaign.uncollected().map(award => award.entry_id) == ["c1", "b1", "a1"]
 
-  for id in ["b1", "c1"] { _ = campaign.collect(id, clock(16, 10)) }
+  for id in ["b1", "c1"] { _ = campaign.collect(id, id.first_bytes(1), clock(16, 10)) }
   expect campaign.uncollected()
     == [Award { entry_id: "a1", person: "a", prize: mug, won_at: clock(16, 5), deadline: none }]
 }
@@ -61,7 +61,7 @@ test "a record is refused if a collection is altered or repeated" {
   var campaign = start()
   mug = win(edit campaign, "a1", clock(16, 0))
   bobs = win(edit campaign, "b1", clock(16, 0))
-  _ = campaign.collect("b1", clock(16, 10))
+  _ = campaign.collect("b1", "b", clock(16, 10))
 
   var steps = copy campaign.record
   action: giveaway.Action = each(

@@ -31,7 +31,7 @@ test "a disqualification takes back that person's prizes in the order won, in on
   ]
   expect campaign.record.size == steps + 1 and campaign.tally() == tally(1, 3, 0)
   expect campaign.uncollected().map(award => award.entry_id) == ["b1"]
-  expect campaign.collect("a1", clock(16, 11)) fails :was_forfeited
+  expect campaign.collect("a1", "a", clock(16, 11)) fails :was_forfeited
   expect campaign.wins().map(each => each.entry.id) == ["a1", "a2", "b1"]
 }
 
@@ -91,10 +91,10 @@ test "a disqualified person's wins still count toward the day's limit" {
 test "a prize that was collected stays with a person who is then disqualified" {
   var campaign = after_three_wins()
   mug = campaign.wins()[0].prize
-  expect campaign.collect("a1", clock(16, 8)) == :collected(mug)
+  expect campaign.collect("a1", "a", clock(16, 8)) == :collected(mug)
   expect campaign.disqualify("a", clock(16, 10)).map(taken => taken.entry_id) == ["a2"]
   expect campaign.prize_held_by("a1") == mug and campaign.tally() == tally(2, 2, 0)
-  expect campaign.collect("a1", clock(16, 11)) == :already_collected(mug, clock(16, 8))
+  expect campaign.collect("a1", "a", clock(16, 11)) == :already_collected(mug, clock(16, 8))
 }
 
 test "an entry from before a disqualification repeats its first answer, and gets nothing more" {
@@ -156,7 +156,7 @@ test "a record is refused if a disqualification was dropped or repeated" {
 fn after_three_losses(seed: Int, winners: [Str], collected: [Str]) -> Campaign {
   var campaign = Campaign.new(two_wins_plan(), secret_for(seed))
   for id in winners { _ = win(edit campaign, id, clock(16, 40)) }
-  for id in collected { _ = campaign.collect(id, clock(16, 45)) }
+  for id in collected { _ = campaign.collect(id, id.first_bytes(1), clock(16, 45)) }
   for id in ["e1", "f1", "g1"] {
     expect enter(edit campaign, id, clock(16, 50)) == :nothing_due
   }

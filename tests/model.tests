@@ -194,6 +194,10 @@ fn Model.uncollected(self) -> List<Award> {
   @held.filter(award => not @collected.has(award.entry_id))
 }
 
+fn Model.person_of(self, entry_id: Str) -> Text {
+  @answers.first_where(answer => answer.0.id == entry_id)?.0.person else panic("it was entered")
+}
+
 fn Model.is_out(self, person: Str) -> Bool { @disqualified.any(each => each.person == person) }
 
 fn Model.enter(edit self, entry: Entry) -> Outcome {
@@ -312,24 +316,25 @@ fn enter_both(edit campaign: Campaign, edit model: Model, person: Few, dated: Mo
 
 fn collect_both(edit campaign: Campaign, edit model: Model, entry_id: Text, dated: Moment) {
   steps = campaign.record.size
+  person = model.person_of(entry_id)
   if model.held.first_where(award => award.entry_id == entry_id) is some(award) {
     if model.collected.get(entry_id) is some(first) {
-      expect campaign.collect(entry_id, dated) == :already_collected(award.prize, first)
+      expect campaign.collect(entry_id, person, dated) == :already_collected(award.prize, first)
     } else if award.deadline is some(deadline) and dated >= deadline {
-      expect campaign.collect(entry_id, dated) fails :too_late(given) and given == deadline
+      expect campaign.collect(entry_id, person, dated) fails :too_late(given) and given == deadline
     } else if model.latest is some(latest) and dated < latest {
-      expect campaign.collect(entry_id, dated) fails :earlier_than(_)
+      expect campaign.collect(entry_id, person, dated) fails :earlier_than(_)
     } else {
-      expect campaign.collect(entry_id, dated) == :collected(award.prize)
+      expect campaign.collect(entry_id, person, dated) == :collected(award.prize)
       expect campaign.record[steps..]
         == [Step { action: :collected(entry_id, dated, award.prize), changes: [] }]
       model.collected[entry_id] = dated
       return
     }
   } else if model.missed.get(entry_id) is some(deadline) {
-    expect campaign.collect(entry_id, dated) fails :too_late(given) and given == deadline
+    expect campaign.collect(entry_id, person, dated) fails :too_late(given) and given == deadline
   } else {
-    expect campaign.collect(entry_id, dated) fails :was_forfeited
+    expect campaign.collect(entry_id, person, dated) fails :was_forfeited
   }
 
   expect campaign.record.size == steps
@@ -465,11 +470,11 @@ fn compare(setting: Setting, calls: [(Wait, Call)], rounds: Size = 4) {
   expect restored.second_chance_wins() == campaign.second_chance_wins()
   expect restored.disqualifications() == campaign.disqualifications()
   for (entry, outcome) in model.answers { expect restored.enter(entry) == outcome }
-  compare_without_advancing(campaign, secret)
+  compare_without_advancing(campaign, model, secret)
 }
 
 // Makes a campaign's calls again, but leaves out those that only let time pass.
-fn compare_without_advancing(campaign: Campaign, secret: Str) {
+fn compare_without_advancing(campaign: Campaign, model: Model, secret: Str) {
   var other = Campaign.new(campaign.plan, secret)
   for step in campaign.record {
     match step.action {
@@ -477,7 +482,7 @@ fn compare_without_advancing(campaign: Campaign, secret: Str) {
       :entered(entry, outcome) => expect other.enter(entry) == outcome
       :forfeited(entry_id, now) => other.forfeit(entry_id, now)
       :collected(entry_id, dated, prize) =>
-        expect other.collect(entry_id, dated) == :collected(prize)
+        expect other.collect(entry_id, model.person_of(entry_id), dated) == :collected(prize)
       :drew_second_chance(now, wins) => expect other.draw_second_chance(now) == wins
       :disqualified(person, now, taken_back) => expect other.disqualify(person, now) == taken_back
     }

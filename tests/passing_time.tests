@@ -51,7 +51,7 @@ fn play(way: Way, max_wins_per_day: Size?) -> Ending {
     if campaign.wins().size % 4 == 0 {
       organizer.no_shows.push_back(entry)
     } else {
-      expect campaign.collect(entry.id, entry.at) is :collected(_)
+      expect campaign.collect(entry.id, entry.person, entry.at) is :collected(_)
     }
   }
 

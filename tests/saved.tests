@@ -93,7 +93,8 @@ test "an older record has no deadline, and its prizes can be drawn and collected
   next_year = at(366, 0)
   expect campaign.draw_second_chance(next_year).map(win => win.entry_id) == ["e1"]
   expect campaign.tally() == Tally { awarded: 2, waiting: 0, expired: 2 }
-  expect campaign.collect("b1", next_year + 12h) == :collected(Prize { number: 3, name: "mug" })
+  expect campaign.collect("b1", "bob", next_year + 12h)
+    == :collected(Prize { number: 3, name: "mug" })
   expect giveaway.replay(campaign.record, sample_secret).uncollected().size == 1
 }
 

@@ -7,7 +7,7 @@ import ./helpers { enter, half_hour_plan, restarted, tally, win }
 // Ann, Bob, Cy and Di win at 16:40, and some of them collect.
 fn after_four_wins(take campaign: Campaign, collectors: [Str]) -> Campaign {
   for id in ["a1", "b1", "c1", "d1"] { _ = win(edit campaign, id, clock(16, 40)) }
-  for id in collectors { _ = campaign.collect(id, clock(16, 45)) }
+  for id in collectors { _ = campaign.collect(id, id.first_bytes(1), clock(16, 45)) }
   campaign
 }
 
@@ -67,15 +67,15 @@ test "a second chance is replayed, listed apart, and collected, missed or forfei
   var campaign = restarted(after_eds_draw())
   eds = eds_win(campaign)
   expect campaign.wins().map(each => each.entry.id) == ["a1", "b1", "c1", "d1"]
-  expect campaign.collect("e2", clock(17, 20)) fails :not_a_winner
+  expect campaign.collect("e2", "e", clock(17, 20)) fails :not_a_winner
 
   var expected = tally(2, 0, 2)
   match each(0..3) {
     0 => {
-      expect campaign.collect("e1", clock(17, 39)) == :collected(eds.prize)
+      expect campaign.collect("e1", "e", clock(17, 39)) == :collected(eds.prize)
       expected = tally(3, 0, 1)
     }
-    1 => expect campaign.collect("e1", clock(17, 40)) fails :too_late(_)
+    1 => expect campaign.collect("e1", "e", clock(17, 40)) fails :too_late(_)
     else => {
       campaign.forfeit("e1", clock(17, 20))
       expect campaign.tally() == expected
