@@ -1,8 +1,8 @@
-// Collecting prizes, on a plan with no deadline.
+// Collecting prizes, and who may do it. tests/deadlines.tests has more on deadlines.
 
-import giveaway { Award, Campaign, Step }
+import giveaway { Award, Campaign, Entry, Step }
 import ../src/samples { at, clock, four_mugs, sample_secret }
-import ./helpers { enter, restarted, tally, win }
+import ./helpers { enter, restarted, tally, two_wins_plan, win }
 
 fn start() -> Campaign { Campaign.new(four_mugs(), sample_secret) }
 
@@ -43,6 +43,39 @@ test "only a prize's holder can collect it, and not in the past" {
     and latest == clock(16, 20)
   expect campaign.record.size == steps
   expect campaign.collect("e2", "e", clock(16, 20)) == :collected(mug)
+}
+
+test "anyone but the winner is told that the entry never won, whatever became of its prize" {
+  var campaign = Campaign.new(two_wins_plan(), sample_secret)
+  anns = Entry { id: "receipt 1041", person: "Ann", at: clock(16, 0) }
+  :won(mug) = campaign.enter(anns) else panic("a prize is due")
+  for stranger in ["Eve", "ann"] {
+    expect campaign.collect(anns.id, stranger, clock(16, 1)) fails :not_a_winner
+  }
+
+  expect campaign.record.size == 2
+  expect campaign.collect(anns.id, "Ann", clock(16, 2)) == :collected(mug)
+  expect campaign.collect(anns.id, "Eve", clock(16, 3)) fails :not_a_winner
+  expect campaign.collect(anns.id, "Ann", clock(16, 4)) == :already_collected(mug, clock(16, 2))
+
+  _ = win(edit campaign, "b1", clock(16, 5))
+  campaign.forfeit("b1", clock(16, 6))
+  expect campaign.collect("b1", "Eve", clock(16, 7)) fails :not_a_winner
+  expect campaign.collect("b1", "b", clock(16, 7)) fails :was_forfeited
+  expect campaign.tally() == tally(1, 3, 0)
+}
+
+test "a second chance is collected by the person who drew it, and not by the prize's first winner" {
+  var campaign = Campaign.new(two_wins_plan(), sample_secret)
+  for id in ["a1", "a2", "b1", "b2"] { _ = win(edit campaign, id, clock(16, 40)) }
+  for id in ["b1", "b2", "a1"] { _ = campaign.collect(id, id.first_bytes(1), clock(16, 45)) }
+  expect enter(edit campaign, "e1", clock(16, 50)) == :nothing_due
+  mug = campaign.wins()[1].prize
+  expect campaign.draw_second_chance(clock(17, 10)).map(each => each.prize) == [mug]
+
+  expect campaign.collect("e1", "a", clock(17, 11)) fails :not_a_winner
+  expect campaign.collect("e1", "e", clock(17, 12)) == :collected(mug)
+  expect restarted(campaign).tally() == tally(4, 0, 0)
 }
 
 test "the prizes still to be collected are listed in the order won" {
