@@ -97,6 +97,22 @@ test "of the shops that race to hand a prize over, and a forfeit, just one gets 
   }
 }
 
+test "strangers who race with a winner to the counter get nothing, and the winner gets the prize" {
+  with Desk = Campaign.new(four_mugs(), sample_secret) {
+    entry = entry_by("ann", at(0, 16))
+    expect Desk.enter(entry) is :won(_)
+    simulate(() => {
+      is_served = tasks.map(["eve", "ann", "Ann"], person => {
+        expect (Desk.collect(entry.id, person, entry.at) catch :not_a_winner { return false })
+          is :collected(_)
+        true
+      })
+
+      expect is_served == [false, true, false]
+    })
+  }
+}
+
 test "a collection that races with draws at its deadline leaves the prize with just one person" {
   plan = Plan { ..sample_plan(1, 1), last_call: 1h, time_to_collect: 2h }
   with Desk = Campaign.new(plan, sample_secret) {

@@ -450,6 +450,12 @@ fn decide(
 // the campaign's time. Collecting again changes nothing, whatever the date.
 pub fn Campaign.collect(edit self, entry_id: Str, _person: Str, at: Moment) -> Collection
     fails Refusal {
+  // Anyone but the person who made the entry gets nothing, and learns nothing about it.
+  spec is_theirs = (old @receipts).get(entry_id)?.person == _person
+  claim if not (is_theirs and (old self).has_won(entry_id)) {
+    fails :not_a_winner and identical(self, old self)
+  }
+
   spec is_new = (old @awards).is_uncollected(entry_id)
     and not is_past(at, old @latest)
     and not is_overdue(old @awards, entry_id, at)

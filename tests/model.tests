@@ -26,13 +26,14 @@ data Setting {
   collect_minutes: Minutes?,
 }
 
-// `enter_late` is dated from closing on, whatever the time really is.
+// `enter_late` is dated from closing on, whatever the time really is. `collect` is by the winner,
+// unless it names someone.
 type Call =
   | enter(person: Few)
   | enter_late(person: Few, after_closing: Minutes)
   | repeat(Size)
   | forfeit(Size)
-  | collect(Size, clock: ShopClock)
+  | collect(Size, person: Few?, clock: ShopClock)
   | advance
   | draw
   | disqualify(person: Few, minutes_slow: Minutes?)
@@ -314,10 +315,17 @@ fn enter_both(edit campaign: Campaign, edit model: Model, person: Few, dated: Mo
   model.answers.push((entry, outcome))
 }
 
-fn collect_both(edit campaign: Campaign, edit model: Model, entry_id: Text, dated: Moment) {
+fn collect_both(
+  edit campaign: Campaign,
+  edit model: Model,
+  entry_id: Text,
+  person: Text,
+  dated: Moment,
+) {
   steps = campaign.record.size
-  person = model.person_of(entry_id)
-  if model.held.first_where(award => award.entry_id == entry_id) is some(award) {
+  if person != model.person_of(entry_id) {
+    expect campaign.collect(entry_id, person, dated) fails :not_a_winner
+  } else if model.held.first_where(award => award.entry_id == entry_id) is some(award) {
     if model.collected.get(entry_id) is some(first) {
       expect campaign.collect(entry_id, person, dated) == :already_collected(award.prize, first)
     } else if award.deadline is some(deadline) and dated >= deadline {
@@ -396,7 +404,7 @@ fn call_both(edit campaign: Campaign, edit model: Model, call: Call, now: Moment
         model.forfeit(entry_id, now, last_changes(campaign))
       }
     }
-    :collect(choice, clock) => if not model.winners().is_empty() {
+    :collect(choice, by_person, clock) => if not model.winners().is_empty() {
       dated = match clock {
         :right => now
         :slow(minutes) => now - 1m * minutes
@@ -404,7 +412,8 @@ fn call_both(edit campaign: Campaign, edit model: Model, call: Call, now: Moment
       }
 
       entry_id = model.winners()[choice % model.winners().size]
-      collect_both(edit campaign, edit model, entry_id, dated)
+      person = if by_person is some(named) { "{named}" } else { model.person_of(entry_id) }
+      collect_both(edit campaign, edit model, entry_id, person, dated)
     }
     :draw => draw_both(edit campaign, edit model, now)
     :disqualify(person, minutes_slow) =>
@@ -459,6 +468,13 @@ fn compare(setting: Setting, calls: [(Wait, Call)], rounds: Size = 4) {
       expect campaign.wins() == model.wins and campaign.latest == model.latest
       expect campaign.secret_schedule()
         == model.waiting.sorted_by(slot => (slot.moment, slot.prize.number))
+    }
+  }
+
+  // Whatever has become of each prize, a stranger is told the same at any date.
+  for entry_id in model.winners() {
+    for dated in [at(-1, 0), now, at(366, 0)] {
+      collect_both(edit campaign, edit model, entry_id, "a stranger", dated)
     }
   }
 
@@ -542,7 +558,7 @@ test "a campaign agrees with the model through deadlines and draws" (seed: u8, p
   var rng = random.new(u64(seed)), calls = List<(Wait, Call)>()
   for _ in 0..30 {
     call: Call = match rng.below(8) {
-      0 => :collect(rng.below(99), :right)
+      0 => :collect(rng.below(99), none, :right)
       1 => :forfeit(rng.below(99))
       2 => :advance
       3 => :draw
@@ -573,7 +589,7 @@ test "a campaign agrees with the model when people are disqualified late" (seed:
   var rng = random.new(u64(seed)), calls = List<(Wait, Call)>()
   for turn in 0..100 {
     call: Call = match rng.below(16) {
-      0 => :collect(rng.below(99), :right)
+      0 => :collect(rng.below(99), none, :right)
       1 => :forfeit(rng.below(99))
       2 | 3 if turn > 45 => :disqualify(rng.below(4), none)
       4..=7 => :draw
