@@ -15,7 +15,7 @@
 9. An answer that was saved as README.md says is given again after a restart.
 10. No entry, whatever its date, makes a prize expire in a running campaign.
 11. An entry dated at or after the final closing changes nothing about who wins, other than using up its own id.
-12. A prize is collected at most once, only by its holder and before any deadline, and then stays theirs for good.
+12. A prize is collected at most once, only by the person who holds it and before any deadline, and then stays theirs for good.
 13. For calls that are made in the order of their dates, how often time is passed never changes who wins.
 14. A draw gives only expired prizes, only to people who take part, and never beyond a personal limit.
 15. A disqualified person never wins again, by an entry or in a draw.
@@ -40,7 +40,7 @@
 - A forfeit that's dated at or after the deadline of a prize that's still held only lets time pass. The prize goes back at its deadline, and the record gives that as the reason.
 - A prize that goes stale exactly at another's deadline gets its new moment first.
 - A collection that's reported after time has passed its deadline is refused, whatever its date.
-- A collection that could be refused for several reasons is told what became of its prize first, and about `latest` last.
+- A collection by the entry's own person that could be refused for several reasons is told what became of its prize first, and about `latest` last.
 - A draw before the final closing is refused for that, even if it's also earlier than `latest`.
 - A draw that gives out nothing is recorded as an `advance` to its time would be.
 - Hours that run past midnight count toward the day that they're listed for.

@@ -57,6 +57,7 @@ A shop hands a prize over like this, and after closing you give the leftovers a 
 ```stet
 import prizes/giveaway { Campaign }
 
+// The shop has checked who the person is, such as by having them sign in.
 fn at_the_counter(edit campaign: Campaign, entry_id: Str, person: Str) -> Text {
   match campaign.collect(entry_id, person, Clock.now()) catch reason { return "Sorry, {reason}." } {
     :collected(prize) => "Hand over a {prize.name}."
@@ -97,9 +98,9 @@ A plan's `closes()` and `open_day()` are only for a plan that was accepted, such
 |-|-|
 | `Campaign.new(plan, secret)` | Checks the plan and draws the moments. The secret is at least 16 random bytes. |
 | `enter(entry)` | Decides an entry. An id that was seen before gets its first answer, or is refused if it's from another person. A new entry that's dated at or after the final closing is answered `closed`, uses up its id and adds a step, and changes nothing else. |
-| `collect(entry_id, person, at)` | Records that an entry's prize was handed over, and names it. It works after closing too, and never moves the campaign's time. |
+| `collect(entry_id, person, at)` | Records that an entry's prize was handed over to its own person, and names it. It works after closing too, and never moves the campaign's time. |
 | `uncollected()` | Lists the prizes that are still to be collected as of `latest`, in the order won, each with its entry, person and any deadline. |
-| `forfeit(entry_id, now)` | Takes a prize back and gives it a new moment. After closing, it expires. A collected prize is refused, as `:was_collected(at)`. |
+| `forfeit(entry_id, now)` | Takes a prize back and gives it a new moment. After closing, it expires. It names no person, so check who is asking yourself. A collected prize is refused, as `:was_collected(at)`. |
 | `disqualify(person, now)` | Lets time pass, puts a person out for good, and returns the prizes that it took back from them, each with its entry. |
 | `draw_second_chance(now)` | Lets time pass, gives the expired prizes to people who lost, and returns the winners. |
 | `advance(now)` | Lets time pass with no entry. The final tally needs this, since no entry closes a campaign. Call it with `campaign.plan.closes()`, once that time has come. |
@@ -117,11 +118,13 @@ A `Plan`, an `Outcome` and a `Step` can be written and read as JSON. Read a plan
 
 ## Collecting
 
+**The shop must check who the person is,** such as by having them sign in or show their customer card, and pass the name that they entered under. The package can't tell whether someone is who they say they are, and an entry's id is often easy to guess. Names are compared exactly, also for a second-chance prize.
+
 Hand a prize over only when `collect` answers `:collected(prize)`. Collecting again, whatever the date, changes nothing and answers `:already_collected(prize, at)`. That's also what a shop hears if it retries after an answer was lost, and it can tell so by the date. These are the refusals:
 
 | Refusal | Reason |
 |-|-|
-| `:not_a_winner` | The entry never won. |
+| `:not_a_winner` | The entry never won, or isn't that person's. Another person always gets this answer, whatever became of the prize and whatever the date. |
 | `:was_forfeited` | Its prize was forfeited. |
 | `:too_late(deadline)` | Its deadline has come. Collecting exactly then is too late. |
 | `:earlier_than(latest)` | It's dated before the time that the campaign has reached. If the shop's clock is just slow, send it again with `latest`. |
@@ -190,8 +193,9 @@ These hold for every plan and every sequence of calls that return, while a campa
 - Forfeiting an uncollected prize is accepted unless it's dated before `latest`.
 
 **Collecting and deadlines**
-- `collect` answers `:collected` exactly when the entry holds an uncollected prize, and the date is before any deadline and not before `latest`. It never moves time.
-- A collected prize stays with that entry for good, so it's never collected twice. Collecting again changes nothing, and answers with the prize and the first date.
+- `collect` answers `:collected` exactly when the named person made the entry, it holds an uncollected prize, and the date is before any deadline and not before `latest`. It never moves time.
+- If the entry isn't that person's, or never won, `collect` changes nothing and is refused as `:not_a_winner`.
+- A collected prize stays with that entry for good, so it's never collected twice. If its person collects again, that changes nothing, and answers with the prize and the first date.
 - A deadline is exactly `time_to_collect` after the win. Once `latest` reaches it, an uncollected prize is taken back, and the record gives the right deadline.
 - A prize that misses its deadline gets a moment from the deadline until closing, or expires if the deadline is from closing on.
 - `uncollected()` lists exactly the prizes that are held and haven't been collected.
@@ -216,7 +220,7 @@ These hold for every plan and every sequence of calls that return, while a campa
 - A moment goes to a day whose wins and waiting prizes are below its limit, if such a day has time left. This is proved in part: the function that picks the day, and the days' counts between calls. That every moment is picked by that function, with the right counts, is only tested.
 
 **The record**
-- A refused call changes nothing. Any call that changes something adds one step, which has its arguments and its answer, and no recorded step ever changes. A draw with no winners, or a forfeit from the prize's deadline on, is recorded as time passing. That a draw with no winners has no say in later ones is only tested.
+- A refused call changes nothing. Any call that changes something adds one step, which has its arguments and its answer, and no recorded step ever changes. A collection's step leaves out the person, who is the entry's. A draw with no winners, or a forfeit from the prize's deadline on, is recorded as time passing. That a draw with no winners has no say in later ones is only tested.
 - `steps_after(n)` gives exactly the record's steps after the first n.
 - Following the record's steps puts each prize exactly where the campaign has it, with the same moment or holder. `secret_schedule()` and `prize_held_by()` agree with that.
 - `wins()` lists exactly the record's winning entries, in order, each with the moment that its prize had when it was won. `second_chance_wins()` lists exactly the winners of the record's draws, in order, and `disqualifications()` exactly its disqualifications.

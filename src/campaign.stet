@@ -132,6 +132,7 @@ pub unique type Campaign {
         at: award.won_at,
       })
   }
+  claim every id, award in @awards.by_entry { @receipts.get(id)?.person == award.person }
   claim every id, receipt in @receipts {
     if receipt.outcome is :won(prize) { @awards.by_entry.get(id)?.prize == prize }
   }
@@ -446,20 +447,21 @@ fn decide(
   :won(slot.prize)
 }
 
-// Records that an entry's prize was handed over. A shop's clock may be wrong, so this never moves
-// the campaign's time. Collecting again changes nothing, whatever the date.
-pub fn Campaign.collect(edit self, entry_id: Str, _person: Str, at: Moment) -> Collection
+// Records that an entry's prize was handed over to its own person. A shop's clock may be wrong, so
+// this never moves the campaign's time. Collecting again changes nothing, whatever the date.
+pub fn Campaign.collect(edit self, entry_id: Str, person: Str, at: Moment) -> Collection
     fails Refusal {
   // Anyone but the person who made the entry gets nothing, and learns nothing about it.
-  spec is_theirs = (old @receipts).get(entry_id)?.person == _person
+  spec is_theirs = (old @receipts).get(entry_id)?.person == person
   claim if not (is_theirs and (old self).has_won(entry_id)) {
     fails :not_a_winner and identical(self, old self)
   }
 
-  spec is_new = (old @awards).is_uncollected(entry_id)
+  spec is_new = is_theirs
+    and (old @awards).is_uncollected(entry_id)
     and not is_past(at, old @latest)
     and not is_overdue(old @awards, entry_id, at)
-  claim succeeds == (is_new or (old @awards).is_collected(entry_id))
+  claim succeeds == (is_new or (is_theirs and (old @awards).is_collected(entry_id)))
   claim if not is_new { identical(self, old self) }
   claim identical(self, Campaign { ..old self, awards: @awards, record: @record })
 
@@ -475,7 +477,7 @@ pub fn Campaign.collect(edit self, entry_id: Str, _person: Str, at: Moment) -> C
       and recorded == prize
   }
 
-  claim if (old @awards).fates.get(entry_id) is some(:collected(first)) {
+  claim if is_theirs and (old @awards).fates.get(entry_id) is some(:collected(first)) {
     succeeds
       and result is :already_collected(prize, when)
       and when == first
@@ -487,6 +489,8 @@ pub fn Campaign.collect(edit self, entry_id: Str, _person: Str, at: Moment) -> C
   }
 
   award = @awards.by_entry.get(entry_id) else fail :not_a_winner
+  if award.person != person { fail :not_a_winner }
+
   match @awards.fates.get(entry_id) {
     some(:collected(first)) => return :already_collected(award.prize, first)
     some(:forfeited) => fail :was_forfeited
