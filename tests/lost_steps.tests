@@ -58,3 +58,86 @@ test "an older record carries on, and is refused if it loses a step that was add
   expect steps == campaign.record and restarted(campaign).tally() == tally(3, 1, 0)
   expect replay_only(steps, [0, 1, 2, 3, 4, 6]) fails :differs(5)
 }
+
+type Few = Int where 0 <= it <= 3
+
+type Call = enter(Few) | collect(Few) | forfeit(Few) | disqualify(Few) | advance | draw
+
+// A call that's refused adds no step, and is skipped.
+fn make_calls(edit campaign: Campaign, calls: [(Few, Call)]) {
+  var now = clock(16, 5)
+  for (wait, call) in calls {
+    now += 5m * wait
+    held = campaign.uncollected()
+    {
+      match call {
+        :enter(person) => _ = enter(edit campaign, "{person} {campaign.record.size}", now)
+        :collect(choice) => if held.get(choice) is some(award) {
+          _ = campaign.collect(award.entry_id, award.person, now)
+        }
+        :forfeit(choice) => if held.get(choice) is some(award) {
+          campaign.forfeit(award.entry_id, now)
+        }
+        :disqualify(person) => _ = campaign.disqualify("{person}", now)
+        :advance => campaign.advance(now)
+        :draw => _ = campaign.draw_second_chance(now)
+      }
+    } catch _ {}
+  }
+}
+
+type Fault = lose(Size) | repeat(Size, to: Size) | move(Size, to: Size)
+
+// Returns the positions of the steps that are left, in their new order.
+fn damaged(take kept: List<Int>, faults: [Fault]) -> List<Int> {
+  for fault in faults {
+    size = kept.size
+    if size == 0 { break }
+    match fault {
+      :lose(from) => _ = kept.remove(from % size)
+      :repeat(from, to) => kept.insert(to % (size + 1), kept[from % size])
+      :move(from, to) => {
+        moved = kept.remove(from % size)
+        kept.insert(to % size, moved)
+      }
+    }
+  }
+
+  kept
+}
+
+fn expect_first_fault_named(written: [Step], kept: [Int]) {
+  if kept.first() != 0 {
+    expect replay_only(written, kept) fails :no_start
+    return
+  }
+
+  for position, written_at in kept {
+    if written_at != position {
+      expect replay_only(written, kept) fails :differs(named) and named == position
+      return
+    }
+  }
+
+  expect replay_only(written, kept).record == written[..kept.size]
+}
+
+test "a replay names the first step that isn't where it was written" (
+  calls: List<(Few, Call)>,
+  faults: [Fault; 3],
+) {
+  // In a record that an older version began, only the steps that are added have to be protected.
+  older = each(0, 5)
+  var campaign = if older == 0 {
+    Campaign.new(two_wins_plan(), sample_secret)
+  } else {
+    giveaway.replay(older_steps(), sample_secret)
+  }
+
+  make_calls(edit campaign, calls)
+  positions = List.filled_by(campaign.record.size, position => Int(position))
+  for count in 1..=faults.size {
+    kept = positions[..older] + damaged(positions[older..], faults[..count])
+    expect_first_fault_named(campaign.record, kept)
+  }
+}
