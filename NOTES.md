@@ -21,6 +21,7 @@
 15. A disqualified person never wins again, by an entry or in a draw.
 16. Disqualifying one person takes nothing from anyone else, other than by a deadline that has come.
 17. A new campaign starts only if the days that expect traffic have room for the whole stock.
+18. A record never replays with a step missing before its last one, repeated or out of order. In one that an earlier version began, this holds for the steps that were added since.
 
 ## Other rules
 - An entry wins at most one prize: the one with the earliest moment, or in a tie the lowest number.
@@ -30,6 +31,7 @@
 - A win that was forfeited, missed its deadline or was taken back by a disqualification still counts toward the person's and the day's limits.
 - A moment goes to a day whose wins and waiting prizes are below its limit. If no such day is left, it goes to any remaining day that allows wins.
 - A plan with no time for a moment to fall in is refused. Too little room is named ahead of that only if the limits fall short even with every day counted.
+- Once a step of a record has its position, a later one without is refused. So a campaign can't go back to an earlier version of the package, take more calls there, and then return.
 - The record of a plan with a personal limit of 0 is refused as `cannot_start`, even if the first version wrote it.
 - An entry that's over a limit is told so whether or not a prize is due. A disqualified person's is told `disqualified` instead.
 - An entry from before its person was disqualified still repeats its first answer, even if that was `won`.

@@ -110,9 +110,9 @@ A plan's `closes()` and `open_day()` are only for a plan that was accepted, such
 | `second_chance_wins()` | Lists every win in a draw, with its entry, person, prize and time, including those that were taken back. |
 | `disqualifications()` | Lists the disqualified people in the order they were put out, each with the time. |
 | `secret_schedule()` | Lists the waiting prizes and their moments. |
-| `record` | Has one `Step` for each call that changed anything. |
+| `record` | Has one `Step` for each call that changed anything, with its `position`, counted from 0. |
 | `steps_after(saved)` | Gives the rest of the record, after the number of steps that you've saved. |
-| `replay(steps, secret)` | Makes the recorded calls again, and returns the campaign, or names the first step that differs. |
+| `replay(steps, secret)` | Makes the recorded calls again, and returns the campaign. If a step is missing, repeated, out of order or decided otherwise, it fails as `:differs(position)`, with the first position that's wrong. A record without its start fails as `:no_start`. |
 
 A `Plan`, an `Outcome` and a `Step` can be written and read as JSON. Read a plan with `json.decode_strict`, so that a misspelled limit is refused.
 
@@ -161,7 +161,7 @@ You can disqualify someone before they've entered, or after closing. A time befo
 
 ## Running it for real
 
-- **Save before you answer.** After each call, append `steps_after(saved)` to your storage, where `saved` is how many steps it has, and only then tell the entrant, the shop or a draw's winners. There may be none, as for a repeated entry. If saving fails, give no answer, and the next save will include those steps. After a restart, replay what was saved.
+- **Save before you answer.** After each call, append `steps_after(saved)` to your storage, where `saved` is how many steps it has, and only then tell the entrant, the shop or a draw's winners. Save each step whole, with its `position`. There may be none to save, as for a repeated entry. If saving fails, give no answer, and the next save will include those steps. After a restart, replay what was saved.
 - **Keep one campaign, and call it in turn.** Tasks can share it through `shared port Desk = Campaign { enter, collect, forfeit, steps_after }`. Let only one of them count and append steps at a time, as tests/saving.tests does with a semaphore. A `Campaign` can't be copied, but two that were started or replayed alike would award the same prizes twice.
 - **Time only goes forward.** A call with a time before `campaign.latest` fails with `:earlier_than(latest)` and changes nothing, so you can send it again with that time. An `advance`, a `forfeit`, a disqualification or a draw at or after the final closing ends the campaign for good.
 - **A wrong date before the final closing still moves time,** also in closed hours, since the package can't know that it's wrong. An entry that's dated a week ahead skips that week: it may win a prize that's due by then, and earlier entries are refused from then on.
@@ -169,8 +169,9 @@ You can disqualify someone before they've entered, or after closing. A time befo
 - **Report a collection as it happens.** Once time has passed its deadline, it's too late, whatever date you give it.
 - **Don't let winners choose when they forfeit.** A prize that's forfeited when no moment can fall any more, as in the last call or in final hours with a traffic of 0, is due at once. A winner who picks that time can pass it to a friend. So can one whose deadline falls then, by not collecting.
 - **Name people by an account id.** "Ann" and "ann" are two people, each with their own limit.
-- **Keep the secret private until the last draw, and the record at least until closing.** Either one gives away the moments, and the secret also decides who wins each draw. Afterward, anyone with both can check each decision. A replay only shows that the decisions follow from the recorded plan and calls. It can't tell if the last steps are missing, or if a name or a limit was changed or a step removed in a way that alters no other decision. Without a collection's step, for example, that prize can be collected again. So guarding the saved record is your job.
-- **Older plans and records still open.** They have no deadline, and their prizes can be collected and drawn. They don't say which prizes were handed over, so each one that's held is listed as uncollected until you call `collect`. The first version let a late entry close a campaign, and such a record gives the same tally, holders and answers as it did. So on a plan with no deadline, a replay accepts a late entry's step either with that closing's changes or with none. A campaign that an older version started with too little room carries on too, though no new one can start on its plan.
+- **Keep the secret private until the last draw, and the record at least until closing.** Either one gives away the moments, and the secret also decides who wins each draw. Afterward, anyone with both can check each decision.
+- **Guard the record against a cut-off end and against forging.** A replay refuses a record with a step missing before its last one, or with steps repeated or out of order. It can't tell if the last steps are missing: if one was a collection, that prize can be collected again. Nor can it tell if someone has deliberately changed a name or a limit, or removed a step and renumbered the rest, in a way that alters no other decision.
+- **Older plans and records still open.** Steps that were written without a `position` stay so, and the loss of one may go unnoticed. The steps that you add to such a record have theirs, and are checked. Records from before collecting was added have no deadline, and their prizes can be collected and drawn. They don't say which prizes were handed over, so each one that's held is listed as uncollected until you call `collect`. The first version let a late entry close a campaign, and such a record gives the same tally, holders and answers as it did. So on a plan with no deadline, a replay accepts a late entry's step that has no `position` either with that closing's changes or with none. A campaign that an older version started with too little room carries on too, though no new one can start on its plan.
 
 Everything is kept in memory. Running a million entries for 100,000 prizes, and then replaying them through JSON beside the original, takes about 2 seconds and 950 MB. With 500,000 people, most deadlines missed, and draws until everyone has had a prize, it's about 5 seconds and 1.8 GB. The first draw with a prize to give goes through all the entries once, and the first disqualification through all the wins. A million entries with 250,000 people disqualified take about 2 seconds and 800 MB.
 

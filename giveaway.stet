@@ -48,7 +48,7 @@ pub type Miss = record.Miss
 pub type ReplayError = replaying.ReplayError
 
 // Rebuilds a campaign from its record and its secret, to carry on after a restart or to audit it.
-// It fails unless every recorded decision comes out the same.
+// It fails unless every step is where it was written, and its decisions come out the same.
 pub fn replay(steps: [Step], secret: [u8]) -> Campaign fails ReplayError {
   replaying.replay(steps, secret)
 }

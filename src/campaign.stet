@@ -68,6 +68,8 @@ pub unique type Campaign {
   disqualified: Disqualified = Map(),
   // Every decision so far. It shows the moments to come, so keep it private until closing.
   pub readonly record: List<Step>,
+  // How many of the record's first steps an earlier version wrote, without their positions.
+  older_steps: Size,
 }
   claim @plan.is_sound() and identical(@scheduler.plan, @plan)
   claim @stock.size == @plan.lots.sum(lot => Int(lot.quantity))
@@ -200,11 +202,11 @@ pub fn Campaign.new(take plan: Plan, secret: [u8]) -> Campaign fails PlanError {
     }
   }
 
-  Campaign.start(plan, secret, is_new: true)
+  Campaign.start(plan, secret, older_steps: 0)
 }
 
-// Earlier versions started plans with too little room, and their records still have to replay.
-internal fn Campaign.start(take plan: Plan, secret: [u8], is_new: Bool) -> Campaign
+// A replay passes the number of steps that an earlier version wrote, to get them back as they were.
+internal fn Campaign.start(take plan: Plan, secret: [u8], older_steps: Size) -> Campaign
     fails PlanError {
   claim if succeeds {
     result.plan == old plan and result.stock.waiting.size == result.stock.size
@@ -218,7 +220,7 @@ internal fn Campaign.start(take plan: Plan, secret: [u8], is_new: Bool) -> Campa
     result.latest is none and result.receipts.size == 0 and result.winners.wins.size == 0
   }
 
-  claim if succeeds and is_new { result.plan.has_room() }
+  claim if succeeds and older_steps == 0 { result.plan.has_room() }
 
   if secret.size < min_secret_size { fail :short_secret }
   check_plan(plan)
@@ -226,7 +228,9 @@ internal fn Campaign.start(take plan: Plan, secret: [u8], is_new: Bool) -> Campa
   opens = plan.days[0].periods[0].opens
   var scheduler = Scheduler.new(plan, Dice.new(secret))
   if not scheduler.can_draw(opens) { fail :no_traffic }
-  if is_new { check_room(plan) }
+
+  // Earlier versions started plans with too little room, and those campaigns have to carry on.
+  if older_steps == 0 { check_room(plan) }
 
   moments = scheduler.scatter(plan.stock(), opens)
   var stock = Stock.new(), changes = List<Change>()
@@ -254,15 +258,27 @@ internal fn Campaign.start(take plan: Plan, secret: [u8], is_new: Bool) -> Campa
     }
   }
 
-  first_step = Step { action: :started(plan), changes }
+  var record = List<Step>()
+  add_step(edit record, older_steps, :started(plan), changes)
   Campaign {
     plan,
     scheduler,
     stock,
     winners: Winners.new(),
     second_chance: SecondChance.new(secret),
-    record: [first_step],
+    record,
+    older_steps,
   }
+}
+
+fn add_step(
+  edit record: List<Step>,
+  older_steps: Size,
+  take action: Action,
+  take changes: List<Change>,
+) {
+  position = if record.size < older_steps { none } else { some(record.size) }
+  record.push(Step { position, action, changes })
 }
 
 // Decides an entry. One that was submitted before gets its first answer, whatever its time is now.
@@ -337,7 +353,7 @@ pub fn Campaign.enter(edit self, entry: Entry) -> Outcome fails Refusal {
   if entry.at >= @plan.closes() {
     check_time(entry.at, @latest)
     @receipts[entry.id] = Receipt { person: entry.person, outcome: :closed }
-    @record.push(Step { action: :entered(entry, :closed), changes: [] })
+    add_step(edit @record, @older_steps, :entered(entry, :closed), [])
     return :closed
   }
 
@@ -355,7 +371,7 @@ pub fn Campaign.enter(edit self, entry: Entry) -> Outcome fails Refusal {
       and @receipts.get(id) == Receipt { person: award.person, outcome: :won(award.prize) }
   }
 
-  @record.push(Step { action: :entered(entry, outcome), changes })
+  add_step(edit @record, @older_steps, :entered(entry, outcome), changes)
   outcome
 }
 
@@ -366,7 +382,7 @@ internal fn Campaign.replay_closing_entry(edit self, entry: Entry) fails Refusal
   if @receipts.has(entry.id) { fail :id_reused }
   changes = catch_up(entry.at, @plan, edit @latest, edit @stock, edit @awards, edit @scheduler)
   @receipts[entry.id] = Receipt { person: entry.person, outcome: :closed }
-  @record.push(Step { action: :entered(entry, :closed), changes })
+  add_step(edit @record, @older_steps, :entered(entry, :closed), changes)
 }
 
 spec fn Campaign.accepts(self, entry: Entry) -> Bool {
@@ -501,7 +517,7 @@ pub fn Campaign.collect(edit self, entry_id: Str, person: Str, at: Moment) -> Co
   if award.deadline is some(deadline) and at >= deadline { fail :too_late(deadline) }
   check_time(at, @latest)
 
-  @record.push(Step { action: :collected(entry_id, at, award.prize), changes: [] })
+  add_step(edit @record, @older_steps, :collected(entry_id, at, award.prize), [])
   @awards.settle(entry_id, :collected(at))
   :collected(award.prize)
 }
@@ -557,7 +573,7 @@ pub fn Campaign.forfeit(edit self, entry_id: Str, now: Moment) fails Refusal {
 
   // Without this step, it takes a long search to see that no disqualified person regains a prize.
   prove identical(@awards.by_entry, old @awards.by_entry) and @awards.follows(old @awards)
-  @record.push(Step { action: :forfeited(entry_id, now), changes })
+  add_step(edit @record, @older_steps, :forfeited(entry_id, now), changes)
 }
 
 // Puts a person out for good. It lets time pass, and then forfeits each prize that they have still
@@ -640,7 +656,7 @@ pub fn Campaign.disqualify(edit self, person: Str, now: Moment) -> List<TakenBac
 
   @second_chance.leave_out(person)
   @disqualified[person] = Disqualification { person, at: now }
-  @record.push(Step { action: :disqualified(person, now, taken_back), changes })
+  add_step(edit @record, @older_steps, :disqualified(person, now, taken_back), changes)
   taken_back
 }
 
@@ -738,7 +754,7 @@ pub fn Campaign.advance(edit self, now: Moment) fails Refusal {
 
   if @latest == now { return }
   changes = catch_up(now, @plan, edit @latest, edit @stock, edit @awards, edit @scheduler)
-  @record.push(Step { action: :advanced(now), changes })
+  add_step(edit @record, @older_steps, :advanced(now), changes)
 }
 
 // Lets time pass, and then gives the expired prizes, lowest number first, to people who entered and
@@ -804,9 +820,9 @@ pub fn Campaign.draw_second_chance(edit self, now: Moment) -> List<SecondChanceW
     gathered, @second_chance, wins, @receipts, @disqualified, @winners.wins, @plan,
   )
   if not wins.is_empty() {
-    @record.push(Step { action: :drew_second_chance(now, wins), changes })
+    add_step(edit @record, @older_steps, :drew_second_chance(now, wins), changes)
   } else if is_later {
-    @record.push(Step { action: :advanced(now), changes })
+    add_step(edit @record, @older_steps, :advanced(now), changes)
   }
 
   wins

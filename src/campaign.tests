@@ -228,10 +228,14 @@ test "the record tells a prize's whole story, and leaves out calls that changed 
   expect campaign.advance(at(0, 0)) fails :earlier_than(_)
 
   expect campaign.record == [
-    Step { action: :started(plan), changes: [:drawn(first)] },
-    Step { action: :advanced(first.moment + 1s), changes: [:redrawn_stale(second)] },
-    Step { action: :entered(entry, :won(first.prize)), changes: [] },
-    Step { action: :forfeited(entry.id, entry.at), changes: [:redrawn_forfeited(third)] },
+    Step { position: 0, action: :started(plan), changes: [:drawn(first)] },
+    Step { position: 1, action: :advanced(first.moment + 1s), changes: [:redrawn_stale(second)] },
+    Step { position: 2, action: :entered(entry, :won(first.prize)), changes: [] },
+    Step {
+      position: 3,
+      action: :forfeited(entry.id, entry.at),
+      changes: [:redrawn_forfeited(third)],
+    },
   ]
 
   campaign.advance(plan.closes())

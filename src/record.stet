@@ -46,7 +46,8 @@ pub type Change =
   | missed_deadline(Miss)
 
 // The changes are in the order they were made. An entry or a draw is decided after its step's
-// changes.
-pub data Step { action: Action, changes: List<Change> }
+// changes. `position` is where the step was written in the record, so that a replay notices one
+// that's lost even if no later decision depends on it. Earlier versions left it out.
+pub data Step { position: Size? = none, action: Action, changes: List<Change> }
 
 pub Step is Json

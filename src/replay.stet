@@ -13,12 +13,13 @@ ReplayError is Shown {
       :no_start => "the record doesn't begin with the start of a campaign"
       :cannot_start(reason) => "the recorded campaign can't start: {reason}"
       :differs(0) => "the first moments differ, so the secret is wrong or step 0 was altered"
-      :differs(step) => "step {step} of the record isn't what the campaign decides"
+      :differs(step) => "step {step} of the record is missing, out of place or altered"
     }
   }
 }
 
-// Makes each recorded call again, and fails unless every decision comes out the same.
+// Makes each recorded call again, and fails unless every step comes out the same, with its
+// position.
 pub fn replay(record: [Step], secret: [u8]) -> Campaign fails ReplayError {
   claim if succeeds { result.record == record }
 
@@ -31,7 +32,8 @@ pub fn replay(record: [Step], secret: [u8]) -> Campaign fails ReplayError {
   some(:started(plan)) = record.first()?.action else fail :no_start
   if plan.stock() != record[0].changes.size { fail :differs(0) }
 
-  var campaign = Campaign.start(plan, secret, is_new: false) catch reason {
+  older_steps = record.find_where(step => step.position is not none) else record.size
+  var campaign = Campaign.start(plan, secret, older_steps) catch reason {
     fail :cannot_start(reason)
   }
 
@@ -45,7 +47,8 @@ pub fn replay(record: [Step], secret: [u8]) -> Campaign fails ReplayError {
         // Only the first version recorded changes with an entry from closing on, and its plans had
         // no deadline.
         :entered(entry, _)
-          if entry.at >= campaign.plan.closes()
+          if position < older_steps
+            and entry.at >= campaign.plan.closes()
             and not step.changes.is_empty()
             and plan.time_to_collect is none => campaign.replay_closing_entry(entry)
         :entered(entry, _) => _ = campaign.enter(entry)

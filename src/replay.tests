@@ -75,13 +75,26 @@ test "an altered outcome or change is found, in any step" {
 
 test "a step that's repeated or out of order is found" {
   var record = busy_campaign().record
+  is_older = each(false, true)
+  if is_older {
+    for edit step in record { step.position = none }
+  }
+
   position = each(0..record.size)
   var repeated = copy record
   repeated.insert(position, record[position])
   expect first_difference(repeated) == position + 1
 
+  // Without positions, the swap only shows once time goes backward.
   record.swap(1, 2)
-  expect first_difference(record) == 2
+  expect first_difference(record) == if is_older { 2 } else { 1 }
+}
+
+test "once a step has its position, every later one must have its own" {
+  var record = busy_campaign().record
+  position = each(1..record.size)
+  record[position].position = each(none, some(position - 1), some(position + 1))
+  expect first_difference(record) == position
 }
 
 test "a record whose plan has billions more prizes than it lists is refused at once" {

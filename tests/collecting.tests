@@ -11,7 +11,8 @@ test "collecting names the prize and adds a step, but doesn't move time, even af
   mug = win(edit campaign, "a1", clock(16, 0))
   dated = each(clock(16, 0), clock(17, 0), at(366, 10))
   expect campaign.collect("a1", "a", dated) == :collected(mug)
-  expect campaign.record[2..] == [Step { action: :collected("a1", dated, mug), changes: [] }]
+  expect campaign.record[2..]
+    == [Step { position: 2, action: :collected("a1", dated, mug), changes: [] }]
   expect campaign.latest == clock(16, 0) and campaign.tally() == tally(1, 3, 0)
   expect enter(edit campaign, "b1", clock(16, 10)) is :won(_)
 }
@@ -104,6 +105,6 @@ test "a record is refused if a collection is altered or repeated" {
     :collected("e1", clock(16, 10), mug),
     :forfeited("b1", clock(16, 10)),
   )
-  steps.push(Step { action, changes: [] })
+  steps.push(Step { position: 4, action, changes: [] })
   expect giveaway.replay(steps, sample_secret) fails :differs(4)
 }

@@ -119,7 +119,11 @@ test "a record is refused if a missed deadline is altered, dropped or collected 
     0 => steps[2].changes.clear()
     1 => steps[2].changes = [:missed_deadline(Miss { ..miss, deadline: clock(16, 29) })]
     2 => steps[2].changes = [:missed_deadline(Miss { ..miss, new_moment: none })]
-    else => steps[2] = Step { action: :collected("a1", clock(16, 30), mug), changes: [] }
+    else => steps[2] = Step {
+      position: 2,
+      action: :collected("a1", clock(16, 30), mug),
+      changes: [],
+    }
   }
 
   expect giveaway.replay(steps, sample_secret) fails :differs(2)

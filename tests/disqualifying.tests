@@ -147,7 +147,12 @@ test "a record is refused if a disqualification was dropped or repeated" {
   expect enter(edit campaign, "c1", clock(9, 0)) == :disqualified
   expect restarted(campaign).record == campaign.record
 
-  steps = campaign.record
+  // An older record has no positions, so there it's the decisions that give it away.
+  var steps = copy campaign.record
+  if each(false, true) {
+    for edit step in steps { step.position = none }
+  }
+
   expect giveaway.replay([steps[0], steps[2]], sample_secret) fails :differs(1)
   expect giveaway.replay([steps[0], steps[1], steps[1]], sample_secret) fails :differs(2)
 }

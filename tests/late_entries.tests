@@ -18,7 +18,7 @@ test "the giveaway carries on after an entry that's dated a year ahead" {
   expect campaign.secret_schedule() == schedule
   expect campaign.latest is none
   expect campaign.record[1..]
-    == [Step { action: :entered(anns_wrong_date(), :closed), changes: [] }]
+    == [Step { position: 1, action: :entered(anns_wrong_date(), :closed), changes: [] }]
   expect campaign.enter(bobs_entry()) is :won(_)
 }
 

@@ -335,7 +335,7 @@ fn collect_both(
     } else {
       expect campaign.collect(entry_id, person, dated) == :collected(award.prize)
       expect campaign.record[steps..]
-        == [Step { action: :collected(entry_id, dated, award.prize), changes: [] }]
+        == [Step { position: steps, action: :collected(entry_id, dated, award.prize), changes: [] }]
       model.collected[entry_id] = dated
       return
     }

@@ -134,6 +134,15 @@ test "a campaign that was started with too little room carries on, but can't be 
   expect Campaign.new(campaign.plan, sample_secret) fails :daily_limits_below_stock
 }
 
+test "what only an earlier version did is refused in steps that have their positions" {
+  var crowded = steps_of(too_little_room), closed = steps_of(closed_by_entry)
+  for position in 0..crowded.size { crowded[position].position = position }
+  expect giveaway.replay(crowded, sample_secret) fails :cannot_start(:daily_limits_below_stock)
+
+  closed[2].position = 2
+  expect giveaway.replay(closed, sample_secret) fails :differs(2)
+}
+
 test "a plan is read from JSON, unless a limit is misspelled" {
   plan = Plan {
     ..sample_plan(3, 2),
