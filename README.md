@@ -225,11 +225,12 @@ These hold for every plan and every sequence of calls that return, while a campa
 - `steps_after(n)` gives exactly the record's steps after the first n.
 - Following the record's steps puts each prize exactly where the campaign has it, with the same moment or holder. `secret_schedule()` and `prize_held_by()` agree with that.
 - `wins()` lists exactly the record's winning entries, in order, each with the moment that its prize had when it was won. `second_chance_wins()` lists exactly the winners of the record's draws, in order, and `disqualifications()` exactly its disqualifications.
+- Each step that this version adds has its position, also after a replay of an older record. A replay only accepts such a step at the position where it was written, so none can be missing before it.
 - An altered plan can't make a replay create more prizes than the record's first step lists.
 
-Every replay checks that the rebuilt campaign has exactly the record that it was given. That doesn't show that the record is complete or unaltered, as "Running it for real" explains.
+Every replay checks that the rebuilt campaign has exactly the record that it was given. That doesn't show that the record still has its end, or wasn't forged, as "Running it for real" explains.
 
-The main claims are in src/campaign.stet, and their terms are in src/rules.stet, src/audit.stet, src/awards.stet, src/second_chance.stet and src/plan.stet.
+The main claims are in src/campaign.stet, with those on replays in src/replay.stet, and their terms are in src/rules.stet, src/audit.stet, src/awards.stet, src/second_chance.stet and src/plan.stet.
 
 ## What's only tested
 
@@ -242,6 +243,7 @@ Generated campaigns are compared with a slow model of the spec, and examples cov
 - `uncollected()` is in the order won. A disqualification takes prizes back in that order, and gives them the same moments as forfeits would.
 - `tally()` gives each of its three counts the right name.
 - An honest record always replays, also by way of JSON, and the replayed campaign carries on as the original does. So a repeated entry gets its first answer after a restart. Older versions' records replay too.
+- A refused replay names the first position that's wrong, and a step keeps its position by way of JSON.
 - A good plan starts, and one with a short secret is refused. A plan that starts hands out its whole stock if nothing goes stale and enough people come whenever traffic is expected.
 - The calendar's handling of time zones, and tasks that share a campaign and save it.
 

@@ -69,7 +69,7 @@ pub unique type Campaign {
   // Every decision so far. It shows the moments to come, so keep it private until closing.
   pub readonly record: List<Step>,
   // How many of the record's first steps an earlier version wrote, without their positions.
-  older_steps: Size,
+  internal readonly older_steps: Size,
 }
   claim @plan.is_sound() and identical(@scheduler.plan, @plan)
   claim @stock.size == @plan.lots.sum(lot => Int(lot.quantity))
@@ -84,6 +84,12 @@ pub unique type Campaign {
   claim identical(@stock.places, places_in(@record))
   claim are_wins_of(@record, @winners.wins)
   claim is_fair(@record, @plan)
+
+  // Each step says where it is in the record, unless an earlier version wrote it.
+  claim every at, step in @record {
+    step.position == if at < @older_steps { none } else { some(at) }
+  }
+  claim every pub method { @older_steps == old @older_steps }
 
   claim @second_chance.wins == second_chances_in(@record)
   claim @disqualified.values() == disqualifications_in(@record)
@@ -194,6 +200,7 @@ pub unique type Campaign {
 // Draws a moment for each prize. Anyone who has the secret and the plan can work them all out.
 pub fn Campaign.new(take plan: Plan, secret: [u8]) -> Campaign fails PlanError {
   claim if succeeds { result.plan == old plan and result.plan.has_room() }
+  claim if succeeds { result.older_steps == 0 }
 
   // No setting shuts everyone out: until someone has won, anyone may win at any prize's moment.
   claim if succeeds {
@@ -220,6 +227,7 @@ internal fn Campaign.start(take plan: Plan, secret: [u8], older_steps: Size) -> 
     result.latest is none and result.receipts.size == 0 and result.winners.wins.size == 0
   }
 
+  claim if succeeds { result.older_steps == older_steps }
   claim if succeeds and older_steps == 0 { result.plan.has_room() }
 
   if secret.size < min_secret_size { fail :short_secret }
@@ -271,7 +279,8 @@ internal fn Campaign.start(take plan: Plan, secret: [u8], older_steps: Size) -> 
   }
 }
 
-fn add_step(
+// It's inline because the callers' proofs take minutes otherwise.
+inline fn add_step(
   edit record: List<Step>,
   older_steps: Size,
   take action: Action,
@@ -819,6 +828,8 @@ pub fn Campaign.draw_second_chance(edit self, now: Moment) -> List<SecondChanceW
   proof entrants_stay_right(
     gathered, @second_chance, wins, @receipts, @disqualified, @winners.wins, @plan,
   )
+  prove every win in wins { @receipts.get(win.entry_id)?.person == win.person }
+  prove every id, award in @awards.by_entry { @receipts.get(id)?.person == award.person }
   if not wins.is_empty() {
     add_step(edit @record, @older_steps, :drew_second_chance(now, wins), changes)
   } else if is_later {

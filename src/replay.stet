@@ -23,6 +23,9 @@ ReplayError is Shown {
 pub fn replay(record: [Step], secret: [u8]) -> Campaign fails ReplayError {
   claim if succeeds { result.record == record }
 
+  // The steps that are added from here on aren't taken for an earlier version's.
+  claim if succeeds { result.older_steps <= record.size }
+
   // An altered record can't make it draw more prizes than the record itself lists.
   claim before Campaign.start(started, _, _) {
     record.first() is some(first)
@@ -71,4 +74,20 @@ pub fn replay(record: [Step], secret: [u8]) -> Campaign fails ReplayError {
   }
 
   campaign
+}
+
+// However a campaign's steps are lost, repeated or shuffled, they only replay if each one that this
+// version wrote is still where it was written. So none is missing before it.
+pub fn keeps_steps_in_place(campaign: Campaign, saved: [Step], secret: [u8]) -> ProofOnly<Bool> {
+  claim result
+
+  _ = replay(saved, secret) catch _ { return proof_only(true) }
+  proof_only(
+    every at,
+    step in saved {
+      every written_at in campaign.older_steps..campaign.record.size {
+        if step == campaign.record[written_at] { at == written_at }
+      }
+    },
+  )
 }
