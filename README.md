@@ -29,7 +29,7 @@ fn main() {
     lots: [Lot { name: "bicycle", quantity: 2 }, Lot { name: "mug", quantity: 250 }],
     days: calendar.days(),
     max_wins_per_person: 1,
-    stale_after: 1h,
+    stale_after: 24h,
     last_call: 3h,
     time_to_collect: 72h,
   }
@@ -82,7 +82,7 @@ demo/main.stet plays a whole campaign with an outage, a quiet holiday, collectio
 | `days` | Each day's opening periods and its `max_wins`. A `Calendar` makes them from weekly hours in a time zone. You can edit those, or list your own. |
 | a period's `traffic` | The entries that you expect in an hour. Moments fall in proportion to it, so only the ratios matter. With 0, a period is open but gets no moments. |
 | `max_wins_per_person`, `max_wins_per_person_per_day` | The personal limits. For any limit, `none` means that there isn't one. A personal limit of 0 is refused, but a day's `max_wins` may be 0. |
-| `stale_after` | A prize that nobody has taken this long after its moment gets a new one. Make it several times the usual gap between entries, or prizes will drift toward the end. |
+| `stale_after` | A prize that nobody has taken this long after its moment gets a new one. **When in doubt, make it a day or more.** If it's short beside the gaps between entries, prizes drift toward the end and expire. With an entry each half hour for four weeks, ten minutes lets about 120 of 280 prizes expire, and 24 hours only a few at most. |
 | `last_call` | No moment is drawn, and nothing goes stale, in this much time before the final closing. Every prize that's left is then due. |
 | `time_to_collect` | A winner's deadline is this long after the win, counting closed hours. It must be more than zero. With `none`, the default, there's no deadline. |
 

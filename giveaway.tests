@@ -16,6 +16,21 @@ test "the whole stock is handed out over all the weeks, whether few people enter
   }
 }
 
+// The README's advice on `stale_after` rests on this.
+test "with an entry each half hour, a day to go stale wastes few prizes, and ten minutes many" {
+  (stale_after, fewest, most) = each((24h, 0, 3), (10m, 100, 140))
+  four_weeks = Plan { ..sample_plan(280, 28), max_wins_per_person: 1, stale_after, last_call: 2h }
+  var running = Campaign.new(four_weeks, "{sample_secret} {each(0..10)}")
+  for day in 0..28 {
+    for turn in 0..16 {
+      _ = running.enter(entry_by("{day} {turn}", at(day, 9) + 30m * turn))
+    }
+  }
+
+  running.advance(four_weeks.closes())
+  expect fewest <= running.tally().expired <= most
+}
+
 shared port Desk = Campaign { enter, collect, forfeit, draw_second_chance, disqualify, tally }
 
 test "tasks that race to submit the same entries get one answer for each" {
