@@ -116,6 +116,8 @@ A plan's `closes()` and `open_day()` are only for a plan that was accepted, such
 
 A `Plan`, an `Outcome` and a `Step` can be written and read as JSON. Read a plan with `json.decode_strict`, so that a misspelled limit is refused.
 
+**A JSON plan that leaves out `max_wins_per_person` has no personal limit, even when it's read strictly,** so one person could win every prize. That's how a plan with no limit is saved, and the other limits work the same way. After reading a plan, check that `plan.max_wins_per_person` is what you meant.
+
 ## Collecting
 
 **The shop must check who the person is,** such as by having them sign in or show their customer card, and pass the name that they entered under. The package can't tell whether someone is who they say they are, and an entry's id is often easy to guess. Names are compared exactly, also for a second-chance prize.

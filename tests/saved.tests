@@ -154,3 +154,10 @@ test "a plan is read from JSON, unless a limit is misspelled" {
   expect json.decode_strict<Plan>(text) == plan
   expect json.decode_strict<Plan>(text.replace("per_person", "each")) fails json.Error { .. }
 }
+
+// The README warns of this, and saved plans rely on it.
+test "a JSON plan that leaves out the personal limit has none, even when it's read strictly" {
+  text = json.encode(sample_plan(3, 2))
+  expect not text.contains("max_wins_per_person")
+  expect json.decode_strict<Plan>(text).max_wins_per_person is none
+}
