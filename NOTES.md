@@ -1,7 +1,7 @@
 # Notes
 
 ## Open questions
-- Should a disqualification take back a prize that was already collected? The ticket says that the person's prizes go back, each as if forfeited, but a collected prize can't be forfeited, and rule 12 says that it's theirs for good. So today it stays theirs, still counts as awarded, and isn't in the answer.
+None.
 
 ## Rules that must always hold
 1. Awarded, waiting and expired prizes add up to the original stock, and no prize has two holders.
@@ -22,6 +22,7 @@
 16. Disqualifying one person takes nothing from anyone else, other than by a deadline that has come.
 17. A new campaign starts only if the days that expect traffic have room for the whole stock.
 18. A record never replays with a step missing before its last one, repeated or out of order. In one that an earlier version began, this holds for the steps that were added since.
+19. A prize that was already collected stays with a person who is then disqualified. It counts as awarded, and isn't in the disqualification's answer.
 
 ## Other rules
 - An entry wins at most one prize: the one with the earliest moment, or in a tie the lowest number.

@@ -157,7 +157,7 @@ You can disqualify someone before they've entered, or after closing. A time befo
 
 - It first lets time pass. A prize whose deadline has come by then is missed as usual, and isn't listed.
 - Each prize that they have still to collect then goes back as if you had forfeited it, in the order won, second-chance ones too. The wins stay in the lists, and still count toward the day's limit.
-- **A prize that they've already collected stays theirs,** and isn't listed.
+- **A prize that they've already collected stays theirs,** still counts as awarded, and isn't listed.
 - Their new entries are answered `disqualified`, ahead of any limit, or `closed` outside the opening hours. Such an entry uses up its id, adds a step and moves time as any other does. An earlier entry still repeats its first answer, even `won`, so hand a prize over only by `collect`.
 - They take no part in any later draw, and the others still have equal chances.
 

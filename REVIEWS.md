@@ -1,5 +1,7 @@
 # Reviews
 
+The owner has settled every question in the two reviews of 2027-01-08. A plan with too little room, a stranger's collection and a lost step are now refused, and README.md warns of a short `stale_after` and of a missing personal limit. The rest stay as built.
+
 ## 2027-01-08, after disqualifying was added
 No bug found.
 
