@@ -175,7 +175,7 @@ You can disqualify someone before they've entered, or after closing. A time befo
 - **Guard the record against a cut-off end and against forging.** A replay refuses a record with a step missing before its last one, or with steps repeated or out of order. It can't tell if the last steps are missing: if one was a collection, that prize can be collected again. Nor can it tell if someone has deliberately changed a name or a limit, or removed a step and renumbered the rest, in a way that alters no other decision.
 - **Older plans and records still open.** Steps that were written without a `position` stay so, and the loss of one may go unnoticed. The steps that you add to such a record have theirs, and are checked. Records from before collecting was added have no deadline, and their prizes can be collected and drawn. They don't say which prizes were handed over, so each one that's held is listed as uncollected until you call `collect`. The first version let a late entry close a campaign, and such a record gives the same tally, holders and answers as it did. So on a plan with no deadline, a replay accepts a late entry's step that has no `position` either with that closing's changes or with none. A campaign that an older version started with too little room carries on too, though no new one can start on its plan.
 
-Everything is kept in memory. Running a million entries for 100,000 prizes, and then replaying them through JSON beside the original, takes about 2 seconds and 950 MB. With 500,000 people, most deadlines missed, and draws until everyone has had a prize, it's about 5 seconds and 1.8 GB. The first draw with a prize to give goes through all the entries once, and the first disqualification through all the wins. A million entries with 250,000 people disqualified take about 2 seconds and 800 MB.
+Everything is kept in memory. Running a million entries for 100,000 prizes, and then replaying them through JSON beside the original, takes about 2 seconds and 1 GB. With 500,000 people, most deadlines missed, and draws until everyone has had a prize, it's about 5 seconds and 1.8 GB. The first draw with a prize to give goes through all the entries once, and the first disqualification through all the wins. A million entries with 250,000 people disqualified take about 2 seconds and 800 MB.
 
 ## What's proved
 
@@ -246,7 +246,7 @@ Generated campaigns are compared with a slow model of the spec, and examples cov
 - `tally()` gives each of its three counts the right name.
 - An honest record always replays, also by way of JSON, and the replayed campaign carries on as the original does. So a repeated entry gets its first answer after a restart. Older versions' records replay too.
 - A refused replay names the first position that's wrong, and a step keeps its position by way of JSON.
-- A good plan starts, and one with a short secret is refused. A plan that starts hands out its whole stock if nothing goes stale and enough people come whenever traffic is expected.
+- A good plan starts, and one with a short secret is refused. A plan that starts hands out its whole stock if nothing goes stale or is taken back, and a crowd comes at the end of each period that expects traffic.
 - The calendar's handling of time zones, and tasks that share a campaign and save it.
 
 No proof says that a call returns: some indexes and sums are checked at run time, and aren't proved safe. The secrecy of the moments and the draws rests on HMAC-SHA-256 from Stet's library, which hasn't had a cryptographer's review.
