@@ -1,7 +1,7 @@
 import giveaway { Campaign, Entry, Plan, Prize, Step, Tally }
 import json
-import ../src/samples { at, sample_plan, sample_secret }
-import ./helpers { restarted }
+import ../src/samples { at, clock, sample_plan, sample_secret }
+import ./helpers { restarted, tally, two_wins_plan }
 
 const saved_record: Str = embed "saved_record.jsonl"
 
@@ -21,6 +21,9 @@ const with_disqualifications: Str = embed "with_disqualifications.jsonl"
 
 // This is from before days without traffic added no room. It has 280 mugs, and 200 can be won.
 const too_little_room: Str = embed "too_little_room.jsonl"
+
+// Today's version wrote this, with a step of every kind.
+const with_positions: Str = embed "with_positions.jsonl"
 
 fn steps_of(saved: Str) -> List<Step> { saved.lines().map(line => json.decode<Step>(line)) }
 
@@ -141,6 +144,63 @@ test "what only an earlier version did is refused in steps that have their posit
 
   closed[2].position = 2
   expect giveaway.replay(closed, sample_secret) fails :differs(2)
+}
+
+fn json_lines(steps: [Step]) -> Text { steps.map(step => json.encode(step) + "\n").join("") }
+
+test "a record that today's version saved replays, and is written again byte for byte" {
+  campaign = restore(with_positions)
+  expect campaign.tally() == tally(2, 0, 2) and campaign.record.size == 14
+  for position, step in campaign.record { expect step.position == position }
+  expect json_lines(campaign.record) == with_positions
+}
+
+test "the same calls with the same secret write that record byte for byte" {
+  var campaign = Campaign.new(two_wins_plan(), sample_secret)
+  for (id, person) in [("a1", "ann"), ("b1", "bob"), ("c1", "cy"), ("d1", "di")] {
+    expect campaign.enter(Entry { id, person, at: clock(16, 0) }) is :won(_)
+  }
+
+  expect campaign.collect("a1", "ann", clock(16, 1)) is :collected(_)
+  campaign.forfeit("b1", clock(16, 2))
+  _ = campaign.disqualify("cy", clock(16, 3))
+  campaign.advance(clock(16, 30))
+  for (id, person) in [("e1", "ed"), ("e2", "ed"), ("f1", "flo")] {
+    expect campaign.enter(Entry { id, person, at: clock(16, 40) }) is :won(_)
+  }
+
+  expect campaign.enter(Entry { id: "g1", person: "gus", at: clock(16, 45) }) == :nothing_due
+  expect campaign.draw_second_chance(clock(17, 10)).map(win => win.entry_id) == ["g1"]
+  expect campaign.tally() == tally(2, 0, 2)
+  expect json_lines(campaign.record) == with_positions
+}
+
+test "a record without positions replays, and only the step that's added to it has one" {
+  var steps = steps_of(with_positions)
+  for edit step in steps { step.position = none }
+  var campaign = giveaway.replay(steps, sample_secret)
+  expect campaign.tally() == tally(2, 0, 2)
+
+  expect campaign.collect("g1", "gus", clock(17, 15)) is :collected(_)
+  expect campaign.record[..14] == steps
+  expect campaign.steps_after(14).map(step => step.position) == [some(14)]
+  expect restarted(campaign).record == campaign.record
+}
+
+// The README warns of this.
+test "a prize from before collecting was added is taken back, unless its handover is recorded" {
+  var campaign = restore(before_collecting)
+  is_recorded = each(false, true)
+  if is_recorded {
+    expect campaign.collect("b1", "bob", clock(16, 35)) is :collected(_)
+  }
+
+  listed = campaign.disqualify("bob", clock(16, 40)).map(taken => copy taken.entry_id)
+  if is_recorded {
+    expect listed.is_empty() and campaign.tally() == tally(1, 3, 0)
+  } else {
+    expect listed == ["b1"] and campaign.tally() == tally(0, 4, 0)
+  }
 }
 
 test "a plan is read from JSON, unless a limit is misspelled" {
