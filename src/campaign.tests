@@ -74,6 +74,28 @@ test "an entry that isn't eligible leaves the prize for the next" {
   expect campaign.enter(entry_by("ann", at(1, 9))) == :over_limit(:per_person)
 }
 
+test "hours that run past midnight count toward the limits of the day that they're listed for" {
+  var plan = Plan {
+    ..sample_plan(4, 2),
+    max_wins_per_person_per_day: 1,
+    stale_after: 24h * 7,
+    last_call: 27h,
+  }
+
+  for day in 0..2 {
+    plan.days[day] = Day { date: date(day), periods: [period(day, 22, 26)], max_wins: 2 }
+  }
+
+  var campaign = start(plan)
+  expect campaign.enter(entry_by("ann", at(0, 23) + 30m)) is :won(_)
+  expect campaign.enter(entry_by("ann", at(1, 0) + 30m)) == :over_limit(:per_person_per_day)
+  expect campaign.enter(entry_by("bob", at(1, 1))) is :won(_)
+  expect campaign.enter(entry_by("cy", at(1, 1) + 30m)) == :over_limit(:per_day)
+  expect campaign.enter(entry_by("cy", at(1, 2))) == :closed
+  expect campaign.enter(entry_by("ann", at(1, 22))) is :won(_)
+  expect campaign.tally() == Tally { awarded: 3, waiting: 1, expired: 0 }
+}
+
 test "a repeated entry gets its first answer, even with another time" {
   var campaign = start(early_plan(2))
   loser = entry_by("ann", at(0, 9))
@@ -199,6 +221,21 @@ test "a prize that's forfeited in the last call is due at once" {
   var campaign = after_anns_win(Plan { ..sample_plan(1, 1), last_call: 2h })
   campaign.forfeit("first", at(0, 16))
   expect campaign.enter(entry_by("bob", at(0, 16))) is :won(_)
+}
+
+test "a prize that's forfeited when no more traffic is expected is due at once" {
+  var plan = Plan { ..four_mugs(), max_wins_per_person: 2 }
+  plan.days[0].periods = [period(0, 9, 12), period(0, 12, 17, traffic: 0)]
+  var campaign = start(plan)
+  for person in ["ann", "bob", "cy", "di"] {
+    expect campaign.enter(entry_by(person, at(0, 12))) is :won(_)
+  }
+
+  anns = copy campaign.wins()[0]
+  campaign.forfeit(anns.entry.id, at(0, 13))
+  expect campaign.first_moment() == at(0, 13)
+  expect campaign.enter(entry_by("ed", at(0, 13))) == :won(anns.prize)
+  expect campaign.tally() == Tally { awarded: 4, waiting: 0, expired: 0 }
 }
 
 test "a prize that's forfeited from closing on expires" {

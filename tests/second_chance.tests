@@ -2,7 +2,7 @@
 
 import giveaway { Award, Campaign, Plan, Prize, SecondChanceWin }
 import ../src/samples { at, clock, sample_plan, sample_secret }
-import ./helpers { enter, half_hour_plan, restarted, tally, win }
+import ./helpers { enter, half_hour_plan, restarted, tally, two_wins_plan, win }
 
 // Ann, Bob, Cy and Di win at 16:40, and some of them collect.
 fn after_four_wins(take campaign: Campaign, collectors: [Str]) -> Campaign {
@@ -151,4 +151,15 @@ test "those who were over a day's limit take part, and a draw counts toward no d
   expect enter(edit campaign, "b1", at(1, 16)) == :over_limit(:per_day)
   expect drawn_ids(edit campaign, at(1, 17)).sorted() == ["a2", "b1"]
   expect campaign.tally() == tally(3, 0, 1)
+}
+
+// The README warns of this.
+test "a draw with a wrong date hands out what was still waiting, and ends the campaign" {
+  var campaign = Campaign.new(two_wins_plan(), sample_secret)
+  for id in ["e1", "f1"] { expect enter(edit campaign, id, clock(9, 0)) == :nothing_due }
+  next_year = at(366, 9) + 5m
+  expect drawn_ids(edit campaign, next_year).sorted() == ["e1", "f1"]
+  expect campaign.tally() == tally(2, 0, 2)
+  expect enter(edit campaign, "g1", clock(10, 0)) fails :earlier_than(latest)
+    and latest == next_year
 }
