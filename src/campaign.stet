@@ -2,11 +2,12 @@
 // always give the same decisions.
 
 import ./audit {
-  after_change, after_changes, after_draw, forfeit_explains, are_first_draws, are_wins_of,
-  disqualifications_in, forfeits_explain_all, gives_only_expired, is_fair, places_in,
-  second_chances_in, stretches_join, time_explains_all,
+  after_changes, after_draw, are_first_draws, are_wins_of, disqualifications_in,
+  forfeits_explain_all, gives_only_expired, is_fair, places_in, second_chances_in, stretches_join,
+  time_explains_all,
 }
 import ./awards { Award, Awards }
+import ./deciding { decide }
 import ./dice { Dice, min_secret_size }
 import ./plan { Plan, PlanError, check_plan, check_room }
 import ./record {
@@ -16,13 +17,14 @@ import ./record {
 import ./rules {
   are_awarded, are_booked, are_real_misses, are_timely, are_within_limits, expires_at_closing,
   fresh_stayed, has_ended, has_fresh_prize, holders_agree, is_free, is_logged, is_overdue, is_past,
-  keep_deadlines, may_win, needs_redraw, none_left_stale, only_due_moved, only_overdue_missed,
+  keep_deadlines, may_win, none_left_stale, only_due_moved, only_overdue_missed,
   only_these_forfeited, wins_booked,
 }
 import ./scheduler { Scheduler }
 import ./second_chance { SecondChance, entrants_stay_right, is_loss_by, second_chances_of }
 import ./stock { Places, Prize, Slot, Stock }
-import ./winners { Entry, Limit, Win, Winners, is_within, wins_by, wins_by_on }
+import ./taking_back { forfeit_prize, take_back }
+import ./winners { Entry, Win, Winners, is_within, wins_by, wins_by_on }
 
 pub data Tally { awarded: Size, waiting: Size, expired: Size }
 
@@ -412,66 +414,6 @@ spec fn Campaign.deserves_to_win(self, entry: Entry) -> Bool {
     and has_fresh_prize(@stock, @plan, entry.at)
 }
 
-fn decide(
-  entry: Entry,
-  is_disqualified: Bool,
-  plan: Plan,
-  edit stock: Stock,
-  edit winners: Winners,
-  edit scheduler: Scheduler,
-) -> Outcome {
-  spec same_plan = identical(old scheduler.plan, plan)
-  claim if same_plan and are_booked(plan, old scheduler, old stock, old winners.wins) {
-    are_booked(plan, scheduler, stock, winners.wins)
-  }
-
-  claim is_logged(entry, result, old winners.wins, winners.wins)
-  claim if is_disqualified { result is :disqualified | :closed }
-  claim if plan.is_sound() {
-    match result {
-      :closed => not plan.days.any(day => day.is_open(entry.at))
-      :disqualified => plan.days.any(day => day.is_open(entry.at)) and is_disqualified
-      :over_limit(_) =>
-        plan.days.any(day => day.is_open(entry.at)) and not may_win(entry, old winners.wins, plan)
-      :nothing_due => may_win(entry, old winners.wins, plan)
-        and every slot in stock.waiting.items() { entry.at < slot.moment }
-      :won(_) => may_win(entry, old winners.wins, plan)
-    }
-  }
-
-  claim if none_left_stale(old stock, plan, entry.at) { none_left_stale(stock, plan, entry.at) }
-  claim if are_timely(old winners.wins, plan) { are_timely(winners.wins, plan) }
-  claim if are_within_limits(old winners.wins, plan) { are_within_limits(winners.wins, plan) }
-
-  claim if result is :won(prize) {
-    identical(stock.places, (old stock).places.with_entry(prize, :held(entry.id)))
-      and every id: Text {
-        stock.awarded.get(id)
-          == if id == entry.id { some(prize) } else { (old stock).awarded.get(id) }
-      }
-  } else {
-    identical(stock, old stock)
-  }
-
-  // The win has the moment that its prize was waiting for.
-  claim if result is :won(prize) {
-    winners.wins.last() is some(win)
-      and (old stock).waiting.items().has(Slot { prize, moment: win.moment })
-  }
-
-  day = plan.open_day(entry.at) else return :closed
-  if is_disqualified { return :disqualified }
-
-  // Limits come first, so that someone who can't win learns nothing about whether a prize is due.
-  if winners.limit_reached(plan, entry.person, day) is some(limit) { return :over_limit(limit) }
-  slot = stock.award(entry.id, entry.at) else return :nothing_due
-
-  winners.add(Win { entry, prize: slot.prize, moment: slot.moment, day })
-  scheduler.release(slot.moment)
-  scheduler.book(entry.at)
-  :won(slot.prize)
-}
-
 // Records that an entry's prize was handed over to its own person. A shop's clock may be wrong, so
 // this never moves the campaign's time. Collecting again changes nothing, whatever the date.
 pub fn Campaign.collect(edit self, entry_id: Str, person: Str, at: Moment) -> Collection
@@ -667,85 +609,6 @@ pub fn Campaign.disqualify(edit self, person: Str, now: Moment) -> List<TakenBac
   @disqualified[person] = Disqualification { person, at: now }
   add_step(edit @record, @older_steps, :disqualified(person, now, taken_back), changes)
   taken_back
-}
-
-fn forfeit_prize(
-  entry_id: Str,
-  now: Moment,
-  plan: Plan,
-  edit stock: Stock,
-  edit awards: Awards,
-  edit scheduler: Scheduler,
-) -> Change {
-  spec same_plan = identical(old scheduler.plan, plan)
-  claim identical(stock.places, after_change(old stock.places, result))
-  claim if expires_at_closing(old stock, plan, now) { expires_at_closing(stock, plan, now) }
-  claim if same_plan {
-    forfeit_explains(result, entry_id, old stock.places, plan, now)
-  }
-
-  claim if same_plan and plan.is_sound() and none_left_stale(old stock, plan, now) {
-    none_left_stale(stock, plan, now)
-  }
-
-  claim if same_plan and not plan.has_closed(now) {
-    every day in 0..plan.days.size {
-      wins_booked(plan, scheduler, stock, day) == wins_booked(plan, old scheduler, old stock, day)
-    }
-  }
-
-  awards.settle(entry_id, :forfeited)
-  (prize, new_moment) = take_back(entry_id, now, plan, edit stock, edit scheduler)
-  moment = new_moment else return :expired(prize)
-  :redrawn_forfeited(Slot { prize, moment })
-}
-
-// Returns the entry's prize and its new moment, or none if it has expired.
-fn take_back(
-  entry_id: Str,
-  now: Moment,
-  plan: Plan,
-  edit stock: Stock,
-  edit scheduler: Scheduler,
-) -> (Prize, Moment?) {
-  spec same_plan = identical(old scheduler.plan, plan)
-  claim (result.1 is none) == plan.has_closed(now)
-  claim if result.1 is none {
-    stock.expired.items().has(result.0)
-  } else {
-    identical(stock.expired, old stock.expired)
-  }
-
-  claim every slot in (old stock).waiting.items() { stock.waiting.items().has(slot) }
-  claim every slot in stock.waiting.items() {
-    slot.prize == result.0 or (old stock).waiting.items().has(slot)
-  }
-
-  claim (old stock).awarded.get(entry_id) == result.0
-  claim every id: Text {
-    stock.awarded.get(id) == if id == entry_id { none } else { (old stock).awarded.get(id) }
-  }
-
-  claim if same_plan and result.1 is some(moment) {
-    plan.allows_draw(now, moment)
-      and not plan.has_closed(moment)
-      and stock.waiting.items().has(Slot { prize: result.0, moment })
-  }
-
-  claim if same_plan and plan.is_sound() and none_left_stale(old stock, plan, now) {
-    none_left_stale(stock, plan, now)
-  }
-
-  claim if same_plan and not plan.has_closed(now) {
-    every day in 0..plan.days.size {
-      wins_booked(plan, scheduler, stock, day) == wins_booked(plan, old scheduler, old stock, day)
-    }
-  }
-
-  if now >= plan.closes() { return (stock.take_back(entry_id, none), none) }
-  moment = scheduler.draw(now)
-  prove if same_plan { not needs_redraw(moment, plan, now) }  // The new moment isn't stale already.
-  (stock.take_back(entry_id, moment), moment)
 }
 
 // Brings the campaign up to this time: uncollected prizes are taken back at their deadlines, stale
