@@ -10,6 +10,7 @@ import ./src/campaign
 import ./src/hours
 import ./src/plan
 import ./src/record
+import ./src/refusal
 import ./src/replay as replaying
 import ./src/stock
 import ./src/winners
@@ -29,7 +30,7 @@ pub type Campaign = campaign.Campaign
 pub type Entry = winners.Entry
 pub type Outcome = record.Outcome
 pub type Limit = winners.Limit
-pub type Refusal = campaign.Refusal
+pub type Refusal = refusal.Refusal
 pub type Prize = stock.Prize
 pub type Slot = stock.Slot
 pub type Win = winners.Win
