@@ -2,8 +2,8 @@
 // always give the same decisions.
 
 import ./audit {
-  after_changes, after_draw, are_first_draws, are_wins_of, disqualifications_in,
-  forfeits_explain_all, gives_only_expired, is_fair, places_in, second_chances_in,
+  after_changes, are_first_draws, are_wins_of, disqualifications_in, forfeits_explain_all, is_fair,
+  places_in, second_chances_in,
 }
 import ./awards { Award, Awards }
 import ./deciding { decide }
@@ -16,12 +16,14 @@ import ./record {
 }
 import ./refusal { Refusal }
 import ./rules {
-  are_awarded, are_booked, are_real_misses, are_timely, are_within_limits, expires_at_closing,
-  has_ended, has_fresh_prize, holders_agree, is_free, is_logged, is_overdue, is_past,
-  keep_deadlines, may_win, none_left_stale, only_these_forfeited,
+  are_booked, are_real_misses, are_timely, are_within_limits, expires_at_closing, has_ended,
+  has_fresh_prize, holders_agree, is_free, is_logged, is_overdue, is_past, keep_deadlines, may_win,
+  none_left_stale, only_these_forfeited,
 }
 import ./scheduler { Scheduler }
-import ./second_chance { SecondChance, entrants_stay_right, is_loss_by, second_chances_of }
+import ./second_chance {
+  SecondChance, entrants_stay_right, give_expired, is_loss_by, second_chances_of,
+}
 import ./stock { Places, Prize, Slot, Stock }
 import ./taking_back { forfeit_prize }
 import ./winners { Entry, Win, Winners, is_within, wins_by, wins_by_on }
@@ -681,66 +683,6 @@ pub fn Campaign.draw_second_chance(edit self, now: Moment) -> List<SecondChanceW
 spec fn Campaign.takes_part(self, person: Str) -> Bool {
   @second_chance.allows(person, @disqualified, @winners.wins, @plan)
     and any _, receipt in @receipts { is_loss_by(receipt, person) }
-}
-
-fn give_expired(
-  now: Moment,
-  plan: Plan,
-  edit stock: Stock,
-  edit awards: Awards,
-  edit chance: SecondChance,
-) -> List<SecondChanceWin> {
-  claim identical(stock.places, after_draw(old stock.places, result))
-  claim gives_only_expired(result, old stock.places, now)
-  claim stock.expired.size == 0 or chance.entrants.size == 0
-  claim chance.wins == old chance.wins + result
-  claim if result.size == 0 {
-    identical(stock, old stock) and identical(awards, old awards) and identical(chance, old chance)
-  }
-
-  claim if holders_agree(old stock, old awards) { holders_agree(stock, awards) }
-  claim every win in result { stock.awarded.get(win.entry_id) == win.prize }
-  claim if plan.is_sound() and keep_deadlines(old awards, plan, now) {
-    keep_deadlines(awards, plan, now)
-  }
-
-  claim are_awarded(result, old awards, awards, plan)
-  claim chance.has_drawn(old chance, result)
-  claim every win in result {
-    win.at == now and every prize in stock.expired.items() { win.prize.number < prize.number }
-  }
-
-  var wins = List<SecondChanceWin>()
-  while not stock.expired.is_empty() and not chance.entrants.is_empty() {
-    invariant identical(stock.places, after_draw(old stock.places, wins))
-    invariant gives_only_expired(wins, old stock.places, now)
-    invariant chance.wins == old chance.wins + wins
-    invariant if wins.size == 0 {
-      identical(stock, old stock)
-        and identical(awards, old awards)
-        and identical(chance, old chance)
-    }
-
-    invariant if holders_agree(old stock, old awards) { holders_agree(stock, awards) }
-    invariant every win in wins { stock.awarded.get(win.entry_id) == win.prize }
-    invariant if plan.is_sound() and keep_deadlines(old awards, plan, now) {
-      keep_deadlines(awards, plan, now)
-    }
-
-    invariant are_awarded(wins, old awards, awards, plan)
-    invariant chance.has_drawn(old chance, wins)
-    invariant every win in wins {
-      win.at == now and every prize in stock.expired.items() { win.prize.number < prize.number }
-    }
-
-    (person, entry_id) = chance.choose()
-    win = SecondChanceWin { entry_id, person, prize: stock.award_expired(entry_id), at: now }
-    awards.add(Award.new(entry_id, person, win.prize, now, plan))
-    chance.add_win(win)
-    wins.push(win)
-  }
-
-  wins
 }
 
 // Counts the prizes as of the latest call.

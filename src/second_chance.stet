@@ -1,8 +1,12 @@
-// Who takes part in the second-chance draw, and who has won in it.
+// The second-chance draw: who takes part, how the prizes are given out, and who has won.
 
+import ./audit { after_draw, gives_only_expired }
+import ./awards { Award, Awards }
 import ./dice { Dice }
 import ./plan { Plan }
 import ./record { Disqualified, Receipt, SecondChanceWin }
+import ./rules { are_awarded, holders_agree, keep_deadlines }
+import ./stock { Stock }
 import ./winners { Win, Winners, may_win_again }
 
 pub type SecondChance {
@@ -130,7 +134,7 @@ pub fn SecondChance.gather(
 }
 
 // Chooses a person, each with the same chance, and returns them with their entry's id.
-pub fn SecondChance.choose(edit self) -> (Text, Text) {
+fn SecondChance.choose(edit self) -> (Text, Text) {
   require @entrants.size > 0
 
   claim @entrants.get(result.0) == result.1
@@ -150,7 +154,68 @@ pub fn SecondChance.leave_out(edit self, person: Str) {
 }
 
 // Its winner takes no further part.
-pub fn SecondChance.add_win(edit self, win: SecondChanceWin) {
+fn SecondChance.add_win(edit self, win: SecondChanceWin) {
   @leave_out(win.person)
   @wins.push(win)
+}
+
+// Gives out the expired prizes, lowest number first, until they or the entrants run out.
+pub fn give_expired(
+  now: Moment,
+  plan: Plan,
+  edit stock: Stock,
+  edit awards: Awards,
+  edit chance: SecondChance,
+) -> List<SecondChanceWin> {
+  claim identical(stock.places, after_draw(old stock.places, result))
+  claim gives_only_expired(result, old stock.places, now)
+  claim stock.expired.size == 0 or chance.entrants.size == 0
+  claim chance.wins == old chance.wins + result
+  claim if result.size == 0 {
+    identical(stock, old stock) and identical(awards, old awards) and identical(chance, old chance)
+  }
+
+  claim if holders_agree(old stock, old awards) { holders_agree(stock, awards) }
+  claim every win in result { stock.awarded.get(win.entry_id) == win.prize }
+  claim if plan.is_sound() and keep_deadlines(old awards, plan, now) {
+    keep_deadlines(awards, plan, now)
+  }
+
+  claim are_awarded(result, old awards, awards, plan)
+  claim chance.has_drawn(old chance, result)
+  claim every win in result {
+    win.at == now and every prize in stock.expired.items() { win.prize.number < prize.number }
+  }
+
+  var wins = List<SecondChanceWin>()
+  while not stock.expired.is_empty() and not chance.entrants.is_empty() {
+    invariant identical(stock.places, after_draw(old stock.places, wins))
+    invariant gives_only_expired(wins, old stock.places, now)
+    invariant chance.wins == old chance.wins + wins
+    invariant if wins.size == 0 {
+      identical(stock, old stock)
+        and identical(awards, old awards)
+        and identical(chance, old chance)
+    }
+
+    invariant if holders_agree(old stock, old awards) { holders_agree(stock, awards) }
+    invariant every win in wins { stock.awarded.get(win.entry_id) == win.prize }
+    invariant if plan.is_sound() and keep_deadlines(old awards, plan, now) {
+      keep_deadlines(awards, plan, now)
+    }
+
+    invariant are_awarded(wins, old awards, awards, plan)
+    invariant chance.has_drawn(old chance, wins)
+    invariant every win in wins {
+      win.at == now and every prize in stock.expired.items() { win.prize.number < prize.number }
+    }
+
+    (person, entry_id) = chance.choose()
+    win = SecondChanceWin { entry_id, person, prize: stock.award_expired(entry_id), at: now }
+    awards.add(Award.new(entry_id, person, win.prize, now, plan))
+    chance.add_win(win)
+    wins.push(win)
+  }
+
+  wins
 }
