@@ -346,7 +346,7 @@ pub fn Campaign.enter(edit self, entry: Entry) -> Outcome fails Refusal {
     return :closed
   }
 
-  changes = catch_up(entry.at, @plan, edit @latest, edit @stock, edit @awards, edit @scheduler)
+  changes = catch_up(entry.at, edit @latest, edit @stock, edit @awards, edit @scheduler)
   is_disqualified = @disqualified.has(entry.person)
   outcome = decide(entry, is_disqualified, @plan, edit @stock, edit @winners, edit @scheduler)
   if outcome is :won(prize) {
@@ -369,7 +369,7 @@ internal fn Campaign.replay_closing_entry(edit self, entry: Entry) fails Refusal
   require entry.at >= @plan.closes()
 
   if @receipts.has(entry.id) { fail :id_reused }
-  changes = catch_up(entry.at, @plan, edit @latest, edit @stock, edit @awards, edit @scheduler)
+  changes = catch_up(entry.at, edit @latest, edit @stock, edit @awards, edit @scheduler)
   @receipts[entry.id] = Receipt { person: entry.person, outcome: :closed }
   add_step(edit @record, @older_steps, :entered(entry, :closed), changes)
 }
@@ -497,8 +497,8 @@ pub fn Campaign.forfeit(edit self, entry_id: Str, now: Moment) fails Refusal {
   // Its deadline came first, so passing time takes it back.
   if award.deadline is some(deadline) and deadline <= now { return @advance(now) }
 
-  var changes = catch_up(now, @plan, edit @latest, edit @stock, edit @awards, edit @scheduler)
-  changes.push(forfeit_prize(entry_id, now, @plan, edit @stock, edit @awards, edit @scheduler))
+  var changes = catch_up(now, edit @latest, edit @stock, edit @awards, edit @scheduler)
+  changes.push(forfeit_prize(entry_id, now, edit @stock, edit @awards, edit @scheduler))
 
   // Without this step, it takes a long search to see that no disqualified person regains a prize.
   prove identical(@awards.by_entry, old @awards.by_entry) and @awards.follows(old @awards)
@@ -559,7 +559,7 @@ pub fn Campaign.disqualify(edit self, person: Str, now: Moment) -> List<TakenBac
 
   if @disqualified.has(person) { return [] }
 
-  var changes = catch_up(now, @plan, edit @latest, edit @stock, edit @awards, edit @scheduler)
+  var changes = catch_up(now, edit @latest, edit @stock, edit @awards, edit @scheduler)
   taken_back = @awards.uncollected_by(person)
     .map(award => TakenBack { entry_id: award.entry_id, prize: award.prize })
   spec caught_up = @awards
@@ -578,9 +578,7 @@ pub fn Campaign.disqualify(edit self, person: Str, now: Moment) -> List<TakenBac
     invariant expires_at_closing(@stock, @plan, now) and none_left_stale(@stock, @plan, now)
     invariant @plan.has_closed(now) or are_booked(@plan, @scheduler, @stock, @winners.wins)
 
-    changes.push(
-      forfeit_prize(taken.entry_id, now, @plan, edit @stock, edit @awards, edit @scheduler)
-    )
+    changes.push(forfeit_prize(taken.entry_id, now, edit @stock, edit @awards, edit @scheduler))
   }
 
   @second_chance.leave_out(person)
@@ -603,7 +601,7 @@ pub fn Campaign.advance(edit self, now: Moment) fails Refusal {
   }
 
   if @latest == now { return }
-  changes = catch_up(now, @plan, edit @latest, edit @stock, edit @awards, edit @scheduler)
+  changes = catch_up(now, edit @latest, edit @stock, edit @awards, edit @scheduler)
   add_step(edit @record, @older_steps, :advanced(now), changes)
 }
 
@@ -648,7 +646,7 @@ pub fn Campaign.draw_second_chance(edit self, now: Moment) -> List<SecondChanceW
 
   is_later = @latest != now
   changes = if is_later {
-    catch_up(now, @plan, edit @latest, edit @stock, edit @awards, edit @scheduler)
+    catch_up(now, edit @latest, edit @stock, edit @awards, edit @scheduler)
   } else {
     List<Change>()
   }

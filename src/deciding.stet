@@ -15,8 +15,9 @@ pub fn decide(
   edit winners: Winners,
   edit scheduler: Scheduler,
 ) -> Outcome {
-  spec same_plan = identical(old scheduler.plan, plan)
-  claim if same_plan and are_booked(plan, old scheduler, old stock, old winners.wins) {
+  // The scheduler counts by its own plan's days, so its counts only stay right if that's this plan.
+  claim if identical(old scheduler.plan, plan)
+      and are_booked(plan, old scheduler, old stock, old winners.wins) {
     are_booked(plan, scheduler, stock, winners.wins)
   }
 

@@ -3,7 +3,6 @@
 
 import ./audit { after_changes, stretches_join, time_explains_all }
 import ./awards { Awards }
-import ./plan { Plan }
 import ./record { Change, Miss }
 import ./refusal { Refusal }
 import ./rules {
@@ -22,13 +21,12 @@ pub fn check_time(now: Moment, latest: Moment?) fails Refusal {
 // This takes a campaign's fields, since the record is behind until the caller adds its step.
 pub fn catch_up(
   now: Moment,
-  plan: Plan,
   edit latest: Moment?,
   edit stock: Stock,
   edit awards: Awards,
   edit scheduler: Scheduler,
 ) -> List<Change> fails Refusal {
-  spec same_plan = identical(old scheduler.plan, plan)
+  spec plan = old scheduler.plan
   claim fails == is_past(now, old latest)
   claim if fails {
     latest == old latest
@@ -39,17 +37,17 @@ pub fn catch_up(
     latest == now and identical(stock.places, after_changes(old stock.places, result))
   }
 
-  claim if same_plan and succeeds {
+  claim if succeeds {
     time_explains_all(result, old stock.places, plan, now) and none_left_stale(stock, plan, now)
   }
 
-  claim if same_plan and succeeds {
+  claim if succeeds {
     every slot in stock.waiting.items() {
       slot.moment > now or is_free(old stock, old awards, slot.prize, now)
     }
   }
 
-  claim if same_plan and not plan.has_closed(now) {
+  claim if not plan.has_closed(now) {
     every day in 0..plan.days.size {
       wins_booked(plan, scheduler, stock, day) == wins_booked(plan, old scheduler, old stock, day)
     }
@@ -74,33 +72,29 @@ pub fn catch_up(
   // Time stops at each deadline, so that moments are drawn in the same order however far it jumps.
   while awards.miss_next(now) is some((entry_id, deadline)) {
     invariant identical(stock.places, after_changes(old stock.places, changes))
-    invariant if same_plan { time_explains_all(changes, old stock.places, plan, now) }
+    invariant time_explains_all(changes, old stock.places, plan, now)
     invariant only_overdue_missed(old awards, awards, now) and are_real_misses(changes, awards)
     invariant if holders_agree(old stock, old awards) { holders_agree(stock, awards) }
     invariant every id, prize in stock.awarded { (old stock).awarded.get(id) == prize }
-    invariant if same_plan {
-      every slot in stock.waiting.items() {
-        slot.moment > now or is_free(old stock, old awards, slot.prize, now)
-      }
+    invariant every slot in stock.waiting.items() {
+      slot.moment > now or is_free(old stock, old awards, slot.prize, now)
     }
 
     invariant if not plan.has_closed(now) {
       identical(stock.expired, old stock.expired) and fresh_stayed(old stock, stock, plan, now)
     }
 
-    invariant if same_plan and not plan.has_closed(now) {
+    invariant if not plan.has_closed(now) {
       every day in 0..plan.days.size {
         wins_booked(plan, scheduler, stock, day) == wins_booked(plan, old scheduler, old stock, day)
       }
     }
 
-    aged = age_waiting(deadline, plan, edit stock, edit scheduler)
+    aged = age_waiting(deadline, edit stock, edit scheduler)
     proof stretches_join(old stock.places, changes, aged, plan, deadline, now)
     changes.append(aged)
-    prove if same_plan {
-      every slot in stock.waiting.items() {
-        slot.moment > now or is_free(old stock, old awards, slot.prize, now)
-      }
+    prove every slot in stock.waiting.items() {
+      slot.moment > now or is_free(old stock, old awards, slot.prize, now)
     }
 
     // A prize that isn't stale by now wasn't stale at the deadline either.
@@ -111,24 +105,19 @@ pub fn catch_up(
     }
 
     prove is_overdue(old awards, entry_id, now)
-    (prize, new_moment) = take_back(entry_id, deadline, plan, edit stock, edit scheduler)
+    (prize, new_moment) = take_back(entry_id, deadline, edit stock, edit scheduler)
     changes.push(:missed_deadline(Miss { entry_id, prize, deadline, new_moment }))
   }
 
-  aged = age_waiting(now, plan, edit stock, edit scheduler)
+  aged = age_waiting(now, edit stock, edit scheduler)
   proof stretches_join(old stock.places, changes, aged, plan, now, now)
   changes.append(aged)
   changes
 }
 
 // Gives stale prizes new moments, and from closing on expires those that are waiting.
-fn age_waiting(
-  now: Moment,
-  plan: Plan,
-  edit stock: Stock,
-  edit scheduler: Scheduler,
-) -> List<Change> {
-  spec same_plan = identical(old scheduler.plan, plan)
+fn age_waiting(now: Moment, edit stock: Stock, edit scheduler: Scheduler) -> List<Change> {
+  spec plan = old scheduler.plan
   claim identical(stock.places, after_changes(old stock.places, result))
   claim identical(stock.awarded, old stock.awarded)
   claim every change in result { change is not :missed_deadline(_) }
@@ -138,20 +127,18 @@ fn age_waiting(
     identical(stock.expired, old stock.expired) and fresh_stayed(old stock, stock, plan, now)
   }
 
-  claim if same_plan {
-    time_explains_all(result, old stock.places, plan, now)
-      and none_left_stale(stock, plan, now)
-      and only_due_moved(old stock, stock, now)
-  }
+  claim time_explains_all(result, old stock.places, plan, now)
+    and none_left_stale(stock, plan, now)
+    and only_due_moved(old stock, stock, now)
 
-  claim if same_plan and not plan.has_closed(now) {
+  claim if not plan.has_closed(now) {
     every day in 0..plan.days.size {
       wins_booked(plan, scheduler, stock, day) == wins_booked(plan, old scheduler, old stock, day)
     }
   }
 
-  var changes = redraw_stale(now, plan, edit stock, edit scheduler)
-  if now >= plan.closes() {
+  var changes = redraw_stale(now, edit stock, edit scheduler)
+  if now >= scheduler.closes {
     while stock.expire_next() is some(prize) { changes.push(:expired(prize)) }
   }
 
@@ -160,38 +147,28 @@ fn age_waiting(
 
 // A new moment is drawn from when the prize went stale, and not from now. Otherwise, where entries
 // are rare, each one would push every prize ahead of itself.
-fn redraw_stale(
-  now: Moment,
-  plan: Plan,
-  edit stock: Stock,
-  edit scheduler: Scheduler,
-) -> List<Change> {
-  spec same_plan = identical(old scheduler.plan, plan)
+fn redraw_stale(now: Moment, edit stock: Stock, edit scheduler: Scheduler) -> List<Change> {
+  spec plan = old scheduler.plan
   claim identical(stock.places, after_changes(old stock.places, result))
   claim fresh_stayed(old stock, stock, plan, now)
   claim every change in result { change is :redrawn_stale(_) }
-  claim if same_plan {
-    time_explains_all(result, old stock.places, plan, now)
-      and none_left_stale(stock, plan, now)
-      and only_due_moved(old stock, stock, now)
-      and every day in 0..plan.days.size {
-        wins_booked(plan, scheduler, stock, day) == wins_booked(plan, old scheduler, old stock, day)
-      }
-  }
+  claim time_explains_all(result, old stock.places, plan, now)
+    and none_left_stale(stock, plan, now)
+    and only_due_moved(old stock, stock, now)
+    and every day in 0..plan.days.size {
+      wins_booked(plan, scheduler, stock, day) == wins_booked(plan, old scheduler, old stock, day)
+    }
 
   var changes = List<Change>()
   while stock.next_moment() is some(moment) {
     invariant identical(stock.places, after_changes(old stock.places, changes))
-    invariant if same_plan {
-      time_explains_all(changes, old stock.places, plan, now)
-        and only_due_moved(old stock, stock, now)
-        and every day in 0..plan.days.size {
-          wins_booked(plan, scheduler, stock, day)
-            == wins_booked(plan, old scheduler, old stock, day)
-        }
-    }
+    invariant time_explains_all(changes, old stock.places, plan, now)
+      and only_due_moved(old stock, stock, now)
+      and every day in 0..plan.days.size {
+        wins_booked(plan, scheduler, stock, day) == wins_booked(plan, old scheduler, old stock, day)
+      }
 
-    stale_at = moment + plan.stale_after
+    stale_at = moment + scheduler.stale_after
     if stale_at > now or not scheduler.can_draw(stale_at) { break }
     scheduler.release(moment)
     changes.push(:redrawn_stale(stock.move_next(scheduler.draw(stale_at))))

@@ -20,7 +20,12 @@ pub type Scheduler {
   dice: Dice,
   // The plan that it was made from, for claims to refer to.
   pub readonly plan: ProofOnly<Plan>,
+  // Code that moves prizes reads these two settings here. If it were passed a plan as well, each of
+  // its claims would have to suppose that the two plans are the same.
+  pub readonly closes: Moment,
+  pub readonly stale_after: Duration,
 }
+  claim @closes == @plan.days.last()?.periods.last()?.closes and @stale_after == @plan.stale_after
   claim @traffic.follows(@plan)
   claim @plan.is_sound() and @days.size == @plan.days.size and match_days(@days, @plan, @traffic)
 
@@ -75,7 +80,14 @@ pub fn Scheduler.new(plan: Plan, take dice: Dice) -> Scheduler {
     first_ticket = end_ticket
   }
 
-  Scheduler { traffic, days, dice, plan: proof_only(plan) }
+  Scheduler {
+    traffic,
+    days,
+    dice,
+    plan: proof_only(plan),
+    closes: plan.closes(),
+    stale_after: plan.stale_after,
+  }
 }
 
 // Says whether a moment could fall at this time or later.

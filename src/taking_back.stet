@@ -2,7 +2,6 @@
 
 import ./audit { after_change, forfeit_explains }
 import ./awards { Awards }
-import ./plan { Plan }
 import ./record { Change }
 import ./rules { expires_at_closing, needs_redraw, none_left_stale, wins_booked }
 import ./scheduler { Scheduler }
@@ -11,30 +10,24 @@ import ./stock { Prize, Slot, Stock }
 pub fn forfeit_prize(
   entry_id: Str,
   now: Moment,
-  plan: Plan,
   edit stock: Stock,
   edit awards: Awards,
   edit scheduler: Scheduler,
 ) -> Change {
-  spec same_plan = identical(old scheduler.plan, plan)
+  spec plan = old scheduler.plan
   claim identical(stock.places, after_change(old stock.places, result))
   claim if expires_at_closing(old stock, plan, now) { expires_at_closing(stock, plan, now) }
-  claim if same_plan {
-    forfeit_explains(result, entry_id, old stock.places, plan, now)
-  }
+  claim forfeit_explains(result, entry_id, old stock.places, plan, now)
+  claim if none_left_stale(old stock, plan, now) { none_left_stale(stock, plan, now) }
 
-  claim if same_plan and plan.is_sound() and none_left_stale(old stock, plan, now) {
-    none_left_stale(stock, plan, now)
-  }
-
-  claim if same_plan and not plan.has_closed(now) {
+  claim if not plan.has_closed(now) {
     every day in 0..plan.days.size {
       wins_booked(plan, scheduler, stock, day) == wins_booked(plan, old scheduler, old stock, day)
     }
   }
 
   awards.settle(entry_id, :forfeited)
-  (prize, new_moment) = take_back(entry_id, now, plan, edit stock, edit scheduler)
+  (prize, new_moment) = take_back(entry_id, now, edit stock, edit scheduler)
   moment = new_moment else return :expired(prize)
   :redrawn_forfeited(Slot { prize, moment })
 }
@@ -43,11 +36,10 @@ pub fn forfeit_prize(
 pub fn take_back(
   entry_id: Str,
   now: Moment,
-  plan: Plan,
   edit stock: Stock,
   edit scheduler: Scheduler,
 ) -> (Prize, Moment?) {
-  spec same_plan = identical(old scheduler.plan, plan)
+  spec plan = old scheduler.plan
   claim (result.1 is none) == plan.has_closed(now)
   claim if result.1 is none {
     stock.expired.items().has(result.0)
@@ -65,24 +57,22 @@ pub fn take_back(
     stock.awarded.get(id) == if id == entry_id { none } else { (old stock).awarded.get(id) }
   }
 
-  claim if same_plan and result.1 is some(moment) {
+  claim if result.1 is some(moment) {
     plan.allows_draw(now, moment)
       and not plan.has_closed(moment)
       and stock.waiting.items().has(Slot { prize: result.0, moment })
   }
 
-  claim if same_plan and plan.is_sound() and none_left_stale(old stock, plan, now) {
-    none_left_stale(stock, plan, now)
-  }
+  claim if none_left_stale(old stock, plan, now) { none_left_stale(stock, plan, now) }
 
-  claim if same_plan and not plan.has_closed(now) {
+  claim if not plan.has_closed(now) {
     every day in 0..plan.days.size {
       wins_booked(plan, scheduler, stock, day) == wins_booked(plan, old scheduler, old stock, day)
     }
   }
 
-  if now >= plan.closes() { return (stock.take_back(entry_id, none), none) }
+  if now >= scheduler.closes { return (stock.take_back(entry_id, none), none) }
   moment = scheduler.draw(now)
-  prove if same_plan { not needs_redraw(moment, plan, now) }  // The new moment isn't stale already.
+  prove not needs_redraw(moment, plan, now)  // The new moment isn't stale already.
   (stock.take_back(entry_id, moment), moment)
 }
