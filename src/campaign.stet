@@ -17,8 +17,8 @@ import ./record {
 import ./refusal { Refusal }
 import ./rules {
   are_booked, are_real_misses, are_timely, are_within_limits, expires_at_closing, has_ended,
-  has_fresh_prize, holders_agree, is_free, is_logged, is_overdue, is_past, keep_deadlines, may_win,
-  none_left_stale, only_these_forfeited,
+  has_fresh_prize, holders_agree, is_free, is_logged, is_overdue, is_past, is_true_answer,
+  keep_deadlines, may_win, none_left_stale, only_these_forfeited,
 }
 import ./scheduler { Scheduler }
 import ./second_chance {
@@ -57,8 +57,7 @@ pub unique type Campaign {
   claim are_within_limits(@winners.wins, @plan)
   claim expires_at_closing(@stock, @plan, @latest)
   claim none_left_stale(@stock, @plan, @latest)
-  claim (@latest is some(now) and @plan.has_closed(now))
-    or are_booked(@plan, @scheduler, @stock, @winners.wins)
+  claim has_ended(@plan, @latest) or are_booked(@plan, @scheduler, @stock, @winners.wins)
 
   // Each prize is where the record says, so its changes are exactly those made to the stock.
   claim identical(@stock.places, places_in(@record))
@@ -282,12 +281,13 @@ pub fn Campaign.enter(edit self, entry: Entry) -> Outcome fails Refusal {
     @receipts.get(entry.id) == Receipt { person: entry.person, outcome: result }
   }
 
-  // The wins that the type's claims speak of are exactly those that callers were told of.
-  claim if succeeds and not (old @receipts).has(entry.id) {
-    is_logged(entry, result, old @winners.wins, @winners.wins)
-  }
+  // The call decides the entry, and doesn't refuse it or repeat an answer.
+  spec is_decided = succeeds and not (old @receipts).has(entry.id)
 
-  claim if succeeds and not (old @receipts).has(entry.id) {
+  // The wins that the type's claims speak of are exactly those that callers were told of.
+  claim if is_decided { is_logged(entry, result, old @winners.wins, @winners.wins) }
+
+  claim if is_decided {
     @record.size == old @record.size + 1
       and @record.last()?.action == :entered(entry, result)
       and @latest == if @plan.has_closed(entry.at) { old @latest } else { some(entry.at) }
@@ -303,30 +303,19 @@ pub fn Campaign.enter(edit self, entry: Entry) -> Outcome fails Refusal {
   }
 
   // An entry is only turned away for a reason that's true.
-  claim if succeeds and not (old @receipts).has(entry.id) {
-    match result {
-      :closed => not @plan.days.any(day => day.is_open(entry.at))
-      :disqualified =>
-        @plan.days.any(day => day.is_open(entry.at)) and @disqualified.has(entry.person)
-      :over_limit(_) => @plan.days.any(day => day.is_open(entry.at))
-        and not may_win(entry, old @winners.wins, @plan)
-      :nothing_due => may_win(entry, old @winners.wins, @plan)
-        and every slot in @stock.waiting.items() { entry.at < slot.moment }
-      :won(_) => may_win(entry, old @winners.wins, @plan)
-    }
+  claim if is_decided {
+    is_true_answer(result, entry, @disqualified.has(entry.person), old @winners.wins, @stock, @plan)
   }
 
-  claim if succeeds and not (old @receipts).has(entry.id) and @disqualified.has(entry.person) {
-    result is :disqualified | :closed
-  }
+  claim if is_decided and @disqualified.has(entry.person) { result is :disqualified | :closed }
 
   // Nobody wins a prize whose moment, as it stood before the call, was still to come, or one whose
   // holder still had time to collect it.
-  claim if succeeds and not (old @receipts).has(entry.id) and result is :won(prize) {
+  claim if is_decided and result is :won(prize) {
     is_free(old @stock, old @awards, prize, entry.at) and @prize_held_by(entry.id) == prize
   }
 
-  claim if succeeds and not (old @receipts).has(entry.id) and result is :won(_) {
+  claim if is_decided and result is :won(_) {
     @awards.is_uncollected(entry.id) and @awards.by_entry.get(entry.id)?.won_at == entry.at
   }
 

@@ -2,7 +2,9 @@
 
 import ./plan { Plan }
 import ./record { Outcome }
-import ./rules { are_booked, are_timely, are_within_limits, is_logged, may_win, none_left_stale }
+import ./rules {
+  are_booked, are_timely, are_within_limits, is_logged, is_true_answer, none_left_stale,
+}
 import ./scheduler { Scheduler }
 import ./stock { Slot, Stock }
 import ./winners { Entry, Win, Winners }
@@ -24,15 +26,7 @@ pub fn decide(
   claim is_logged(entry, result, old winners.wins, winners.wins)
   claim if is_disqualified { result is :disqualified | :closed }
   claim if plan.is_sound() {
-    match result {
-      :closed => not plan.days.any(day => day.is_open(entry.at))
-      :disqualified => plan.days.any(day => day.is_open(entry.at)) and is_disqualified
-      :over_limit(_) =>
-        plan.days.any(day => day.is_open(entry.at)) and not may_win(entry, old winners.wins, plan)
-      :nothing_due => may_win(entry, old winners.wins, plan)
-        and every slot in stock.waiting.items() { entry.at < slot.moment }
-      :won(_) => may_win(entry, old winners.wins, plan)
-    }
+    is_true_answer(result, entry, is_disqualified, old winners.wins, stock, plan)
   }
 
   claim if none_left_stale(old stock, plan, entry.at) { none_left_stale(stock, plan, entry.at) }

@@ -6,9 +6,9 @@ import ./awards { Awards }
 import ./record { Change, Miss }
 import ./refusal { Refusal }
 import ./rules {
-  are_real_misses, expires_at_closing, fresh_stayed, has_fresh_prize, holders_agree, is_free,
-  is_overdue, is_past, keep_deadlines, none_left_stale, only_due_moved, only_overdue_missed,
-  wins_booked,
+  are_real_misses, expires_at_closing, fresh_stayed, has_fresh_prize, holders_agree, is_overdue,
+  is_past, keep_deadlines, keeps_wins_booked, none_left_stale, only_due_moved, only_free_are_due,
+  only_overdue_missed,
 }
 import ./scheduler { Scheduler }
 import ./stock { Stock }
@@ -41,16 +41,10 @@ pub fn catch_up(
     time_explains_all(result, old stock.places, plan, now) and none_left_stale(stock, plan, now)
   }
 
-  claim if succeeds {
-    every slot in stock.waiting.items() {
-      slot.moment > now or is_free(old stock, old awards, slot.prize, now)
-    }
-  }
+  claim if succeeds { only_free_are_due(stock, old stock, old awards, now) }
 
   claim if not plan.has_closed(now) {
-    every day in 0..plan.days.size {
-      wins_booked(plan, scheduler, stock, day) == wins_booked(plan, old scheduler, old stock, day)
-    }
+    keeps_wins_booked(old scheduler, old stock, scheduler, stock)
   }
 
   claim only_overdue_missed(old awards, awards, now) and awards.follows(old awards)
@@ -76,26 +70,20 @@ pub fn catch_up(
     invariant only_overdue_missed(old awards, awards, now) and are_real_misses(changes, awards)
     invariant if holders_agree(old stock, old awards) { holders_agree(stock, awards) }
     invariant every id, prize in stock.awarded { (old stock).awarded.get(id) == prize }
-    invariant every slot in stock.waiting.items() {
-      slot.moment > now or is_free(old stock, old awards, slot.prize, now)
-    }
+    invariant only_free_are_due(stock, old stock, old awards, now)
 
     invariant if not plan.has_closed(now) {
       identical(stock.expired, old stock.expired) and fresh_stayed(old stock, stock, plan, now)
     }
 
     invariant if not plan.has_closed(now) {
-      every day in 0..plan.days.size {
-        wins_booked(plan, scheduler, stock, day) == wins_booked(plan, old scheduler, old stock, day)
-      }
+      keeps_wins_booked(old scheduler, old stock, scheduler, stock)
     }
 
     aged = age_waiting(deadline, edit stock, edit scheduler)
     proof stretches_join(old stock.places, changes, aged, plan, deadline, now)
     changes.append(aged)
-    prove every slot in stock.waiting.items() {
-      slot.moment > now or is_free(old stock, old awards, slot.prize, now)
-    }
+    prove only_free_are_due(stock, old stock, old awards, now)
 
     // A prize that isn't stale by now wasn't stale at the deadline either.
     prove if not plan.has_closed(now) {
@@ -132,9 +120,7 @@ fn age_waiting(now: Moment, edit stock: Stock, edit scheduler: Scheduler) -> Lis
     and only_due_moved(old stock, stock, now)
 
   claim if not plan.has_closed(now) {
-    every day in 0..plan.days.size {
-      wins_booked(plan, scheduler, stock, day) == wins_booked(plan, old scheduler, old stock, day)
-    }
+    keeps_wins_booked(old scheduler, old stock, scheduler, stock)
   }
 
   var changes = redraw_stale(now, edit stock, edit scheduler)
@@ -155,18 +141,14 @@ fn redraw_stale(now: Moment, edit stock: Stock, edit scheduler: Scheduler) -> Li
   claim time_explains_all(result, old stock.places, plan, now)
     and none_left_stale(stock, plan, now)
     and only_due_moved(old stock, stock, now)
-    and every day in 0..plan.days.size {
-      wins_booked(plan, scheduler, stock, day) == wins_booked(plan, old scheduler, old stock, day)
-    }
+    and keeps_wins_booked(old scheduler, old stock, scheduler, stock)
 
   var changes = List<Change>()
   while stock.next_moment() is some(moment) {
     invariant identical(stock.places, after_changes(old stock.places, changes))
     invariant time_explains_all(changes, old stock.places, plan, now)
       and only_due_moved(old stock, stock, now)
-      and every day in 0..plan.days.size {
-        wins_booked(plan, scheduler, stock, day) == wins_booked(plan, old scheduler, old stock, day)
-      }
+      and keeps_wins_booked(old scheduler, old stock, scheduler, stock)
 
     stale_at = moment + scheduler.stale_after
     if stale_at > now or not scheduler.can_draw(stale_at) { break }

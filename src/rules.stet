@@ -56,6 +56,13 @@ pub spec fn is_free(stock: Stock, awards: Awards, prize: Prize, now: Moment) -> 
     or (stock.places.get(prize) is some(:held(id)) and is_overdue(awards, id, now))
 }
 
+// Each prize that's due in `stock` was due before, or its holder had run out of time.
+pub spec fn only_free_are_due(stock: Stock, before: Stock, awards: Awards, now: Moment) -> Bool {
+  every slot in stock.waiting.items() {
+    slot.moment > now or is_free(before, awards, slot.prize, now)
+  }
+}
+
 // The stock has given each entry just the prize that it has collected or may still collect.
 pub spec fn holders_agree(stock: Stock, awards: Awards) -> Bool {
   every id: Text { stock.awarded.get(id) == awards.held_by(id) }
@@ -111,11 +118,7 @@ pub spec fn is_in_time(award: Award, plan: Plan, at: Moment) -> Bool {
 
 // Nothing expires before closing, and nothing is left waiting from then on.
 pub spec fn expires_at_closing(stock: Stock, plan: Plan, latest: Moment?) -> Bool {
-  if latest is some(now) and plan.has_closed(now) {
-    stock.waiting.size == 0
-  } else {
-    stock.expired.size == 0
-  }
+  if has_ended(plan, latest) { stock.waiting.size == 0 } else { stock.expired.size == 0 }
 }
 
 // A stale prize only keeps its moment if there was no time left to draw another from.
@@ -137,8 +140,22 @@ pub spec fn are_booked(plan: Plan, scheduler: Scheduler, stock: Stock, wins: [Wi
 }
 
 // The bookings on a day that aren't for waiting prizes.
-pub spec fn wins_booked(plan: Plan, scheduler: Scheduler, stock: Stock, day: Int) -> Int {
+spec fn wins_booked(plan: Plan, scheduler: Scheduler, stock: Stock, day: Int) -> Int {
   scheduler.booked_on(day) - stock.waiting.items().count(slot => plan.falls_on(day, slot.moment))
+}
+
+// Prizes may have moved, but each took its booking along, so no day has gained or lost a win.
+pub spec fn keeps_wins_booked(
+  scheduler_before: Scheduler,
+  stock_before: Stock,
+  scheduler: Scheduler,
+  stock: Stock,
+) -> Bool {
+  plan = scheduler_before.plan
+  every day in 0..plan.days.size {
+    wins_booked(plan, scheduler, stock, day)
+      == wins_booked(plan, scheduler_before, stock_before, day)
+  }
 }
 
 // Each win came at or after its prize's moment, in the hours of the day that it counts toward.
@@ -158,6 +175,26 @@ pub spec fn are_within_limits(wins: [Win], plan: Plan) -> Bool {
         is_within(wins_by_on(wins, person, day), plan.max_wins_per_person_per_day)
       }
     }
+}
+
+// An entry's answer gives a true reason. `wins` are those before it, and `stock` is what it left.
+pub spec fn is_true_answer(
+  outcome: Outcome,
+  entry: Entry,
+  is_disqualified: Bool,
+  wins: [Win],
+  stock: Stock,
+  plan: Plan,
+) -> Bool {
+  is_open = plan.days.any(day => day.is_open(entry.at))
+  match outcome {
+    :closed => not is_open
+    :disqualified => is_open and is_disqualified
+    :over_limit(_) => is_open and not may_win(entry, wins, plan)
+    :nothing_due => may_win(entry, wins, plan)
+      and every slot in stock.waiting.items() { entry.at < slot.moment }
+    :won(_) => may_win(entry, wins, plan)
+  }
 }
 
 pub spec fn is_logged(entry: Entry, outcome: Outcome, before: [Win], after: [Win]) -> Bool {

@@ -3,7 +3,7 @@
 import ./audit { after_change, forfeit_explains }
 import ./awards { Awards }
 import ./record { Change }
-import ./rules { expires_at_closing, needs_redraw, none_left_stale, wins_booked }
+import ./rules { expires_at_closing, keeps_wins_booked, needs_redraw, none_left_stale }
 import ./scheduler { Scheduler }
 import ./stock { Prize, Slot, Stock }
 
@@ -21,9 +21,7 @@ pub fn forfeit_prize(
   claim if none_left_stale(old stock, plan, now) { none_left_stale(stock, plan, now) }
 
   claim if not plan.has_closed(now) {
-    every day in 0..plan.days.size {
-      wins_booked(plan, scheduler, stock, day) == wins_booked(plan, old scheduler, old stock, day)
-    }
+    keeps_wins_booked(old scheduler, old stock, scheduler, stock)
   }
 
   awards.settle(entry_id, :forfeited)
@@ -66,9 +64,7 @@ pub fn take_back(
   claim if none_left_stale(old stock, plan, now) { none_left_stale(stock, plan, now) }
 
   claim if not plan.has_closed(now) {
-    every day in 0..plan.days.size {
-      wins_booked(plan, scheduler, stock, day) == wins_booked(plan, old scheduler, old stock, day)
-    }
+    keeps_wins_booked(old scheduler, old stock, scheduler, stock)
   }
 
   if now >= scheduler.closes { return (stock.take_back(entry_id, none), none) }
