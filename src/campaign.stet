@@ -2,12 +2,13 @@
 // always give the same decisions.
 
 import ./audit {
-  after_changes, are_first_draws, are_wins_of, disqualifications_in, forfeits_explain_all, is_fair,
-  places_in, second_chances_in,
+  after_changes, are_wins_of, disqualifications_in, forfeits_explain_all, is_fair, places_in,
+  second_chances_in,
 }
 import ./awards { Award, Awards }
 import ./deciding { decide }
 import ./dice { Dice, min_secret_size }
+import ./filling { fill_stock }
 import ./passing_time { catch_up, check_time }
 import ./plan { Plan, PlanError, check_plan, check_room }
 import ./record {
@@ -24,7 +25,7 @@ import ./scheduler { Scheduler }
 import ./second_chance {
   SecondChance, entrants_stay_right, give_expired, is_loss_by, second_chances_of,
 }
-import ./stock { Places, Prize, Slot, Stock }
+import ./stock { Prize, Slot, Stock }
 import ./taking_back { forfeit_prize }
 import ./winners { Entry, Win, Winners, is_within, wins_by, wins_by_on }
 
@@ -219,32 +220,7 @@ internal fn Campaign.start(take plan: Plan, secret: [u8], older_steps: Size) -> 
   // Earlier versions started plans with too little room, and those campaigns have to carry on.
   if older_steps == 0 { check_room(plan) }
 
-  moments = scheduler.scatter(plan.stock(), opens)
-  var stock = Stock.new(), changes = List<Change>()
-  for lot in plan.lots {
-    invariant identical(stock.places, after_changes(Places.new(), changes))
-    invariant are_first_draws(changes, plan)
-      and changes.size == stock.size
-      and stock.size <= moments.size
-    invariant every day in 0..plan.days.size {
-      stock.waiting.items().count(slot => plan.falls_on(day, slot.moment))
-        == moments[..stock.size].count(moment => plan.falls_on(day, moment))
-    }
-
-    for _ in 0..lot.quantity {
-      invariant identical(stock.places, after_changes(Places.new(), changes))
-      invariant are_first_draws(changes, plan)
-        and changes.size == stock.size
-        and stock.size <= moments.size
-      invariant every day in 0..plan.days.size {
-        stock.waiting.items().count(slot => plan.falls_on(day, slot.moment))
-          == moments[..stock.size].count(moment => plan.falls_on(day, moment))
-      }
-
-      changes.push(:drawn(stock.add(lot.name, moments[stock.size])))
-    }
-  }
-
+  (stock, changes) = fill_stock(plan, scheduler.scatter(plan.stock(), opens))
   var record = List<Step>()
   add_step(edit record, older_steps, :started(plan), changes)
   Campaign {
