@@ -10,7 +10,7 @@ import ./deciding { decide }
 import ./dice { Dice, min_secret_size }
 import ./filling { fill_stock }
 import ./passing_time { catch_up, check_time }
-import ./plan { Plan, PlanError, check_plan, check_room }
+import ./plan { Plan, PlanError, check_plan, check_room_on_busy_days }
 import ./record {
   Action, Change, Disqualification, Disqualified, Outcome, Receipt, SecondChanceWin, Step,
   TakenBack,
@@ -218,7 +218,7 @@ internal fn Campaign.start(take plan: Plan, secret: [u8], older_steps: Size) -> 
   if not scheduler.can_draw(opens) { fail :no_traffic }
 
   // Earlier versions started plans with too little room, and those campaigns have to carry on.
-  if older_steps == 0 { check_room(plan) }
+  if older_steps == 0 { check_room_on_busy_days(plan) }
 
   (stock, changes) = fill_stock(plan, scheduler.scatter(plan.stock(), opens))
   var record = List<Step>()

@@ -218,13 +218,17 @@ pub fn check_plan(plan: Plan) fails PlanError {
   if plan.max_wins_per_person == 0 { fail :zero_max_wins_per_person }
   if plan.max_wins_per_person_per_day == 0 { fail :zero_max_wins_per_person_per_day }
   check_days(plan.days)
+  check_room_on_all_days(plan)
+}
 
-  // No version has started a plan that fails this. A new campaign has to pass `check_room` too.
+// This is the looser of two checks on room. Every plan has to pass it, even an older record's.
+fn check_room_on_all_days(plan: Plan) fails PlanError {
   if not allow_wins(plan.days, plan.stock()) { fail :daily_limits_below_stock }
 }
 
-// Nobody is expected on a day without traffic, so it adds no room, whatever its limit.
-pub fn check_room(plan: Plan) fails PlanError {
+// This is the stricter one, which a new campaign has to pass. Nobody is expected on a day without
+// traffic, so it adds no room, whatever its limit.
+pub fn check_room_on_busy_days(plan: Plan) fails PlanError {
   claim succeeds == plan.has_room()
 
   busy = plan.days.filter(day => day.periods.any(period => period.traffic > 0))
