@@ -1,6 +1,8 @@
 // A running giveaway. It reads no clock and no random numbers, so the same plan, secret and calls
 // always give the same decisions.
 
+part older_records
+
 import ./audit {
   after_changes, are_wins_of, disqualifications_in, forfeits_explain_all, is_fair, places_in,
   second_chances_in,
@@ -16,6 +18,7 @@ import ./record {
   TakenBack,
 }
 import ./refusal { Refusal }
+import ./replay { ReplayError, redo }
 import ./rules {
   are_booked, are_real_misses, are_timely, are_within_limits, expires_at_closing, has_ended,
   has_fresh_prize, holders_agree, is_free, is_logged, is_overdue, is_past, is_true_answer,
@@ -49,8 +52,8 @@ pub unique type Campaign {
   disqualified: Disqualified = Map(),
   // Every decision so far. It shows the moments to come, so keep it private until closing.
   pub readonly record: List<Step>,
-  // How many of the record's first steps an earlier version wrote, without their positions.
-  internal readonly older_steps: Size,
+  // How many of the record's first steps an older version wrote. See older_records.stet.
+  internal readonly older_steps: ProofOnly<Size> = proof_only(0),
 }
   claim @plan.is_sound() and identical(@scheduler.plan, @plan)
   claim @stock.size == @plan.lots.sum(lot => Int(lot.quantity))
@@ -65,7 +68,8 @@ pub unique type Campaign {
   claim are_wins_of(@record, @winners.wins)
   claim is_fair(@record, @plan)
 
-  // Each step says where it is in the record, unless an earlier version wrote it.
+  // Each step says where it is in the record, unless an older version wrote it.
+  claim @older_steps <= @record.size
   claim every at, step in @record {
     step.position == if at < @older_steps { none } else { some(at) }
   }
@@ -189,11 +193,11 @@ pub fn Campaign.new(take plan: Plan, secret: [u8]) -> Campaign fails PlanError {
     }
   }
 
-  Campaign.start(plan, secret, older_steps: 0)
+  Campaign.start(plan, secret, needs_room: true)
 }
 
-// A replay passes the number of steps that an earlier version wrote, to get them back as they were.
-internal fn Campaign.start(take plan: Plan, secret: [u8], older_steps: Size) -> Campaign
+// Only the replay of an older record starts a campaign that doesn't need room.
+internal fn Campaign.start(take plan: Plan, secret: [u8], needs_room: Bool) -> Campaign
     fails PlanError {
   claim if succeeds {
     result.plan == old plan and result.stock.waiting.size == result.stock.size
@@ -207,8 +211,8 @@ internal fn Campaign.start(take plan: Plan, secret: [u8], older_steps: Size) -> 
     result.latest is none and result.receipts.size == 0 and result.winners.wins.size == 0
   }
 
-  claim if succeeds { result.older_steps == older_steps }
-  claim if succeeds and older_steps == 0 { result.plan.has_room() }
+  claim if succeeds { result.older_steps == 0 }
+  claim if succeeds and needs_room { result.plan.has_room() }
 
   if secret.size < min_secret_size { fail :short_secret }
   check_plan(plan)
@@ -216,13 +220,11 @@ internal fn Campaign.start(take plan: Plan, secret: [u8], older_steps: Size) -> 
   opens = plan.days[0].periods[0].opens
   var scheduler = Scheduler.new(plan, Dice.new(secret))
   if not scheduler.can_draw(opens) { fail :no_traffic }
-
-  // Earlier versions started plans with too little room, and those campaigns have to carry on.
-  if older_steps == 0 { check_room_on_busy_days(plan) }
+  if needs_room { check_room_on_busy_days(plan) }
 
   (stock, changes) = fill_stock(plan, scheduler.scatter(plan.stock(), opens))
   var record = List<Step>()
-  add_step(edit record, older_steps, :started(plan), changes)
+  add_step(edit record, :started(plan), changes)
   Campaign {
     plan,
     scheduler,
@@ -230,19 +232,12 @@ internal fn Campaign.start(take plan: Plan, secret: [u8], older_steps: Size) -> 
     winners: Winners.new(),
     second_chance: SecondChance.new(secret),
     record,
-    older_steps,
   }
 }
 
 // It's inline because the callers' proofs take minutes otherwise.
-inline fn add_step(
-  edit record: List<Step>,
-  older_steps: Size,
-  take action: Action,
-  take changes: List<Change>,
-) {
-  position = if record.size < older_steps { none } else { some(record.size) }
-  record.push(Step { position, action, changes })
+inline fn add_step(edit record: List<Step>, take action: Action, take changes: List<Change>) {
+  record.push(Step { position: record.size, action, changes })
 }
 
 // Decides an entry. One that was submitted before gets its first answer, whatever its time is now.
@@ -307,7 +302,7 @@ pub fn Campaign.enter(edit self, entry: Entry) -> Outcome fails Refusal {
   if entry.at >= @plan.closes() {
     check_time(entry.at, @latest)
     @receipts[entry.id] = Receipt { person: entry.person, outcome: :closed }
-    add_step(edit @record, @older_steps, :entered(entry, :closed), [])
+    add_step(edit @record, :entered(entry, :closed), [])
     return :closed
   }
 
@@ -325,18 +320,8 @@ pub fn Campaign.enter(edit self, entry: Entry) -> Outcome fails Refusal {
       and @receipts.get(id) == Receipt { person: award.person, outcome: :won(award.prize) }
   }
 
-  add_step(edit @record, @older_steps, :entered(entry, outcome), changes)
+  add_step(edit @record, :entered(entry, outcome), changes)
   outcome
-}
-
-// The first version let an entry close a campaign, and its records still have to replay.
-internal fn Campaign.replay_closing_entry(edit self, entry: Entry) fails Refusal {
-  require entry.at >= @plan.closes()
-
-  if @receipts.has(entry.id) { fail :id_reused }
-  changes = catch_up(entry.at, edit @latest, edit @stock, edit @awards, edit @scheduler)
-  @receipts[entry.id] = Receipt { person: entry.person, outcome: :closed }
-  add_step(edit @record, @older_steps, :entered(entry, :closed), changes)
 }
 
 spec fn Campaign.accepts(self, entry: Entry) -> Bool {
@@ -411,7 +396,7 @@ pub fn Campaign.collect(edit self, entry_id: Str, person: Str, at: Moment) -> Co
   if award.deadline is some(deadline) and at >= deadline { fail :too_late(deadline) }
   check_time(at, @latest)
 
-  add_step(edit @record, @older_steps, :collected(entry_id, at, award.prize), [])
+  add_step(edit @record, :collected(entry_id, at, award.prize), [])
   @awards.settle(entry_id, :collected(at))
   :collected(award.prize)
 }
@@ -467,7 +452,7 @@ pub fn Campaign.forfeit(edit self, entry_id: Str, now: Moment) fails Refusal {
 
   // Without this step, it takes a long search to see that no disqualified person regains a prize.
   prove identical(@awards.by_entry, old @awards.by_entry) and @awards.follows(old @awards)
-  add_step(edit @record, @older_steps, :forfeited(entry_id, now), changes)
+  add_step(edit @record, :forfeited(entry_id, now), changes)
 }
 
 // Puts a person out for good. It lets time pass, and then forfeits each prize that they have still
@@ -548,7 +533,7 @@ pub fn Campaign.disqualify(edit self, person: Str, now: Moment) -> List<TakenBac
 
   @second_chance.leave_out(person)
   @disqualified[person] = Disqualification { person, at: now }
-  add_step(edit @record, @older_steps, :disqualified(person, now, taken_back), changes)
+  add_step(edit @record, :disqualified(person, now, taken_back), changes)
   taken_back
 }
 
@@ -567,7 +552,7 @@ pub fn Campaign.advance(edit self, now: Moment) fails Refusal {
 
   if @latest == now { return }
   changes = catch_up(now, edit @latest, edit @stock, edit @awards, edit @scheduler)
-  add_step(edit @record, @older_steps, :advanced(now), changes)
+  add_step(edit @record, :advanced(now), changes)
 }
 
 // Lets time pass, and then gives the expired prizes, lowest number first, to people who entered and
@@ -635,9 +620,9 @@ pub fn Campaign.draw_second_chance(edit self, now: Moment) -> List<SecondChanceW
   prove every win in wins { @receipts.get(win.entry_id)?.person == win.person }
   prove every id, award in @awards.by_entry { @receipts.get(id)?.person == award.person }
   if not wins.is_empty() {
-    add_step(edit @record, @older_steps, :drew_second_chance(now, wins), changes)
+    add_step(edit @record, :drew_second_chance(now, wins), changes)
   } else if is_later {
-    add_step(edit @record, @older_steps, :advanced(now), changes)
+    add_step(edit @record, :advanced(now), changes)
   }
 
   wins

@@ -47,7 +47,7 @@ pub type Change =
 
 // The changes are in the order they were made. An entry or a draw is decided after its step's
 // changes. `position` is where the step was written in the record, so that a replay notices one
-// that's lost even if no later decision depends on it. Earlier versions left it out.
+// that's lost even if no later decision depends on it. Older versions left it out.
 pub data Step { position: Size? = none, action: Action, changes: List<Change> }
 
 pub Step is Json

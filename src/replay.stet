@@ -1,8 +1,9 @@
 // Rebuilds a campaign from its record, to carry on after a restart or to audit it.
 
-import ./campaign { Campaign }
+import ./campaign { Campaign, count_older_steps, replay_older_steps }
 import ./plan { PlanError }
-import ./record { Step }
+import ./record { Action, Step }
+import ./refusal { Refusal }
 
 // `differs` has the position of the first step that the campaign wouldn't have recorded.
 pub type ReplayError = no_start | cannot_start(PlanError) | differs(Size)
@@ -23,7 +24,7 @@ ReplayError is Shown {
 pub fn replay(record: [Step], secret: [u8]) -> Campaign fails ReplayError {
   claim if succeeds { result.record == record }
 
-  // The steps that are added from here on aren't taken for an earlier version's.
+  // The steps that are added from here on aren't taken for an older version's.
   claim if succeeds { result.older_steps <= record.size }
 
   // An altered record can't make it draw more prizes than the record itself lists.
@@ -35,45 +36,40 @@ pub fn replay(record: [Step], secret: [u8]) -> Campaign fails ReplayError {
   some(:started(plan)) = record.first()?.action else fail :no_start
   if plan.stock() != record[0].changes.size { fail :differs(0) }
 
-  older_steps = record.find_where(step => step.position is not none) else record.size
-  var campaign = Campaign.start(plan, secret, older_steps) catch reason {
-    fail :cannot_start(reason)
+  older_steps = count_older_steps(record)
+  var campaign = if older_steps > 0 {
+    replay_older_steps(plan, record[..older_steps], secret)
+  } else {
+    Campaign.new(plan, secret) catch reason { fail :cannot_start(reason) }
   }
 
-  for position, step in record {
+  for position in older_steps..record.size {
     invariant campaign.record.size == max(position, 1)
-    invariant every earlier in 0..position { campaign.record[earlier] == record[earlier] }
+    invariant every done in 0..position { campaign.record[done] == record[done] }
 
-    {
-      match step.action {
-        :started(_) => {}
-        // Only the first version recorded changes with an entry from closing on, and its plans had
-        // no deadline.
-        :entered(entry, _)
-          if position < older_steps
-            and entry.at >= campaign.plan.closes()
-            and not step.changes.is_empty()
-            and plan.time_to_collect is none => campaign.replay_closing_entry(entry)
-        :entered(entry, _) => _ = campaign.enter(entry)
-        :forfeited(entry_id, at) => campaign.forfeit(entry_id, at)
-        :advanced(at) => campaign.advance(at)
-        :drew_second_chance(at, _) => _ = campaign.draw_second_chance(at)
-        :collected(entry_id, at, _) => {
-          person = campaign.person_of(entry_id) else fail ReplayError.differs(position)
-          _ = campaign.collect(entry_id, person, at)
-        }
-        :disqualified(person, at, _) => _ = campaign.disqualify(person, at)
-      }
-    } catch _ {
-      fail :differs(position)
-    }
-
-    if campaign.record.size != position + 1 or campaign.record[position] != step {
+    redo(edit campaign, record[position].action) catch _ { fail :differs(position) }
+    if campaign.record.size != position + 1 or campaign.record[position] != record[position] {
       fail :differs(position)
     }
   }
 
   campaign
+}
+
+// Makes the call that a step records. Its answer goes into the step that it adds.
+pub fn redo(edit campaign: Campaign, action: Action) fails Refusal {
+  match action {
+    :started(_) => {}
+    :entered(entry, _) => _ = campaign.enter(entry)
+    :forfeited(entry_id, at) => campaign.forfeit(entry_id, at)
+    :advanced(at) => campaign.advance(at)
+    :drew_second_chance(at, _) => _ = campaign.draw_second_chance(at)
+    :collected(entry_id, at, _) => {
+      person = campaign.person_of(entry_id) else fail :not_a_winner
+      _ = campaign.collect(entry_id, person, at)
+    }
+    :disqualified(person, at, _) => _ = campaign.disqualify(person, at)
+  }
 }
 
 // However a campaign's steps are lost, repeated or shuffled, they only replay if each one that this
