@@ -23,14 +23,14 @@ pub spec fn after_changes(places: Places, changes: [Change]) -> Places {
   after_change(after_changes(places, changes[..changes.size - 1]), last)
 }
 
-pub spec fn after_draw(places: Places, wins: [SecondChanceWin]) -> Places {
+pub spec fn after_second_chances(places: Places, wins: [SecondChanceWin]) -> Places {
   last = wins.last() else return places
-  after_draw(places, wins[..wins.size - 1]).with_entry(last.prize, :held(last.entry_id))
+  after_second_chances(places, wins[..wins.size - 1]).with_entry(last.prize, :held(last.entry_id))
 }
 
 pub spec fn after_step(places: Places, step: Step) -> Places {
   changed = after_changes(places, step.changes)
-  if step.action is :drew_second_chance(_, wins) { return after_draw(changed, wins) }
+  if step.action is :drew_second_chance(_, wins) { return after_second_chances(changed, wins) }
   :entered(entry, :won(prize)) = step.action else return changed
   changed.with_entry(prize, :held(entry.id))
 }
@@ -112,10 +112,10 @@ pub spec fn gives_only_expired(wins: [SecondChanceWin], places: Places, now: Mom
   earlier = wins[..wins.size - 1]
   gives_only_expired(earlier, places, now)
     and last.at == now
-    and after_draw(places, earlier).get(last.prize) == :expired
+    and after_second_chances(places, earlier).get(last.prize) == :expired
 }
 
-pub spec fn are_first_draws(changes: [Change], plan: Plan) -> Bool {
+pub spec fn are_first_moments(changes: [Change], plan: Plan) -> Bool {
   every number, change in changes {
     change is :drawn(slot) and slot.prize.number == number and plan.allows_moment(slot.moment)
   }
@@ -155,7 +155,7 @@ pub spec fn is_fair(record: [Step], plan: Plan) -> Bool {
   last = record.last() else return false
   earlier = record[..record.size - 1]
   if earlier.size == 0 {
-    return last.action == :started(plan) and are_first_draws(last.changes, plan)
+    return last.action == :started(plan) and are_first_moments(last.changes, plan)
   }
 
   is_fair(earlier, plan) and is_fair_step(last, places_in(earlier), plan)

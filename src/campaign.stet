@@ -1,5 +1,13 @@
 // A running giveaway. It reads no clock and no random numbers, so the same plan, secret and calls
 // always give the same decisions.
+//
+// This file has the campaign's state, the calls that change it and what they promise. The work is
+// done in filling.stet, deciding.stet, passing_time.stet, taking_back.stet and second_chance.stet.
+// Their functions take a campaign's fields and not the campaign, since its record is behind, and so
+// breaks its claims, until the call adds its step.
+//
+// In a name, "draw" by itself always means choosing a moment. The draw for the prizes that are left
+// after closing is named "second chance".
 
 part older_records
 
@@ -12,11 +20,9 @@ import ./deciding { decide }
 import ./dice { Dice, min_secret_size }
 import ./filling { fill_stock }
 import ./passing_time { catch_up, check_time }
+import ./people { Disqualified, Receipt }
 import ./plan { Plan, PlanError, check_plan, check_room_on_busy_days }
-import ./record {
-  Action, Change, Disqualification, Disqualified, Outcome, Receipt, SecondChanceWin, Step,
-  TakenBack,
-}
+import ./record { Action, Change, Disqualification, Outcome, SecondChanceWin, Step, TakenBack }
 import ./refusal { Refusal }
 import ./replay { ReplayError, redo }
 import ./rules {
@@ -40,7 +46,8 @@ pub type Collection = collected(Prize) | already_collected(prize: Prize, at: Mom
 // It's unique because a copy would award the same prizes again.
 pub unique type Campaign {
   pub readonly plan: Plan,
-  // The latest time that a call has given, leaving out entries dated from closing on.
+  // The time that the campaign has reached. Collections and entries dated from closing on never
+  // move it, and nor does a call that's refused or only repeats an earlier one.
   pub readonly latest: Moment? = none,
   scheduler: Scheduler,
   stock: Stock,
@@ -538,8 +545,9 @@ pub fn Campaign.disqualify(edit self, person: Str, now: Moment) -> List<TakenBac
 }
 
 // Brings the campaign up to this time: uncollected prizes are taken back at their deadlines, stale
-// ones get new moments, and at closing the waiting ones expire. A forfeit does this too, and so
-// does an entry before closing, so how often it's called never changes who wins.
+// ones get new moments, and at closing the waiting ones expire. A forfeit, a disqualification, a
+// second-chance draw and an entry before closing each do this first, so how often it's called never
+// changes who wins.
 pub fn Campaign.advance(edit self, now: Moment) fails Refusal {
   claim fails == is_past(now, old @latest)
   claim if fails or old @latest == now {
@@ -633,14 +641,15 @@ spec fn Campaign.takes_part(self, person: Str) -> Bool {
     and any _, receipt in @receipts { is_loss_by(receipt, person) }
 }
 
-// Counts the prizes as of the latest call.
+// Counts the prizes as of `latest`.
 pub fn Campaign.tally(self) -> Tally {
   claim result.awarded + result.waiting + result.expired == @plan.lots.sum(lot => Int(lot.quantity))
 
   Tally { awarded: @stock.awarded.size, waiting: @stock.waiting.size, expired: @stock.expired.size }
 }
 
-// Returns the prize that an entry won, unless it was forfeited or taken back at its deadline.
+// Returns the prize that an entry won, also as a second chance, unless it was taken back by a
+// forfeit, its deadline or a disqualification.
 pub fn Campaign.prize_held_by(self, entry_id: Str) -> Prize? {
   claim every prize: Prize {
     (result == prize) == (places_in(@record).get(prize) is some(:held(id)) and id == entry_id)
@@ -652,7 +661,7 @@ pub fn Campaign.prize_held_by(self, entry_id: Str) -> Prize? {
 // Returns whose an entry is, which a collection's step doesn't repeat.
 internal fn Campaign.person_of(self, entry_id: Str) -> Text? { @receipts.get(entry_id)?.person }
 
-// Returns the prizes that are still to be collected as of the latest call, in the order won.
+// Returns the prizes that are still to be collected as of `latest`, in the order won.
 pub fn Campaign.uncollected(self) -> List<Award> {
   claim every award in result {
     @prize_held_by(award.entry_id) == award.prize and not @awards.is_collected(award.entry_id)

@@ -18,7 +18,7 @@ pub fn check_time(now: Moment, latest: Moment?) fails Refusal {
   if latest is some(reached) and now < reached { fail :earlier_than(reached) }
 }
 
-// This takes a campaign's fields, since the record is behind until the caller adds its step.
+// Moves `latest` to now, and returns the changes that the time between has brought.
 pub fn catch_up(
   now: Moment,
   edit latest: Moment?,

@@ -140,7 +140,7 @@ pub spec fn Plan.has_time_left(self, from: Moment) -> Bool {
   any at: Moment { from <= at and @allows_moment(at) }
 }
 
-// A prize that needs a moment at the time `from` may be given this one.
+// This moment may be drawn for a prize that needs one at the time `from`.
 pub spec fn Plan.allows_draw(self, from: Moment, moment: Moment) -> Bool {
   if @has_time_left(from) { from <= moment and @allows_moment(moment) } else { moment == from }
 }

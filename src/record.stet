@@ -11,16 +11,10 @@ pub type Outcome = won(Prize) | nothing_due | over_limit(Limit) | closed | disqu
 
 pub Outcome is Json
 
-// Whose an entry was, and what it was told.
-pub data Receipt { person: Text, outcome: Outcome }
-
 // The prize is held by the person's first losing entry, and `at` is the time of the draw.
 pub data SecondChanceWin { entry_id: Text, person: Text, prize: Prize, at: Moment }
 
 pub data Disqualification { person: Text, at: Moment }
-
-// The key is the person.
-pub type Disqualified = Map<Text, Disqualification>
 
 // A prize that a disqualification took back, and the entry that held it.
 pub data TakenBack { entry_id: Text, prize: Prize }

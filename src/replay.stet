@@ -72,8 +72,9 @@ pub fn redo(edit campaign: Campaign, action: Action) fails Refusal {
   }
 }
 
-// However a campaign's steps are lost, repeated or shuffled, they only replay if each one that this
-// version wrote is still where it was written. So none is missing before it.
+// Nothing calls this. It's here to be proved, and states a rule that README.md relies on: however a
+// campaign's steps are lost, repeated or shuffled, they only replay if each one that this version
+// wrote is still where it was written. So none is missing before it.
 pub fn keeps_steps_in_place(campaign: Campaign, saved: [Step], secret: [u8]) -> ProofOnly<Bool> {
   claim result
 

@@ -1,10 +1,11 @@
 // The second-chance draw: who takes part, how the prizes are given out, and who has won.
 
-import ./audit { after_draw, gives_only_expired }
+import ./audit { after_second_chances, gives_only_expired }
 import ./awards { Award, Awards }
 import ./dice { Dice }
+import ./people { Disqualified, Receipt }
 import ./plan { Plan }
-import ./record { Disqualified, Receipt, SecondChanceWin }
+import ./record { SecondChanceWin }
 import ./rules { are_awarded, holders_agree, keep_deadlines }
 import ./stock { Stock }
 import ./winners { Win, Winners, may_win_again }
@@ -63,7 +64,7 @@ pub spec fn SecondChance.has_right_entrants(
 }
 
 // These wins went to different entrants of `before`, who are the only ones to have left since.
-pub spec fn SecondChance.has_drawn(self, before: SecondChance, wins: [SecondChanceWin]) -> Bool {
+pub spec fn SecondChance.has_chosen(self, before: SecondChance, wins: [SecondChanceWin]) -> Bool {
   (every win in wins { before.entrants.get(win.person) == win.entry_id }) and every person: Text {
     if second_chances_of(wins, person) == 0 {
       @entrants.get(person) == before.entrants.get(person)
@@ -78,13 +79,13 @@ pub spec fn SecondChance.has_drawn(self, before: SecondChance, wins: [SecondChan
 pub proof fn entrants_stay_right(
   before: SecondChance,
   after: SecondChance,
-  drawn: [SecondChanceWin],
+  given: [SecondChanceWin],
   receipts: Map<Text, Receipt>,
   disqualified: Disqualified,
   wins: [Win],
   plan: Plan,
 ) {
-  require after.has_drawn(before, drawn) and after.wins == before.wins + drawn
+  require after.has_chosen(before, given) and after.wins == before.wins + given
 
   claim if before.has_right_entrants(receipts, disqualified, wins, plan) {
     after.has_right_entrants(receipts, disqualified, wins, plan)
@@ -167,7 +168,7 @@ pub fn give_expired(
   edit awards: Awards,
   edit chance: SecondChance,
 ) -> List<SecondChanceWin> {
-  claim identical(stock.places, after_draw(old stock.places, result))
+  claim identical(stock.places, after_second_chances(old stock.places, result))
   claim gives_only_expired(result, old stock.places, now)
   claim stock.expired.size == 0 or chance.entrants.size == 0
   claim chance.wins == old chance.wins + result
@@ -182,14 +183,14 @@ pub fn give_expired(
   }
 
   claim are_awarded(result, old awards, awards, plan)
-  claim chance.has_drawn(old chance, result)
+  claim chance.has_chosen(old chance, result)
   claim every win in result {
     win.at == now and every prize in stock.expired.items() { win.prize.number < prize.number }
   }
 
   var wins = List<SecondChanceWin>()
   while not stock.expired.is_empty() and not chance.entrants.is_empty() {
-    invariant identical(stock.places, after_draw(old stock.places, wins))
+    invariant identical(stock.places, after_second_chances(old stock.places, wins))
     invariant gives_only_expired(wins, old stock.places, now)
     invariant chance.wins == old chance.wins + wins
     invariant if wins.size == 0 {
@@ -205,7 +206,7 @@ pub fn give_expired(
     }
 
     invariant are_awarded(wins, old awards, awards, plan)
-    invariant chance.has_drawn(old chance, wins)
+    invariant chance.has_chosen(old chance, wins)
     invariant every win in wins {
       win.at == now and every prize in stock.expired.items() { win.prize.number < prize.number }
     }

@@ -7,6 +7,7 @@ import ./rules { expires_at_closing, keeps_wins_booked, needs_redraw, none_left_
 import ./scheduler { Scheduler }
 import ./stock { Prize, Slot, Stock }
 
+// Settles the entry's award as forfeited and takes its prize back. Returns the change to record.
 pub fn forfeit_prize(
   entry_id: Str,
   now: Moment,
