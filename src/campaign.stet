@@ -45,7 +45,7 @@ pub type Collection = collected(Prize) | already_collected(prize: Prize, at: Mom
 pub unique type Campaign {
   pub readonly plan: Plan,
   // The time that the campaign has reached. Collections and entries dated from closing on never
-  // move it, and nor does a call that's refused or only repeats an earlier one.
+  // move it, and nor does a call that adds no step.
   pub readonly latest: Moment? = none,
   scheduler: Scheduler,
   stock: Stock,
