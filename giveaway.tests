@@ -1,10 +1,12 @@
 import tasks
-import ./src/samples { at, entry_by, four_mugs, sample_plan, sample_secret }
+import ./tests/helpers {
+  at, entry_by, four_mugs, four_weeks, sample_plan, sample_secret, secret_for, start,
+}
 
 test "the whole stock is handed out over all the weeks, whether few people enter or many" {
-  var four_weeks = Plan { ..sample_plan(200, 28), stale_after: 1h, last_call: 4h }
-  for edit day in four_weeks.days { day.max_wins = 15 }
-  var running = Campaign.new(four_weeks, sample_secret)
+  var plan = Plan { ..sample_plan(200, 28), stale_after: 1h, last_call: 4h }
+  for edit day in plan.days { day.max_wins = 15 }
+  var running = start(plan)
   gap = each(10m, 30s)
   for day in 0..28 {
     for turn in 0..8h / gap { _ = running.enter(entry_by("ann", at(day, 9) + gap * turn)) }
@@ -19,15 +21,15 @@ test "the whole stock is handed out over all the weeks, whether few people enter
 // The README's advice on `stale_after` rests on this.
 test "with an entry each half hour, a day to go stale wastes few prizes, and ten minutes many" {
   (stale_after, fewest, most) = each((24h, 0, 3), (10m, 100, 140))
-  four_weeks = Plan { ..sample_plan(280, 28), max_wins_per_person: 1, stale_after, last_call: 2h }
-  var running = Campaign.new(four_weeks, "{sample_secret} {each(0..10)}")
+  plan = Plan { ..four_weeks(), stale_after }
+  var running = start(plan, secret_for(each(0..10)))
   for day in 0..28 {
     for turn in 0..16 {
       _ = running.enter(entry_by("{day} {turn}", at(day, 9) + 30m * turn))
     }
   }
 
-  running.advance(four_weeks.closes())
+  running.advance(plan.closes())
   expect fewest <= running.tally().expired <= most
 }
 
@@ -36,7 +38,7 @@ shared port Desk = Campaign { enter, collect, forfeit, draw_second_chance, disqu
 test "tasks that race to submit the same entries get one answer for each" {
   one_each = Plan { ..sample_plan(5, 1), max_wins_per_person: 1, last_call: 7h }
   entries = List.filled_by(12, n => Entry { id: "{n % 6}", person: "{n % 3}", at: at(0, 10) })
-  with Desk = Campaign.new(one_each, sample_secret) {
+  with Desk = start(one_each) {
     simulate(() => {
       outcomes = tasks.map(entries, entry => Desk.enter(entry))
       expect outcomes[..6] == outcomes[6..]
@@ -49,7 +51,7 @@ test "tasks that race to submit the same entries get one answer for each" {
 
 test "entries with a wrong date take nothing from those that they race with" {
   entries = List.filled_by(8, n => entry_by("{n}", at(if n % 2 == 0 { 366 + n } else { 0 }, 16)))
-  with Desk = Campaign.new(four_mugs(), sample_secret) {
+  with Desk = start(four_mugs()) {
     simulate(() => {
       for n, outcome in tasks.map(entries, entry => Desk.enter(entry)) {
         expect if n % 2 == 0 { outcome == :closed } else { outcome is :won(_) }
@@ -72,7 +74,7 @@ fn enter_in_turn(take entry: Entry) -> Outcome {
 }
 
 test "a prize that tasks race to forfeit and to win is awarded again once, and the record replays" {
-  with Desk = Campaign.new(Plan { ..sample_plan(1, 1), last_call: 7h }, sample_secret) {
+  with Desk = start(Plan { ..sample_plan(1, 1), last_call: 7h }) {
     first = entry_by("ann", at(0, 10))
     expect Desk.enter(first) is :won(_)
     simulate(() => {
@@ -92,7 +94,7 @@ test "a prize that tasks race to forfeit and to win is awarded again once, and t
 }
 
 test "of the shops that race to hand a prize over, and a forfeit, just one gets its way" {
-  with Desk = Campaign.new(four_mugs(), sample_secret) {
+  with Desk = start(four_mugs()) {
     entry = entry_by("ann", at(0, 16))
     expect Desk.enter(entry) is :won(_)
     simulate(() => {
@@ -113,7 +115,7 @@ test "of the shops that race to hand a prize over, and a forfeit, just one gets 
 }
 
 test "strangers who race with a winner to the counter get nothing, and the winner gets the prize" {
-  with Desk = Campaign.new(four_mugs(), sample_secret) {
+  with Desk = start(four_mugs()) {
     entry = entry_by("ann", at(0, 16))
     expect Desk.enter(entry) is :won(_)
     simulate(() => {
@@ -130,7 +132,7 @@ test "strangers who race with a winner to the counter get nothing, and the winne
 
 test "a collection that races with draws at its deadline leaves the prize with just one person" {
   plan = Plan { ..sample_plan(1, 1), last_call: 1h, time_to_collect: 2h }
-  with Desk = Campaign.new(plan, sample_secret) {
+  with Desk = start(plan) {
     anns = entry_by("ann", at(0, 16))
     expect Desk.enter(anns) is :won(_)
     for person in ["bob", "cy"] { expect Desk.enter(entry_by(person, anns.at)) == :nothing_due }
@@ -150,7 +152,7 @@ test "a collection that races with draws at its deadline leaves the prize with j
 }
 
 test "a cheat who races with their disqualification keeps only what they collected before it" {
-  with Desk = Campaign.new(Plan { ..four_mugs(), max_wins_per_person: none }, sample_secret) {
+  with Desk = start(Plan { ..four_mugs(), max_wins_per_person: none }) {
     now = at(0, 16)
     expect Desk.enter(Entry { id: "a1", person: "ann", at: now }) is :won(_)
     simulate(() => {

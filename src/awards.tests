@@ -1,6 +1,5 @@
-import ./samples { clock, four_mugs }
+import ../tests/helpers { Few, clock, four_mugs, win }
 
-type Few = Int where 0 <= it <= 2
 type Event = win(person: Few) | collect(Size) | look_up(person: Few)
 
 test "a person's awards are found in the order won, whenever they're looked up" (

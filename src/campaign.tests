@@ -1,7 +1,5 @@
 import ./plan { Day, Lot }
-import ./samples { at, date, entry_by, four_mugs, period, sample_plan, sample_secret }
-
-fn start(plan: Plan) -> Campaign { Campaign.new(plan, sample_secret) }
+import ../tests/helpers { at, date, entry_by, four_mugs, period, sample_plan, start }
 
 fn Campaign.first_moment(self) -> Moment { @secret_schedule()[0].moment }
 
@@ -10,7 +8,7 @@ fn early_plan(mugs: u32) -> Plan { Plan { ..sample_plan(mugs, 2), last_call: 31h
 
 test "a campaign needs a sound plan, a long secret and a time to draw from" {
   expect start(sample_plan(1, 0)) fails :no_days
-  expect Campaign.new(sample_plan(1, 1), "fifteen bytes..") fails :short_secret
+  expect start(sample_plan(1, 1), "fifteen bytes..") fails :short_secret
   expect start(Plan { ..sample_plan(1, 1), last_call: 8h }) fails :no_traffic
 }
 
@@ -46,7 +44,7 @@ test "each prize of each lot gets a moment, which depends on the secret" {
   in_order = schedule.sorted_by(slot => slot.prize.number)
   expect in_order.map(slot => slot.prize.name) == ["mug", "mug", "bike"]
   expect schedule == start(plan).secret_schedule()
-  expect schedule != Campaign.new(plan, "a different secret").secret_schedule()
+  expect schedule != start(plan, "a different secret").secret_schedule()
 }
 
 test "the first entry from a prize's moment on takes it" {

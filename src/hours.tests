@@ -1,5 +1,5 @@
 import tzdata
-import ./samples { at, date, period }
+import ../tests/helpers { at, date, period }
 
 fn in_berlin(first: Int, last: Int, hours: [Hours]) -> Calendar {
   berlin = tzdata.load("Europe/Berlin") else panic("that's a zone")

@@ -1,4 +1,4 @@
-import ./samples { at, date, period, sample_plan }
+import ../tests/helpers { at, date, period, sample_plan }
 
 test "a day is open from the start of each period until just before its end" {
   var plan = sample_plan(1, 2)

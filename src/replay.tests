@@ -1,13 +1,12 @@
-import json
 import ./plan { Plan }
-import ./samples { at, entry_by, four_mugs, sample_plan, sample_secret }
 import ./stock { Prize }
+import ../tests/helpers { at, entry_by, four_mugs, restarted, sample_plan, sample_secret, start }
 
 // It's halfway through, and has had wins, stale prizes and a forfeit.
 fn busy_campaign() -> Campaign {
   var plan = Plan { ..sample_plan(20, 4), stale_after: 20m, max_wins_per_person: 1 }
   for edit day in plan.days { day.max_wins = 7 }
-  var campaign = Campaign.new(plan, sample_secret)
+  var campaign = start(plan)
   for hour in 0..44 {
     _ = campaign.enter(entry_by("person {hour % 9}", at(0, hour)))
   }
@@ -19,8 +18,7 @@ fn busy_campaign() -> Campaign {
 
 test "a campaign that's saved as JSON and replayed carries on as the original does" {
   var original = busy_campaign()
-  saved = original.record.map(step => json.encode(step))
-  var restored = replay(saved.map(line => json.decode<Step>(line)), sample_secret)
+  var restored = restarted(original)
 
   for hour in 0..96 {
     entry = entry_by("person {hour % 9}", at(0, hour))
@@ -47,7 +45,7 @@ test "a record needs its start, and the right secret" {
 
 test "the record of a plan with a personal limit of 0 is refused" {
   plan = four_mugs()
-  var record = Campaign.new(plan, sample_secret).record
+  var record = start(plan).record
   record[0].action = :started(
     each(Plan { ..plan, max_wins_per_person: 0 }, Plan { ..plan, max_wins_per_person_per_day: 0 })
   )

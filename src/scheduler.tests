@@ -1,8 +1,8 @@
 import time
-import ./samples { at, date, period, sample_plan }
+import ../tests/helpers { at, date, period, sample_plan, secret_for }
 
 fn scheduler_for(plan: Plan, seed: Int = 0) -> Scheduler {
-  Scheduler.new(plan, Dice.new("a secret for tests {seed}"))
+  Scheduler.new(plan, Dice.new(secret_for(seed)))
 }
 
 fn count_on(moments: [Moment], day: Int) -> Int {

@@ -1,4 +1,4 @@
-import ./samples { at }
+import ../tests/helpers { at }
 
 fn three_prizes() -> Stock {
   var stock = Stock.new()

@@ -1,8 +1,6 @@
-import ./samples { at, period, sample_plan }
+import ../tests/helpers { Few, at, period, sample_plan }
 
-type Small = Int where 0 <= it <= 3
-
-test "tickets match a list of every microsecond" (shapes: List<(Small, Small, Small)>, cut: Small) {
+test "tickets match a list of every microsecond" (shapes: List<(Few, Few, Few)>, cut: Few) {
   var plan = sample_plan(1, 1), clock = at(0, 0), expected = List<Moment>()
   plan.last_call = 1us * cut
   plan.days[0].periods = [period(0, -1, 0, traffic: 0)]

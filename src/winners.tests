@@ -1,4 +1,4 @@
-import ./samples { at, sample_plan }
+import ../tests/helpers { at, sample_plan }
 
 fn Winners.add_sample(edit self, person: Str, day: Size) {
   entry = Entry { id: "{@wins.size}", person, at: at(day, 10) }

@@ -1,13 +1,12 @@
 // Collecting prizes, and who may do it. tests/deadlines.tests has more on deadlines.
 
-import giveaway { Award, Campaign, Entry, Step }
-import ../src/samples { at, clock, four_mugs, sample_secret }
-import ./helpers { enter, restarted, tally, two_wins_plan, win }
-
-fn start() -> Campaign { Campaign.new(four_mugs(), sample_secret) }
+import giveaway { Award, Entry, Step }
+import ./helpers {
+  at, clock, enter, four_mugs, restarted, sample_secret, start, tally, two_wins_plan, win,
+}
 
 test "collecting names the prize and adds a step, but doesn't move time, even after closing" {
-  var campaign = start()
+  var campaign = start(four_mugs())
   mug = win(edit campaign, "a1", clock(16, 0))
   dated = each(clock(16, 0), clock(17, 0), at(366, 10))
   expect campaign.collect("a1", "a", dated) == :collected(mug)
@@ -18,7 +17,7 @@ test "collecting names the prize and adds a step, but doesn't move time, even af
 }
 
 test "collecting again says when it was first collected, whatever the date, also after a restart" {
-  var campaign = start()
+  var campaign = start(four_mugs())
   mug = win(edit campaign, "a1", clock(16, 0))
   _ = campaign.collect("a1", "a", clock(16, 20))
 
@@ -30,7 +29,7 @@ test "collecting again says when it was first collected, whatever the date, also
 }
 
 test "only a prize's holder can collect it, and not in the past" {
-  var campaign = start()
+  var campaign = start(four_mugs())
   mug = win(edit campaign, "a1", clock(16, 0))
   for id in ["b1", "c1", "d1"] { _ = win(edit campaign, id, clock(16, 0)) }
   expect enter(edit campaign, "e1", clock(16, 5)) == :nothing_due
@@ -47,7 +46,7 @@ test "only a prize's holder can collect it, and not in the past" {
 }
 
 test "anyone but the winner is told that the entry never won, whatever became of its prize" {
-  var campaign = Campaign.new(two_wins_plan(), sample_secret)
+  var campaign = start(two_wins_plan())
   anns = Entry { id: "receipt 1041", person: "Ann", at: clock(16, 0) }
   :won(mug) = campaign.enter(anns) else panic("a prize is due")
   for stranger in ["Eve", "ann"] {
@@ -67,7 +66,7 @@ test "anyone but the winner is told that the entry never won, whatever became of
 }
 
 test "a second chance is collected by the person who drew it, and not by the prize's first winner" {
-  var campaign = Campaign.new(two_wins_plan(), sample_secret)
+  var campaign = start(two_wins_plan())
   for id in ["a1", "a2", "b1", "b2"] { _ = win(edit campaign, id, clock(16, 40)) }
   for id in ["b1", "b2", "a1"] { _ = campaign.collect(id, id.first_bytes(1), clock(16, 45)) }
   expect enter(edit campaign, "e1", clock(16, 50)) == :nothing_due
@@ -80,7 +79,7 @@ test "a second chance is collected by the person who drew it, and not by the pri
 }
 
 test "the prizes still to be collected are listed in the order won" {
-  var campaign = start()
+  var campaign = start(four_mugs())
   for id in ["d1", "c1", "b1"] { _ = win(edit campaign, id, clock(16, 0)) }
   mug = win(edit campaign, "a1", clock(16, 5))
   campaign.forfeit("d1", clock(16, 10))
@@ -92,7 +91,7 @@ test "the prizes still to be collected are listed in the order won" {
 }
 
 test "a record is refused if a collection is altered or repeated" {
-  var campaign = start()
+  var campaign = start(four_mugs())
   mug = win(edit campaign, "a1", clock(16, 0))
   bobs = win(edit campaign, "b1", clock(16, 0))
   _ = campaign.collect("b1", "b", clock(16, 10))

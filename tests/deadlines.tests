@@ -1,13 +1,10 @@
 // Prizes that are taken back because nobody collected them in time.
 
-import giveaway { Award, Campaign, Miss, Plan, Step }
-import ../src/samples { at, clock, sample_secret }
-import ./helpers { enter, half_hour_plan, restarted, tally, win }
-
-fn start() -> Campaign { Campaign.new(half_hour_plan(), sample_secret) }
+import giveaway { Award, Miss, Plan, Step }
+import ./helpers { at, clock, enter, half_hour_plan, restarted, sample_secret, start, tally, win }
 
 test "a prize that's collected just in time stays its winner's" {
-  var campaign = start()
+  var campaign = start(half_hour_plan())
   mug = win(edit campaign, "a1", clock(16, 0))
   expect campaign.uncollected() == [
     Award {
@@ -35,7 +32,7 @@ test "a prize that's collected just in time stays its winner's" {
 }
 
 test "a prize that misses its deadline is won by someone else" {
-  var campaign = start()
+  var campaign = start(half_hour_plan())
   mug = win(edit campaign, "a1", clock(16, 0))
   for id in ["b1", "c1", "d1"] { _ = win(edit campaign, id, clock(16, 10)) }
   for id in ["b1", "c1", "d1"] {
@@ -60,7 +57,7 @@ test "a prize that misses its deadline is won by someone else" {
 }
 
 test "deadlines run on after closing, and an entry from then on doesn't bring them" {
-  var campaign = start()
+  var campaign = start(half_hour_plan())
   bobs = win(edit campaign, "b1", clock(16, 50))
   cys = win(edit campaign, "c1", clock(16, 50))
   expect enter(edit campaign, "z1", at(366, 10)) == :closed
@@ -74,7 +71,7 @@ test "deadlines run on after closing, and an entry from then on doesn't bring th
 }
 
 test "equal deadlines go in the order won" {
-  var campaign = start()
+  var campaign = start(half_hour_plan())
   ids: List<Text> = ["c1", "a1", "d1", "b1"]
   for id in ids { _ = win(edit campaign, id, clock(16, 0)) }
   campaign.advance(clock(16, 30))
@@ -86,7 +83,7 @@ test "equal deadlines go in the order won" {
 }
 
 test "a forfeit from the deadline on only lets time pass, and after that it changes nothing" {
-  var forfeited = start(), advanced = start()
+  var forfeited = start(half_hour_plan()), advanced = start(half_hour_plan())
   _ = win(edit forfeited, "a1", clock(16, 0))
   _ = win(edit advanced, "a1", clock(16, 0))
   now = each(clock(16, 30), clock(16, 45), clock(18, 0))
@@ -99,7 +96,7 @@ test "a forfeit from the deadline on only lets time pass, and after that it chan
 test "a time to collect that's as good as forever takes nothing back, and can be saved" {
   forever = Duration.from_ms(Int.max_value())
   plan = Plan { ..half_hour_plan(), time_to_collect: each(forever, 24h * 366 * 9000) }
-  var campaign = Campaign.new(plan, sample_secret)
+  var campaign = start(plan)
   mug = win(edit campaign, "a1", clock(16, 0))
   campaign.advance(at(366 * 7000, 0))
   var restored = restarted(campaign)
@@ -107,7 +104,7 @@ test "a time to collect that's as good as forever takes nothing back, and can be
 }
 
 test "a record is refused if a missed deadline is altered, dropped or collected past" {
-  var campaign = start()
+  var campaign = start(half_hour_plan())
   mug = win(edit campaign, "a1", clock(16, 0))
   campaign.advance(clock(16, 40))
   expect restarted(campaign).record == campaign.record

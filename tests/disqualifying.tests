@@ -1,15 +1,12 @@
 // Putting a person out: what goes back, what their later entries are told, and the draws after it.
 
 import giveaway { Campaign, Disqualification, Entry, Miss, Plan, Slot, TakenBack }
-import ../src/samples { clock, sample_plan, sample_secret }
-import ./helpers { enter, restarted, tally, two_wins_plan, win }
-
-fn start() -> Campaign { Campaign.new(two_wins_plan(), sample_secret) }
-
-fn secret_for(seed: Int) -> Text { "{sample_secret} {seed}" }
+import ./helpers {
+  clock, enter, restarted, sample_plan, sample_secret, secret_for, start, tally, two_wins_plan, win,
+}
 
 fn after_three_wins() -> Campaign {
-  var campaign = start()
+  var campaign = start(two_wins_plan())
   _ = win(edit campaign, "a1", clock(16, 0))
   _ = win(edit campaign, "a2", clock(16, 5))
   _ = win(edit campaign, "b1", clock(16, 6))
@@ -49,7 +46,7 @@ test "a disqualified person's entries are told so ahead of any limit, unless it'
 }
 
 test "someone can be disqualified before they enter, and only the first time counts" {
-  var campaign = start()
+  var campaign = start(two_wins_plan())
   expect campaign.disqualify("c", clock(8, 0)).is_empty()
   expect enter(edit campaign, "c1", clock(8, 30)) == :closed
   expect enter(edit campaign, "c2", clock(16, 0)) == :disqualified
@@ -65,7 +62,7 @@ test "someone can be disqualified before they enter, and only the first time cou
 }
 
 test "a prize whose deadline has come is missed, and isn't listed as taken back" {
-  var campaign = start()
+  var campaign = start(two_wins_plan())
   first = win(edit campaign, "a1", clock(16, 0))
   second = win(edit campaign, "a2", clock(16, 20))
   now = clock(16, 30)
@@ -80,7 +77,7 @@ test "a prize whose deadline has come is missed, and isn't listed as taken back"
 test "a disqualified person's wins still count toward the day's limit" {
   var plan = two_wins_plan()
   plan.days[0].max_wins = 4
-  var campaign = Campaign.new(plan, sample_secret)
+  var campaign = start(plan)
   for id in ["a1", "a2"] { _ = win(edit campaign, id, clock(16, 0)) }
   _ = campaign.disqualify("a", clock(16, 5))
   for id in ["b1", "b2"] { _ = win(edit campaign, id, clock(16, 10)) }
@@ -106,7 +103,7 @@ test "an entry from before a disqualification repeats its first answer, and gets
 
 // Ann wins several prizes on the first day, so they have time left to get new moments in.
 fn after_anns_day(secret: Str) -> Campaign {
-  var campaign = Campaign.new(Plan { ..sample_plan(40, 4), stale_after: 3h }, secret)
+  var campaign = start(Plan { ..sample_plan(40, 4), stale_after: 3h }, secret)
   for hour in 9..17 {
     for person in ["a", "b"] { _ = enter(edit campaign, "{person}{hour}", clock(hour, 59)) }
   }
@@ -142,7 +139,7 @@ test "a record is refused if a disqualification's person, time or prizes were ch
 }
 
 test "a record is refused if a disqualification was dropped or repeated" {
-  var campaign = start()
+  var campaign = start(two_wins_plan())
   _ = campaign.disqualify("c", clock(8, 0))
   expect enter(edit campaign, "c1", clock(9, 0)) == :disqualified
   expect restarted(campaign).record == campaign.record
@@ -159,7 +156,7 @@ test "a record is refused if a disqualification was dropped or repeated" {
 
 // At 16:40 all four mugs are won, and at 16:50 Ed, Flo and Gus lose.
 fn after_three_losses(seed: Int, winners: [Str], collected: [Str]) -> Campaign {
-  var campaign = Campaign.new(two_wins_plan(), secret_for(seed))
+  var campaign = start(two_wins_plan(), secret_for(seed))
   for id in winners { _ = win(edit campaign, id, clock(16, 40)) }
   for id in collected { _ = campaign.collect(id, id.first_bytes(1), clock(16, 45)) }
   for id in ["e1", "f1", "g1"] {

@@ -1,17 +1,14 @@
 // Entries that are dated at or after the final closing, rightly or wrongly.
 
-import giveaway { Campaign, Entry, Step, Tally }
-import json
-import ../src/samples { at, four_mugs, sample_secret }
-
-fn start() -> Campaign { Campaign.new(four_mugs(), sample_secret) }
+import giveaway { Entry, Step, Tally }
+import ./helpers { at, four_mugs, restarted, start }
 
 fn anns_wrong_date() -> Entry { Entry { id: "a1", person: "ann", at: at(366, 10) } }
 
 fn bobs_entry() -> Entry { Entry { id: "b1", person: "bob", at: at(0, 16) + 30m } }
 
 test "the giveaway carries on after an entry that's dated a year ahead" {
-  var campaign = start()
+  var campaign = start(four_mugs())
   schedule = campaign.secret_schedule()
   expect campaign.enter(anns_wrong_date()) == :closed
   expect campaign.tally() == Tally { awarded: 0, waiting: 4, expired: 0 }
@@ -23,12 +20,11 @@ test "the giveaway carries on after an entry that's dated a year ahead" {
 }
 
 test "a late entry uses up its id and nothing else, also after a restart" {
-  var campaign = start()
+  var campaign = start(four_mugs())
   _ = campaign.enter(anns_wrong_date())
   _ = campaign.enter(bobs_entry())
 
-  saved = json.encode(campaign.record)
-  var restored = giveaway.replay(json.decode<List<Step>>(saved), sample_secret)
+  var restored = restarted(campaign)
   expect restored.tally() == Tally { awarded: 1, waiting: 3, expired: 0 }
   expect restored.latest == bobs_entry().at
 
@@ -40,7 +36,7 @@ test "a late entry uses up its id and nothing else, also after a restart" {
 }
 
 test "advancing closes a campaign, and an entry at closing doesn't" {
-  var campaign = start()
+  var campaign = start(four_mugs())
   expect campaign.enter(bobs_entry()) is :won(_)
   expect campaign.enter(Entry { id: "c1", person: "cy", at: at(0, 17) }) == :closed
   expect campaign.tally() == Tally { awarded: 1, waiting: 3, expired: 0 }
@@ -54,14 +50,14 @@ test "advancing closes a campaign, and an entry at closing doesn't" {
 }
 
 test "a forfeit after closing closes the campaign" {
-  var campaign = start()
+  var campaign = start(four_mugs())
   expect campaign.enter(bobs_entry()) is :won(_)
   campaign.forfeit("b1", at(0, 18))
   expect campaign.tally() == Tally { awarded: 0, waiting: 0, expired: 4 }
 }
 
 test "an entry before the final closing moves time, even in closed hours" {
-  var campaign = start()
+  var campaign = start(four_mugs())
   early = Entry { id: "a1", person: "ann", at: at(0, 8) + 30m }
   expect campaign.enter(early) == :closed
   expect campaign.latest == early.at

@@ -5,11 +5,9 @@ import giveaway {
   Award, Campaign, Change, Day, Disqualification, Entry, Lot, Miss, Outcome, Plan, Prize,
   SecondChanceWin, Slot, Step, TakenBack, Tally, Win,
 }
-import json
 import random
-import ../src/samples { at, date, period }
+import ./helpers { Few, at, date, enter, period, restarted, secret_for, start }
 
-type Few = Int where 0 <= it <= 3
 type Minutes = Int where 0 <= it <= 300
 
 data DayShape { max_wins: Few?, morning_traffic: Few, evening_traffic: Few, break_hours: Few }
@@ -427,7 +425,7 @@ fn call_both(edit campaign: Campaign, edit model: Model, call: Call, now: Moment
 
 fn compare(setting: Setting, calls: [(Wait, Call)], rounds: Size = 4) {
   var model = Model { plan: setting.plan() }, now = at(0, -1)
-  secret = "a secret for tests {setting.seed}"
+  secret = secret_for(setting.seed)
   stock = setting.mugs + setting.hats
   expecting_traffic = setting.days.filter(day => day.morning_traffic + day.evening_traffic > 0)
   is_possible = model.has_time_left(now)
@@ -435,7 +433,7 @@ fn compare(setting: Setting, calls: [(Wait, Call)], rounds: Size = 4) {
     and setting.per_person != 0
     and setting.per_person_per_day != 0
     and setting.collect_minutes != 0
-  var campaign = Campaign.new(model.plan, secret) catch _ {
+  var campaign = start(model.plan, secret) catch _ {
     expect not is_possible
     return
   }
@@ -478,8 +476,7 @@ fn compare(setting: Setting, calls: [(Wait, Call)], rounds: Size = 4) {
     }
   }
 
-  saved = json.decode<List<Step>>(json.encode(campaign.record))
-  var restored = giveaway.replay(saved, secret)
+  var restored = restarted(campaign, secret)
   expect restored.record == campaign.record and restored.wins() == campaign.wins()
   expect restored.secret_schedule() == campaign.secret_schedule()
   expect restored.latest == campaign.latest and restored.uncollected() == campaign.uncollected()
@@ -491,7 +488,7 @@ fn compare(setting: Setting, calls: [(Wait, Call)], rounds: Size = 4) {
 
 // Makes a campaign's calls again, but leaves out those that only let time pass.
 fn compare_without_advancing(campaign: Campaign, model: Model, secret: Str) {
-  var other = Campaign.new(campaign.plan, secret)
+  var other = start(campaign.plan, secret)
   for step in campaign.record {
     match step.action {
       :started(_) | :advanced(_) => {}

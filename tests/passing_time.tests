@@ -2,7 +2,7 @@
 
 import giveaway { Campaign, Entry, Outcome, Plan, Tally, Win }
 import random
-import ../src/samples { at, sample_plan, sample_secret }
+import ./helpers { at, four_weeks, start }
 
 const time_to_collect = 72h
 
@@ -10,8 +10,8 @@ type Way = as_they_are | advanced_hourly | forfeited_by_hand
 
 data Ending { answers: List<Outcome>, wins: List<Win>, tally: Tally }
 
-fn four_weeks(way: Way, max_wins_per_day: Size?) -> Plan {
-  var plan = Plan { ..sample_plan(280, 28), max_wins_per_person: 1, stale_after: 1h, last_call: 2h }
+fn plan_for(way: Way, max_wins_per_day: Size?) -> Plan {
+  var plan = four_weeks()
   for edit day in plan.days { day.max_wins = max_wins_per_day }
   if way != :forfeited_by_hand { plan.time_to_collect = time_to_collect }
   plan
@@ -42,7 +42,7 @@ fn Organizer.work_until(edit self, edit campaign: Campaign, now: Moment) {
 
 // Every fourth winner never collects, and the rest do so at once.
 fn play(way: Way, max_wins_per_day: Size?) -> Ending {
-  var campaign = Campaign.new(four_weeks(way, max_wins_per_day), sample_secret)
+  var campaign = start(plan_for(way, max_wins_per_day))
   var organizer = Organizer { way }, answers = List<Outcome>()
   for entry in entries() {
     organizer.work_until(edit campaign, entry.at)

@@ -1,8 +1,7 @@
 // The words of a refusal, which callers may show to people as they are.
 
-import giveaway { Campaign, Entry, Refusal }
-import ../src/samples { clock, sample_secret }
-import ./helpers { tally, two_wins_plan }
+import giveaway { Entry, Refusal }
+import ./helpers { clock, start, tally, two_wins_plan }
 
 fn refusal_of(call: fn() fails Refusal) -> Text? {
   call() catch reason { return "{reason}" }
@@ -10,7 +9,7 @@ fn refusal_of(call: fn() fails Refusal) -> Text? {
 }
 
 test "a refused call says why, and leaves the tally as it was" {
-  var campaign = Campaign.new(two_wins_plan(), sample_secret)
+  var campaign = start(two_wins_plan())
   anns = Entry { id: "a1", person: "ann", at: clock(16, 0) }
   expect campaign.enter(anns) is :won(_)
 

@@ -1,14 +1,11 @@
 // Whether a plan's daily limits have room for its stock.
 
-import giveaway { Campaign, Day, Plan }
-import ../src/samples { date, entry_by, period, sample_plan, sample_secret }
-import ./helpers { two_wins_plan }
+import giveaway { Day, Plan }
+import ./helpers { Few, date, entry_by, four_weeks, period, sample_plan, start, two_wins_plan }
 
-fn start(plan: Plan) -> Campaign { Campaign.new(plan, sample_secret) }
-
-// It has 280 mugs, 20 weekdays with a traffic of 1, and 8 days at weekends.
-fn four_weeks(weekday_limit: Size, weekend_limit: Size?, weekend_traffic: u32 = 0) -> Plan {
-  var plan = Plan { ..sample_plan(280, 28), max_wins_per_person: 1, stale_after: 1h, last_call: 2h }
+// The four weeks have 280 mugs, 20 weekdays with a traffic of 1, and 8 days at weekends.
+fn with_limits(weekday_limit: Size, weekend_limit: Size?, weekend_traffic: u32 = 0) -> Plan {
+  var plan = four_weeks()
   for edit day in plan.days {
     is_weekend = day.date.weekday() > 5
     day.max_wins = if is_weekend { weekend_limit } else { some(weekday_limit) }
@@ -19,7 +16,7 @@ fn four_weeks(weekday_limit: Size, weekend_limit: Size?, weekend_traffic: u32 = 
 }
 
 test "a day that expects no traffic adds no room, even if it has no limit" {
-  plan = each(four_weeks(10, 10), four_weeks(13, 13), four_weeks(10, none))
+  plan = each(with_limits(10, 10), with_limits(13, 13), with_limits(10, none))
   expect start(plan) fails :daily_limits_below_stock
   _ = start(plan) catch reason {
     expect "{reason}".ends_with("counting only the days that expect traffic")
@@ -27,7 +24,7 @@ test "a day that expects no traffic adds no room, even if it has no limit" {
 }
 
 test "a plan starts if the days that expect traffic have just enough room" {
-  plan = each(four_weeks(14, 14), four_weeks(10, 10, weekend_traffic: 1))
+  plan = each(with_limits(14, 14), with_limits(10, 10, weekend_traffic: 1))
   expect start(plan).tally().waiting == 280
 }
 
@@ -48,14 +45,12 @@ test "a day adds room even if it only expects traffic in the last call" {
 test "a plan that has another fault as well is refused for that" {
   expect start(two_days(0, each(0, 1))) fails :no_traffic
   expect start(Plan { ..two_days(1, 0), stale_after: 0s }) fails :stale_after_not_positive
-  expect Campaign.new(two_days(1, 0), "short") fails :short_secret
+  expect start(two_days(1, 0), "short") fails :short_secret
 }
 
 test "limits that are too low even with every day counted are named ahead of a lack of traffic" {
   expect start(two_days(0, 0, max_wins: 1)) fails :daily_limits_below_stock
 }
-
-type Few = Int where 0 <= it <= 3
 
 data DayShape { max_wins: Few?, has_morning_traffic: Bool, has_evening_traffic: Bool }
 

@@ -1,7 +1,9 @@
-import giveaway { Campaign, Entry, Plan, Prize, Step, Tally }
+import giveaway { Entry, Plan, Prize, Tally }
 import json
-import ../src/samples { at, clock, sample_plan, sample_secret }
-import ./helpers { restarted, tally, two_wins_plan }
+import ./helpers {
+  at, clock, json_lines, restarted, restore, sample_plan, sample_secret, start, steps_of, tally,
+  two_wins_plan,
+}
 
 const saved_record: Str = embed "saved_record.jsonl"
 
@@ -24,10 +26,6 @@ const too_little_room: Str = embed "too_little_room.jsonl"
 
 // Today's version wrote this, with a step of every kind.
 const with_positions: Str = embed "with_positions.jsonl"
-
-fn steps_of(saved: Str) -> List<Step> { saved.lines().map(line => json.decode<Step>(line)) }
-
-fn restore(saved: Str) -> Campaign { giveaway.replay(steps_of(saved), sample_secret) }
 
 // A campaign runs for weeks, so a change to the format or to the draw would strand one midway.
 test "a record that the first version saved still replays" {
@@ -88,7 +86,7 @@ test "a closing entry's step is refused if it's altered or repeated" {
 test "a record from before prizes could be collected replays, and is written as it was" {
   campaign = restore(before_collecting)
   expect campaign.tally() == Tally { awarded: 1, waiting: 3, expired: 0 }
-  expect campaign.record.map(step => json.encode(step)).join("\n") == before_collecting.trim()
+  expect json_lines(campaign.record) == before_collecting
 }
 
 test "an older record has no deadline, and its prizes can be drawn and collected" {
@@ -134,7 +132,7 @@ test "a campaign that was started with too little room carries on, but can't be 
 
   expect campaign.enter(Entry { id: "a1", person: "ann", at: at(0, 14) }) is :won(_)
   expect restarted(campaign).tally() == Tally { awarded: 5, waiting: 275, expired: 0 }
-  expect Campaign.new(campaign.plan, sample_secret) fails :daily_limits_below_stock
+  expect start(campaign.plan) fails :daily_limits_below_stock
 }
 
 test "what only an earlier version did is refused in steps that have their positions" {
@@ -146,8 +144,6 @@ test "what only an earlier version did is refused in steps that have their posit
   expect giveaway.replay(closed, sample_secret) fails :differs(2)
 }
 
-fn json_lines(steps: [Step]) -> Text { steps.map(step => json.encode(step) + "\n").join("") }
-
 test "a record that today's version saved replays, and is written again byte for byte" {
   campaign = restore(with_positions)
   expect campaign.tally() == tally(2, 0, 2) and campaign.record.size == 14
@@ -156,7 +152,7 @@ test "a record that today's version saved replays, and is written again byte for
 }
 
 test "the same calls with the same secret write that record byte for byte" {
-  var campaign = Campaign.new(two_wins_plan(), sample_secret)
+  var campaign = start(two_wins_plan())
   for (id, person) in [("a1", "ann"), ("b1", "bob"), ("c1", "cy"), ("d1", "di")] {
     expect campaign.enter(Entry { id, person, at: clock(16, 0) }) is :won(_)
   }

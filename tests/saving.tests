@@ -4,7 +4,7 @@ import giveaway { Campaign, Entry, Plan, Step }
 import semaphore
 import sim
 import tasks
-import ../src/samples { at, sample_plan, sample_secret }
+import ./helpers { Few, at, sample_plan, sample_secret, start }
 
 shared port Desk = Campaign { enter, steps_after }
 shared port Saving = semaphore.Semaphore
@@ -33,7 +33,7 @@ fn save_new_steps() {
 
 // Submits each entry in a task of its own. A restart just after any answer must give it again.
 fn submit_all(entries: [Entry]) {
-  campaign = Campaign.new(Plan { ..sample_plan(2, 1), last_call: 7h }, sample_secret)
+  campaign = start(Plan { ..sample_plan(2, 1), last_call: 7h })
   with Desk = take campaign, Saving = semaphore.Semaphore.new(1), Storage = Saved {} {
     _ = tasks.map(entries, entry => {
       outcome = Desk.enter(entry)
@@ -50,8 +50,6 @@ test "a campaign can be restored after an entry was submitted twice" {
   entry = Entry { id: "1", person: "ann", at: at(0, 10) }
   submit_all([entry, entry])
 }
-
-type Few = Int where 0 <= it <= 3
 
 test "every answer survives a restart, whatever repeats, races or fails" (people: [Few; 4]) {
   entries = people.map(person => Entry { id: "{person}", person: "{person}", at: at(0, 10) })

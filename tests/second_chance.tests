@@ -1,8 +1,10 @@
 // The draw that gives expired prizes to people who entered and lost.
 
 import giveaway { Award, Campaign, Plan, Prize, SecondChanceWin }
-import ../src/samples { at, clock, sample_plan, sample_secret }
-import ./helpers { enter, half_hour_plan, restarted, tally, two_wins_plan, win }
+import ./helpers {
+  at, clock, enter, half_hour_plan, restarted, sample_plan, sample_secret, secret_for, start, tally,
+  two_wins_plan, win,
+}
 
 // Ann, Bob, Cy and Di win at 16:40, and some of them collect.
 fn after_four_wins(take campaign: Campaign, collectors: [Str]) -> Campaign {
@@ -13,7 +15,7 @@ fn after_four_wins(take campaign: Campaign, collectors: [Str]) -> Campaign {
 
 // Cy and Di don't collect. Ed is the only one who has lost and is below the limit.
 fn before_eds_draw() -> Campaign {
-  var opening = Campaign.new(half_hour_plan(), sample_secret)
+  var opening = start(half_hour_plan())
   expect enter(edit opening, "f1", clock(8, 0)) == :closed
   var campaign = after_four_wins(opening, ["a1", "b1"])
   expect enter(edit campaign, "e1", clock(16, 50)) == :nothing_due
@@ -109,7 +111,7 @@ fn drawn_ids(edit campaign: Campaign, now: Moment) -> List<Text> {
 test "each person has the same chance, however often they entered, and only one second chance" {
   var eds_wins = 0
   for seed in 0..1000 {
-    started = Campaign.new(half_hour_plan(), "{sample_secret} {seed}")
+    started = start(half_hour_plan(), secret_for(seed))
     var campaign = after_four_wins(started, ["a1", "b1", "c1"])
     for number in 1..=99 { _ = enter(edit campaign, "e{number}", clock(16, 50)) }
     _ = enter(edit campaign, "f1", clock(16, 50))
@@ -128,7 +130,7 @@ test "each person has the same chance, however often they entered, and only one 
 
 test "a winner takes part if they have also lost, and are below the personal limit" {
   (limit, takes_part): (Size?, Bool) = each((none, true), (some(2), true), (some(1), false))
-  started = Campaign.new(Plan { ..half_hour_plan(), max_wins_per_person: limit }, sample_secret)
+  started = start(Plan { ..half_hour_plan(), max_wins_per_person: limit })
   var campaign = after_four_wins(started, ["a1", "b1"])
   _ = enter(edit campaign, "a2", clock(16, 50))
   winners = drawn_ids(edit campaign, clock(17, 10))
@@ -136,7 +138,7 @@ test "a winner takes part if they have also lost, and are below the personal lim
 }
 
 test "a loser who goes on to reach the personal limit takes no part, even if they miss the prize" {
-  var campaign = Campaign.new(half_hour_plan(), sample_secret)
+  var campaign = start(half_hour_plan())
   for id in ["a1", "b1"] { expect enter(edit campaign, id, clock(9, 0)) == :nothing_due }
   _ = win(edit campaign, "a2", clock(16, 0))
   expect drawn_ids(edit campaign, clock(17, 0)) == ["b1"]
@@ -145,7 +147,7 @@ test "a loser who goes on to reach the personal limit takes no part, even if the
 test "those who were over a day's limit take part, and a draw counts toward no day's limits" {
   var plan = Plan { ..sample_plan(4, 2), max_wins_per_person_per_day: 1, last_call: 1h }
   plan.days[1].max_wins = 1
-  var campaign = Campaign.new(plan, sample_secret)
+  var campaign = start(plan)
   _ = win(edit campaign, "a1", at(1, 16))
   expect enter(edit campaign, "a2", at(1, 16)) == :over_limit(:per_person_per_day)
   expect enter(edit campaign, "b1", at(1, 16)) == :over_limit(:per_day)
@@ -155,7 +157,7 @@ test "those who were over a day's limit take part, and a draw counts toward no d
 
 // The README warns of this.
 test "a draw with a wrong date hands out what was still waiting, and ends the campaign" {
-  var campaign = Campaign.new(two_wins_plan(), sample_secret)
+  var campaign = start(two_wins_plan())
   for id in ["e1", "f1"] { expect enter(edit campaign, id, clock(9, 0)) == :nothing_due }
   next_year = at(366, 9) + 5m
   expect drawn_ids(edit campaign, next_year).sorted() == ["e1", "f1"]
