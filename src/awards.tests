@@ -1,4 +1,4 @@
-import ../tests/helpers { Few, clock, four_mugs, win }
+import ../tests/helpers { Few, clock, collect, four_mugs, win }
 
 type Event = win(person: Few) | collect(Size) | look_up(person: Few)
 

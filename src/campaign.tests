@@ -52,7 +52,7 @@ test "the first entry from a prize's moment on takes it" {
   moment = campaign.first_moment()
   expect campaign.enter(entry_by("ann", moment - 1us)) == :nothing_due
   expect campaign.enter(entry_by("bob", moment)) == :won(Prize { number: 0, name: "mug" })
-  expect campaign.enter(entry_by("cat", moment)) == :nothing_due
+  expect campaign.enter(entry_by("cy", moment)) == :nothing_due
   expect campaign.tally() == Tally { awarded: 1, waiting: 0, expired: 0 }
 }
 
@@ -64,9 +64,9 @@ test "an entry that isn't eligible leaves the prize for the next" {
   expect campaign.enter(entry_by("ann", at(0, 10))) is :won(_)
   expect campaign.enter(entry_by("ann", at(0, 11))) == :over_limit(:per_person)
   expect campaign.enter(entry_by("bob", at(0, 11))) is :won(_)
-  expect campaign.enter(entry_by("cat", at(0, 12))) == :over_limit(:per_day)
-  expect campaign.enter(entry_by("cat", at(1, 8))) == :closed
-  expect campaign.enter(entry_by("cat", at(1, 9))) is :won(_)
+  expect campaign.enter(entry_by("cy", at(0, 12))) == :over_limit(:per_day)
+  expect campaign.enter(entry_by("cy", at(1, 8))) == :closed
+  expect campaign.enter(entry_by("cy", at(1, 9))) is :won(_)
 
   // The answer is the same now that nothing is due.
   expect campaign.enter(entry_by("ann", at(1, 9))) == :over_limit(:per_person)

@@ -23,7 +23,7 @@ test "daily limits start again each day" {
   expect winners.limit_reached(plan, "ann", 0) == :per_person_per_day
   expect winners.limit_reached(plan, "bob", 0) is none
   winners.add_sample("bob", 0)
-  expect winners.limit_reached(plan, "cat", 0) == :per_day
+  expect winners.limit_reached(plan, "cy", 0) == :per_day
   expect winners.limit_reached(plan, "ann", 1) is none
 }
 

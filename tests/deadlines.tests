@@ -1,7 +1,9 @@
 // Prizes that are taken back because nobody collected them in time.
 
 import giveaway { Award, Miss, Plan, Step }
-import ./helpers { at, clock, enter, half_hour_plan, restarted, sample_secret, start, tally, win }
+import ./helpers {
+  at, clock, collect, enter, half_hour_plan, restarted, sample_secret, start, tally, win,
+}
 
 test "a prize that's collected just in time stays its winner's" {
   var campaign = start(half_hour_plan())
@@ -9,20 +11,20 @@ test "a prize that's collected just in time stays its winner's" {
   expect campaign.uncollected() == [
     Award {
       entry_id: "a1",
-      person: "a",
+      person: "ann",
       prize: mug,
       won_at: clock(16, 0),
       deadline: clock(16, 30),
     },
   ]
-  expect campaign.collect("a1", "a", clock(15, 59)) fails :earlier_than(_)
+  expect campaign.collect("a1", "ann", clock(15, 59)) fails :earlier_than(_)
   just_in_time = clock(16, 30) - 1s
-  expect campaign.collect("a1", "a", just_in_time) == :collected(mug)
+  expect campaign.collect("a1", "ann", just_in_time) == :collected(mug)
   expect campaign.uncollected().is_empty()
   expect enter(edit campaign, "b1", clock(16, 10)) is :won(_)
 
   steps = campaign.record.size
-  expect campaign.collect("a1", "a", clock(16, 45)) == :already_collected(mug, just_in_time)
+  expect campaign.collect("a1", "ann", clock(16, 45)) == :already_collected(mug, just_in_time)
   expect campaign.forfeit("a1", clock(16, 50)) fails :was_collected(_)
   expect campaign.record.size == steps
 
@@ -36,12 +38,12 @@ test "a prize that misses its deadline is won by someone else" {
   mug = win(edit campaign, "a1", clock(16, 0))
   for id in ["b1", "c1", "d1"] { _ = win(edit campaign, id, clock(16, 10)) }
   for id in ["b1", "c1", "d1"] {
-    expect campaign.collect(id, id.first_bytes(1), clock(16, 15)) is :collected(_)
+    expect collect(edit campaign, id, clock(16, 15)) is :collected(_)
   }
 
   expect enter(edit campaign, "e1", clock(16, 29)) == :nothing_due
-  expect campaign.collect("e1", "e", clock(16, 29)) fails :not_a_winner
-  expect campaign.collect("a1", "a", clock(16, 30)) fails :too_late(given)
+  expect campaign.collect("e1", "ed", clock(16, 29)) fails :not_a_winner
+  expect campaign.collect("a1", "ann", clock(16, 30)) fails :too_late(given)
     and given == clock(16, 30)
   expect campaign.tally() == tally(4, 0, 0)
 
@@ -53,16 +55,16 @@ test "a prize that misses its deadline is won by someone else" {
   expect enter(edit campaign, "e2", clock(16, 31)) == :won(mug)
   expect enter(edit campaign, "a1", clock(16, 32)) == :won(mug)
   expect campaign.prize_held_by("a1") is none
-  expect campaign.collect("a1", "a", each(clock(16, 20), clock(16, 40))) fails :too_late(_)
+  expect campaign.collect("a1", "ann", each(clock(16, 20), clock(16, 40))) fails :too_late(_)
 }
 
 test "deadlines run on after closing, and an entry from then on doesn't bring them" {
   var campaign = start(half_hour_plan())
   bobs = win(edit campaign, "b1", clock(16, 50))
   cys = win(edit campaign, "c1", clock(16, 50))
-  expect enter(edit campaign, "z1", at(366, 10)) == :closed
+  expect enter(edit campaign, "g1", at(366, 10)) == :closed
   expect campaign.prize_held_by("b1") == bobs and campaign.prize_held_by("c1") == cys
-  expect campaign.collect("b1", "b", clock(17, 10)) == :collected(bobs)
+  expect campaign.collect("b1", "bob", clock(17, 10)) == :collected(bobs)
   expect campaign.tally() == tally(2, 2, 0)
   campaign.advance(clock(17, 19))
   expect campaign.tally() == tally(2, 0, 2)
@@ -100,7 +102,7 @@ test "a time to collect that's as good as forever takes nothing back, and can be
   mug = win(edit campaign, "a1", clock(16, 0))
   campaign.advance(at(366 * 7000, 0))
   var restored = restarted(campaign)
-  expect restored.collect("a1", "a", at(366 * 7000, 0)) == :collected(mug)
+  expect restored.collect("a1", "ann", at(366 * 7000, 0)) == :collected(mug)
 }
 
 test "a record is refused if a missed deadline is altered, dropped or collected past" {

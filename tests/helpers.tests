@@ -1,6 +1,6 @@
 // The times, plans and short calls that all the tests share.
 
-import giveaway { Campaign, Day, Entry, Lot, Outcome, Period, Plan, Prize, Step, Tally }
+import giveaway { Campaign, Collection, Day, Entry, Lot, Outcome, Period, Plan, Prize, Step, Tally }
 import json
 import time
 
@@ -55,14 +55,31 @@ pub fn entry_by(person: Str, time_of_entry: Moment) -> Entry {
   Entry { id: "{person} {time_of_entry}", person, at: time_of_entry }
 }
 
-// The id's first letter is the person.
+// In the short calls below, Ann's entries are a1, a2 and so on, and Bob's are b1, b2 and so on.
+pub fn owner_of(id: Str) -> Text {
+  people: List<Text> = ["ann", "bob", "cy", "di", "ed", "flo", "gus", "hal"]
+  people.first_where(person => person[0] == id[0]) else panic("someone has that initial")
+}
+
 pub fn enter(edit campaign: Campaign, id: Str, now: Moment) -> Outcome {
-  campaign.enter(Entry { id, person: id.first_bytes(1), at: now })
+  campaign.enter(Entry { id, person: owner_of(id), at: now })
 }
 
 pub fn win(edit campaign: Campaign, id: Str, now: Moment) -> Prize {
   :won(prize) = enter(edit campaign, id, now) else panic("a prize is due")
   prize
+}
+
+// The entry's own person comes for its prize.
+pub fn collect(edit campaign: Campaign, id: Str, now: Moment) -> Collection {
+  campaign.collect(id, owner_of(id), now)
+}
+
+// Holds a second-chance draw, and returns the winning entries.
+pub fn drawn_ids(edit campaign: Campaign, now: Moment) -> List<Text> {
+  wins = campaign.draw_second_chance(now)
+  expect wins.all(each => each.person == owner_of(each.entry_id))
+  wins.map(each => copy each.entry_id)
 }
 
 pub fn tally(awarded: Size, waiting: Size, expired: Size) -> Tally {

@@ -1,7 +1,7 @@
 // Entries that are dated at or after the final closing, rightly or wrongly.
 
 import giveaway { Entry, Step, Tally }
-import ./helpers { at, four_mugs, restarted, start }
+import ./helpers { at, enter, four_mugs, restarted, start }
 
 fn anns_wrong_date() -> Entry { Entry { id: "a1", person: "ann", at: at(366, 10) } }
 
@@ -32,13 +32,13 @@ test "a late entry uses up its id and nothing else, also after a restart" {
   expect restored.enter(again) == :closed
   expect restored.enter(Entry { ..again, person: "bob" }) fails :id_reused
   expect restored.record == campaign.record
-  expect restored.enter(Entry { id: "a2", person: "ann", at: at(0, 16) + 45m }) is :won(_)
+  expect enter(edit restored, "a2", at(0, 16) + 45m) is :won(_)
 }
 
 test "advancing closes a campaign, and an entry at closing doesn't" {
   var campaign = start(four_mugs())
   expect campaign.enter(bobs_entry()) is :won(_)
-  expect campaign.enter(Entry { id: "c1", person: "cy", at: at(0, 17) }) == :closed
+  expect enter(edit campaign, "c1", at(0, 17)) == :closed
   expect campaign.tally() == Tally { awarded: 1, waiting: 3, expired: 0 }
 
   campaign.advance(at(0, 18))
@@ -61,5 +61,5 @@ test "an entry before the final closing moves time, even in closed hours" {
   early = Entry { id: "a1", person: "ann", at: at(0, 8) + 30m }
   expect campaign.enter(early) == :closed
   expect campaign.latest == early.at
-  expect campaign.enter(Entry { id: "b1", person: "bob", at: at(0, 8) }) fails :earlier_than(_)
+  expect enter(edit campaign, "b1", at(0, 8)) fails :earlier_than(_)
 }

@@ -2,7 +2,8 @@
 
 import giveaway { Campaign, Entry, Plan, Prize, Step }
 import ./helpers {
-  Few, clock, enter, json_lines, restarted, restore, start, steps_of, tally, two_wins_plan, win,
+  Few, clock, collect, enter, json_lines, restarted, restore, start, steps_of, tally, two_wins_plan,
+  win,
 }
 
 // An older version wrote these, for the same calls as `five_steps` makes.
@@ -11,8 +12,8 @@ const before_positions: Str = embed "before_positions.jsonl"
 fn five_steps() -> List<Step> {
   var campaign = start(Plan { ..two_wins_plan(), time_to_collect: none })
   _ = win(edit campaign, "a1", clock(16, 0))
-  _ = campaign.collect("a1", "a", clock(16, 1))
-  _ = campaign.disqualify("c", clock(16, 2))
+  _ = campaign.collect("a1", "ann", clock(16, 1))
+  _ = campaign.disqualify("cy", clock(16, 2))
   _ = win(edit campaign, "b1", clock(16, 5))
   campaign.record
 }
@@ -47,7 +48,7 @@ test "an older record carries on, and is refused if it loses a step that was add
   expect campaign.collect("a1", "ann", clock(16, 6))
     == :already_collected(Prize { number: 3, name: "mug" }, clock(16, 1))
   expect campaign.collect("b1", "bob", clock(16, 6)) is :collected(_)
-  expect campaign.enter(Entry { id: "d1", person: "di", at: clock(16, 7) }) is :won(_)
+  expect enter(edit campaign, "d1", clock(16, 7)) is :won(_)
 
   steps = steps_of(before_positions) + campaign.steps_after(5)
   expect steps == campaign.record and restarted(campaign).tally() == tally(3, 1, 0)
@@ -64,7 +65,8 @@ fn make_calls(edit campaign: Campaign, calls: [(Few, Call)]) {
     held = campaign.uncollected()
     {
       match call {
-        :enter(person) => _ = enter(edit campaign, "{person} {campaign.record.size}", now)
+        :enter(person) =>
+          _ = campaign.enter(Entry { id: "{campaign.record.size}", person: "{person}", at: now })
         :collect(choice) => if held.get(choice) is some(award) {
           _ = campaign.collect(award.entry_id, award.person, now)
         }

@@ -6,7 +6,7 @@ import giveaway {
   SecondChanceWin, Slot, Step, TakenBack, Tally, Win,
 }
 import random
-import ./helpers { Few, at, date, enter, period, restarted, secret_for, start }
+import ./helpers { Few, at, collect, date, enter, period, restarted, secret_for, start }
 
 type Minutes = Int where 0 <= it <= 300
 

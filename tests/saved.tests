@@ -1,8 +1,8 @@
 import giveaway { Entry, Plan, Prize, Tally }
 import json
 import ./helpers {
-  at, clock, json_lines, restarted, restore, sample_plan, sample_secret, start, steps_of, tally,
-  two_wins_plan,
+  at, clock, drawn_ids, enter, json_lines, restarted, restore, sample_plan, sample_secret, start,
+  steps_of, tally, two_wins_plan,
 }
 
 const saved_record: Str = embed "saved_record.jsonl"
@@ -38,16 +38,14 @@ test "a campaign that the first version let an entry close is restored as closed
   var campaign = restore(closed_by_entry)
   expect campaign.tally() == Tally { awarded: 1, waiting: 0, expired: 3 }
   expect campaign.prize_held_by("b1") == Prize { number: 3, name: "mug" }
-  expect campaign.enter(Entry { id: "c1", person: "cy", at: at(0, 17) }) == :closed
-  expect campaign.enter(Entry { id: "d1", person: "di", at: at(0, 17) - 1us }) fails :earlier_than(
-    _
-  )
+  expect enter(edit campaign, "c1", at(0, 17)) == :closed
+  expect enter(edit campaign, "d1", at(0, 17) - 1us) fails :earlier_than(_)
   expect campaign.record == steps_of(closed_by_entry)
 }
 
 test "a campaign that an entry closed can be carried on, and replayed again" {
   var campaign = restore(closed_by_entry)
-  expect campaign.enter(Entry { id: "d1", person: "di", at: at(0, 19) }) == :closed
+  expect enter(edit campaign, "d1", at(0, 19)) == :closed
   campaign.forfeit("b1", at(0, 18))
   expect giveaway.replay(campaign.record, sample_secret).tally()
     == Tally { awarded: 0, waiting: 0, expired: 4 }
@@ -61,7 +59,7 @@ test "a closing entry's record replays if nothing was left to expire" {
   var campaign = restore(closed_by_entry_all_won)
   expect campaign.tally() == Tally { awarded: 1, waiting: 0, expired: 0 }
   expect campaign.prize_held_by("b1") == Prize { number: 0, name: "mug" }
-  expect campaign.enter(Entry { id: "c1", person: "cy", at: at(0, 16) }) == :closed
+  expect enter(edit campaign, "c1", at(0, 16)) == :closed
 }
 
 test "a closing entry's step is refused if it's altered or repeated" {
@@ -92,7 +90,7 @@ test "a record from before prizes could be collected replays, and is written as 
 test "an older record has no deadline, and its prizes can be drawn and collected" {
   var campaign = restore(before_collecting)
   next_year = at(366, 0)
-  expect campaign.draw_second_chance(next_year).map(win => win.entry_id) == ["e1"]
+  expect drawn_ids(edit campaign, next_year) == ["e1"]
   expect campaign.tally() == Tally { awarded: 2, waiting: 0, expired: 2 }
   expect campaign.collect("b1", "bob", next_year + 12h)
     == :collected(Prize { number: 3, name: "mug" })
@@ -130,7 +128,7 @@ test "a campaign that was started with too little room carries on, but can't be 
   expect campaign.tally() == Tally { awarded: 4, waiting: 276, expired: 0 }
   expect campaign.secret_schedule()[0].moment == at(0, 13) + 21m + 49_311_146us
 
-  expect campaign.enter(Entry { id: "a1", person: "ann", at: at(0, 14) }) is :won(_)
+  expect enter(edit campaign, "a1", at(0, 14)) is :won(_)
   expect restarted(campaign).tally() == Tally { awarded: 5, waiting: 275, expired: 0 }
   expect start(campaign.plan) fails :daily_limits_below_stock
 }
@@ -153,20 +151,16 @@ test "a record that today's version saved replays, and is written again byte for
 
 test "the same calls with the same secret write that record byte for byte" {
   var campaign = start(two_wins_plan())
-  for (id, person) in [("a1", "ann"), ("b1", "bob"), ("c1", "cy"), ("d1", "di")] {
-    expect campaign.enter(Entry { id, person, at: clock(16, 0) }) is :won(_)
-  }
+  for id in ["a1", "b1", "c1", "d1"] { expect enter(edit campaign, id, clock(16, 0)) is :won(_) }
 
   expect campaign.collect("a1", "ann", clock(16, 1)) is :collected(_)
   campaign.forfeit("b1", clock(16, 2))
   _ = campaign.disqualify("cy", clock(16, 3))
   campaign.advance(clock(16, 30))
-  for (id, person) in [("e1", "ed"), ("e2", "ed"), ("f1", "flo")] {
-    expect campaign.enter(Entry { id, person, at: clock(16, 40) }) is :won(_)
-  }
+  for id in ["e1", "e2", "f1"] { expect enter(edit campaign, id, clock(16, 40)) is :won(_) }
 
-  expect campaign.enter(Entry { id: "g1", person: "gus", at: clock(16, 45) }) == :nothing_due
-  expect campaign.draw_second_chance(clock(17, 10)).map(win => win.entry_id) == ["g1"]
+  expect enter(edit campaign, "g1", clock(16, 45)) == :nothing_due
+  expect drawn_ids(edit campaign, clock(17, 10)) == ["g1"]
   expect campaign.tally() == tally(2, 0, 2)
   expect json_lines(campaign.record) == with_positions
 }

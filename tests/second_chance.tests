@@ -2,14 +2,14 @@
 
 import giveaway { Award, Campaign, Plan, Prize, SecondChanceWin }
 import ./helpers {
-  at, clock, enter, half_hour_plan, restarted, sample_plan, sample_secret, secret_for, start, tally,
-  two_wins_plan, win,
+  at, clock, collect, drawn_ids, enter, half_hour_plan, restarted, sample_plan, sample_secret,
+  secret_for, start, tally, two_wins_plan, win,
 }
 
 // Ann, Bob, Cy and Di win at 16:40, and some of them collect.
 fn after_four_wins(take campaign: Campaign, collectors: [Str]) -> Campaign {
   for id in ["a1", "b1", "c1", "d1"] { _ = win(edit campaign, id, clock(16, 40)) }
-  for id in collectors { _ = campaign.collect(id, id.first_bytes(1), clock(16, 45)) }
+  for id in collectors { _ = collect(edit campaign, id, clock(16, 45)) }
   campaign
 }
 
@@ -37,7 +37,7 @@ fn eds_win(campaign: Campaign) -> SecondChanceWin {
   number = min(campaign.wins()[2].prize.number, campaign.wins()[3].prize.number)
   SecondChanceWin {
     entry_id: "e1",
-    person: "e",
+    person: "ed",
     prize: Prize { number, name: "mug" },
     at: clock(17, 10),
   }
@@ -51,7 +51,7 @@ test "a draw gives the lowest expired prize to a loser's first entry, and the re
   expect campaign.uncollected() == [
     Award {
       entry_id: "e1",
-      person: "e",
+      person: "ed",
       prize: eds.prize,
       won_at: eds.at,
       deadline: clock(17, 40),
@@ -69,15 +69,15 @@ test "a second chance is replayed, listed apart, and collected, missed or forfei
   var campaign = restarted(after_eds_draw())
   eds = eds_win(campaign)
   expect campaign.wins().map(each => each.entry.id) == ["a1", "b1", "c1", "d1"]
-  expect campaign.collect("e2", "e", clock(17, 20)) fails :not_a_winner
+  expect campaign.collect("e2", "ed", clock(17, 20)) fails :not_a_winner
 
   var expected = tally(2, 0, 2)
   match each(0..3) {
     0 => {
-      expect campaign.collect("e1", "e", clock(17, 39)) == :collected(eds.prize)
+      expect campaign.collect("e1", "ed", clock(17, 39)) == :collected(eds.prize)
       expected = tally(3, 0, 1)
     }
-    1 => expect campaign.collect("e1", "e", clock(17, 40)) fails :too_late(_)
+    1 => expect campaign.collect("e1", "ed", clock(17, 40)) fails :too_late(_)
     else => {
       campaign.forfeit("e1", clock(17, 20))
       expect campaign.tally() == expected
@@ -96,16 +96,12 @@ test "a record is refused if a draw's winners or its time were changed" {
   last = steps.size - 1
   steps[last].action = each(
     :drew_second_chance(eds.at, [SecondChanceWin { ..eds, entry_id: "e2" }]),
-    :drew_second_chance(eds.at, [SecondChanceWin { ..eds, entry_id: "c2", person: "c" }]),
+    :drew_second_chance(eds.at, [SecondChanceWin { ..eds, entry_id: "c2", person: "cy" }]),
     :drew_second_chance(eds.at, [eds, eds]),
     :drew_second_chance(eds.at, []),
     :drew_second_chance(clock(16, 59), [eds]),
   )
   expect giveaway.replay(steps, sample_secret) fails :differs(position) and position == last
-}
-
-fn drawn_ids(edit campaign: Campaign, now: Moment) -> List<Text> {
-  campaign.draw_second_chance(now).map(each => copy each.entry_id)
 }
 
 test "each person has the same chance, however often they entered, and only one second chance" {
