@@ -164,7 +164,7 @@ You can disqualify someone before they've entered, or after closing. A time befo
 ## Running it for real
 
 - **Save before you answer.** After each call, append `steps_after(saved)` to your storage, where `saved` is how many steps it has, and only then tell the entrant, the shop or a draw's winners. Save each step whole, with its `position`. There may be none to save, as for a repeated entry. If saving fails, give no answer, and the next save will include those steps. After a restart, replay what was saved.
-- **Keep one campaign, and call it in turn.** Tasks can share it through `shared port Desk = Campaign { enter, collect, forfeit, steps_after }`. Let only one of them count and append steps at a time, as tests/saving.tests does with a semaphore. A `Campaign` can't be copied, but two that were started or replayed alike would award the same prizes twice.
+- **Keep one campaign, and call it in turn.** Tasks can share it through `shared port Desk = Campaign { enter, collect, forfeit, steps_after }`. Let only one of them count and append steps at a time, as tests/saving_from_tasks.tests does with a semaphore. A `Campaign` can't be copied, but two that were started or replayed alike would award the same prizes twice.
 - **Time only goes forward.** A call with a time before `campaign.latest` fails with `:earlier_than(latest)` and changes nothing, so you can send it again with that time. An `advance`, a `forfeit`, a disqualification or a draw at or after the final closing ends the campaign for good.
 - **A wrong date before the final closing still moves time,** also in closed hours, since the package can't know that it's wrong. An entry that's dated a week ahead skips that week: it may win a prize that's due by then, and earlier entries are refused from then on.
 - **A wrong date before the final closing can cost winners their prizes.** Every uncollected prize whose deadline it skips is taken back, and that can't be undone. The same goes for an `advance`, a `forfeit`, a disqualification or a draw with a wrong date, also after closing.

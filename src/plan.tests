@@ -55,3 +55,22 @@ test "the daily limits must have room for the stock" {
   plan.days[1].max_wins = 2
   expect check_plan(plan) fails :daily_limits_below_stock
 }
+
+test "a plan is read from JSON, unless a limit is misspelled" {
+  plan = Plan {
+    ..sample_plan(3, 2),
+    max_wins_per_person: 1,
+    time_to_collect: each(none, some(72h)),
+  }
+
+  text = json.encode(plan)
+  expect json.decode_strict<Plan>(text) == plan
+  expect json.decode_strict<Plan>(text.replace("per_person", "each")) fails json.Error { .. }
+}
+
+// The README warns of this, and saved plans rely on it.
+test "a JSON plan that leaves out the personal limit has none, even when it's read strictly" {
+  text = json.encode(sample_plan(3, 2))
+  expect not text.contains("max_wins_per_person")
+  expect json.decode_strict<Plan>(text).max_wins_per_person is none
+}

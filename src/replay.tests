@@ -1,6 +1,10 @@
 import ./plan { Plan }
 import ./stock { Prize }
-import ../tests/helpers { at, entry_by, four_mugs, restarted, sample_plan, sample_secret, start }
+import ../tests/helpers {
+  at, clock, drawn_ids, enter, entry_by, four_mugs, json_lines, restarted, restore, sample_plan,
+  sample_secret, start, tally, two_wins_plan,
+}
+import ../tests/records/records { with_positions }
 
 // It's halfway through, and has had wins, stale prizes and a forfeit.
 fn busy_campaign() -> Campaign {
@@ -26,6 +30,29 @@ test "a campaign that's saved as JSON and replayed carries on as the original do
   }
 
   expect restored.record == original.record
+}
+
+test "a record that today's version saved replays, and is written again byte for byte" {
+  campaign = restore(with_positions)
+  expect campaign.tally() == tally(2, 0, 2) and campaign.record.size == 14
+  for position, step in campaign.record { expect step.position == position }
+  expect json_lines(campaign.record) == with_positions
+}
+
+test "the same calls with the same secret write that record byte for byte" {
+  var campaign = start(two_wins_plan())
+  for id in ["a1", "b1", "c1", "d1"] { expect enter(edit campaign, id, clock(16, 0)) is :won(_) }
+
+  expect campaign.collect("a1", "ann", clock(16, 1)) is :collected(_)
+  campaign.forfeit("b1", clock(16, 2))
+  _ = campaign.disqualify("cy", clock(16, 3))
+  campaign.advance(clock(16, 30))
+  for id in ["e1", "e2", "f1"] { expect enter(edit campaign, id, clock(16, 40)) is :won(_) }
+
+  expect enter(edit campaign, "g1", clock(16, 45)) == :nothing_due
+  expect drawn_ids(edit campaign, clock(17, 10)) == ["g1"]
+  expect campaign.tally() == tally(2, 0, 2)
+  expect json_lines(campaign.record) == with_positions
 }
 
 test "a record that stops after any step can be replayed" {

@@ -1,13 +1,10 @@
 // Records whose steps have been lost, repeated or put out of order.
 
-import giveaway { Campaign, Entry, Plan, Prize, Step }
+import giveaway { Campaign, Entry, Plan, Step }
 import ./helpers {
-  Few, clock, collect, enter, json_lines, restarted, restore, start, steps_of, tally, two_wins_plan,
-  win,
+  Few, clock, collect, enter, json_lines, restore, start, tally, two_wins_plan, win,
 }
-
-// An older version wrote these, for the same calls as `five_steps` makes.
-const before_positions: Str = embed "before_positions.jsonl"
+import ./records/records { before_positions }
 
 fn five_steps() -> List<Step> {
   var campaign = start(Plan { ..two_wins_plan(), time_to_collect: none })
@@ -41,18 +38,6 @@ test "a record is refused even if the step that it lost decided nothing" {
   expect enter(edit campaign, "e1", clock(8, 0)) == :closed
   expect enter(edit campaign, "f1", clock(8, 30)) == :closed
   expect replay_only(campaign.record, [0, 2]) fails :differs(1)
-}
-
-test "an older record carries on, and is refused if it loses a step that was added since" {
-  var campaign = restore(before_positions)
-  expect campaign.collect("a1", "ann", clock(16, 6))
-    == :already_collected(Prize { number: 3, name: "mug" }, clock(16, 1))
-  expect campaign.collect("b1", "bob", clock(16, 6)) is :collected(_)
-  expect enter(edit campaign, "d1", clock(16, 7)) is :won(_)
-
-  steps = steps_of(before_positions) + campaign.steps_after(5)
-  expect steps == campaign.record and restarted(campaign).tally() == tally(3, 1, 0)
-  expect replay_only(steps, [0, 1, 2, 3, 4, 6]) fails :differs(5)
 }
 
 type Call = enter(Few) | collect(Few) | forfeit(Few) | disqualify(Few) | advance | draw

@@ -1,35 +1,19 @@
-import giveaway { Entry, Plan, Prize, Tally }
-import json
+// Records that older versions wrote have to replay, and their campaigns have to carry on.
+
+import giveaway { Entry, Prize, Tally }
 import ./helpers {
-  at, clock, drawn_ids, enter, json_lines, restarted, restore, sample_plan, sample_secret, start,
-  steps_of, tally, two_wins_plan,
+  at, clock, drawn_ids, enter, json_lines, restarted, restore, sample_secret, start, steps_of,
+  tally,
 }
-
-const saved_record: Str = embed "saved_record.jsonl"
-
-// The first version wrote these too. In each, Bob wins with b1, and Cy's c1 closes the campaign.
-const closed_by_entry: Str = embed "closed_by_entry.jsonl"
-const closed_by_entry_stale: Str = embed "closed_by_entry_stale.jsonl"
-const closed_by_entry_all_won: Str = embed "closed_by_entry_all_won.jsonl"
-
-// This is from before prizes could be collected. Ed's e1 loses at 9:00, and Bob's b1 wins at 16:30.
-const before_collecting: Str = embed "before_collecting.jsonl"
-
-// This has a collection, missed deadlines, and two draws among five people.
-const with_draws: Str = embed "with_draws.jsonl"
-
-// People are disqualified before closing, and between two draws.
-const with_disqualifications: Str = embed "with_disqualifications.jsonl"
-
-// This is from before days without traffic added no room. It has 280 mugs, and 200 can be won.
-const too_little_room: Str = embed "too_little_room.jsonl"
-
-// Today's version wrote this, with a step of every kind.
-const with_positions: Str = embed "with_positions.jsonl"
+import ./records/records {
+  before_collecting, before_positions, closed_by_entry, closed_by_entry_all_won,
+  closed_by_entry_stale, first_version, too_little_room, with_disqualifications, with_draws,
+  with_positions,
+}
 
 // A campaign runs for weeks, so a change to the format or to the draw would strand one midway.
 test "a record that the first version saved still replays" {
-  campaign = restore(saved_record)
+  campaign = restore(first_version)
   expect campaign.wins().map(win => win.entry.person) == ["ann"]
   expect campaign.tally() == Tally { awarded: 0, waiting: 0, expired: 4 }
 }
@@ -142,27 +126,16 @@ test "what only an earlier version did is refused in steps that have their posit
   expect giveaway.replay(closed, sample_secret) fails :differs(2)
 }
 
-test "a record that today's version saved replays, and is written again byte for byte" {
-  campaign = restore(with_positions)
-  expect campaign.tally() == tally(2, 0, 2) and campaign.record.size == 14
-  for position, step in campaign.record { expect step.position == position }
-  expect json_lines(campaign.record) == with_positions
-}
+test "an older record carries on, and is refused if it loses a step that was added since" {
+  var campaign = restore(before_positions)
+  expect campaign.collect("a1", "ann", clock(16, 6))
+    == :already_collected(Prize { number: 3, name: "mug" }, clock(16, 1))
+  expect campaign.collect("b1", "bob", clock(16, 6)) is :collected(_)
+  expect enter(edit campaign, "d1", clock(16, 7)) is :won(_)
 
-test "the same calls with the same secret write that record byte for byte" {
-  var campaign = start(two_wins_plan())
-  for id in ["a1", "b1", "c1", "d1"] { expect enter(edit campaign, id, clock(16, 0)) is :won(_) }
-
-  expect campaign.collect("a1", "ann", clock(16, 1)) is :collected(_)
-  campaign.forfeit("b1", clock(16, 2))
-  _ = campaign.disqualify("cy", clock(16, 3))
-  campaign.advance(clock(16, 30))
-  for id in ["e1", "e2", "f1"] { expect enter(edit campaign, id, clock(16, 40)) is :won(_) }
-
-  expect enter(edit campaign, "g1", clock(16, 45)) == :nothing_due
-  expect drawn_ids(edit campaign, clock(17, 10)) == ["g1"]
-  expect campaign.tally() == tally(2, 0, 2)
-  expect json_lines(campaign.record) == with_positions
+  steps = steps_of(before_positions) + campaign.steps_after(5)
+  expect steps == campaign.record and restarted(campaign).tally() == tally(3, 1, 0)
+  expect restore(json_lines(steps[..5] + steps[6..])) fails :differs(5)
 }
 
 test "a record without positions replays, and only the step that's added to it has one" {
@@ -191,23 +164,4 @@ test "a prize from before collecting was added is taken back, unless its handove
   } else {
     expect listed == ["b1"] and campaign.tally() == tally(0, 4, 0)
   }
-}
-
-test "a plan is read from JSON, unless a limit is misspelled" {
-  plan = Plan {
-    ..sample_plan(3, 2),
-    max_wins_per_person: 1,
-    time_to_collect: each(none, some(72h)),
-  }
-
-  text = json.encode(plan)
-  expect json.decode_strict<Plan>(text) == plan
-  expect json.decode_strict<Plan>(text.replace("per_person", "each")) fails json.Error { .. }
-}
-
-// The README warns of this, and saved plans rely on it.
-test "a JSON plan that leaves out the personal limit has none, even when it's read strictly" {
-  text = json.encode(sample_plan(3, 2))
-  expect not text.contains("max_wins_per_person")
-  expect json.decode_strict<Plan>(text).max_wins_per_person is none
 }
