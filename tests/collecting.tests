@@ -2,7 +2,7 @@
 
 import giveaway { Award, Entry, Step }
 import ./helpers {
-  at, clock, collect, enter, four_mugs, restarted, sample_secret, start, tally, two_wins_plan, win,
+  at, clock, collect, enter, four_mugs, restarted, start, tally, two_wins_plan, win,
 }
 
 test "collecting names the prize and adds a step, but doesn't move time, even after closing" {
@@ -88,22 +88,4 @@ test "the prizes still to be collected are listed in the order won" {
   for id in ["b1", "c1"] { _ = collect(edit campaign, id, clock(16, 10)) }
   expect campaign.uncollected()
     == [Award { entry_id: "a1", person: "ann", prize: mug, won_at: clock(16, 5), deadline: none }]
-}
-
-test "a record is refused if a collection is altered or repeated" {
-  var campaign = start(four_mugs())
-  mug = win(edit campaign, "a1", clock(16, 0))
-  bobs = win(edit campaign, "b1", clock(16, 0))
-  _ = campaign.collect("b1", "bob", clock(16, 10))
-
-  var steps = copy campaign.record
-  action: giveaway.Action = each(
-    :collected("b1", clock(16, 10), bobs),
-    :collected("a1", clock(16, 10), bobs),
-    :collected("a1", clock(15, 59), mug),
-    :collected("e1", clock(16, 10), mug),
-    :forfeited("b1", clock(16, 10)),
-  )
-  steps.push(Step { position: 4, action, changes: [] })
-  expect giveaway.replay(steps, sample_secret) fails :differs(4)
 }

@@ -1,9 +1,7 @@
 // Prizes that are taken back because nobody collected them in time.
 
-import giveaway { Award, Miss, Plan, Step }
-import ./helpers {
-  at, clock, collect, enter, half_hour_plan, restarted, sample_secret, start, tally, win,
-}
+import giveaway { Award, Miss, Plan }
+import ./helpers { at, clock, collect, enter, half_hour_plan, restarted, start, tally, win }
 
 test "a prize that's collected just in time stays its winner's" {
   var campaign = start(half_hour_plan())
@@ -103,27 +101,4 @@ test "a time to collect that's as good as forever takes nothing back, and can be
   campaign.advance(at(366 * 7000, 0))
   var restored = restarted(campaign)
   expect restored.collect("a1", "ann", at(366 * 7000, 0)) == :collected(mug)
-}
-
-test "a record is refused if a missed deadline is altered, dropped or collected past" {
-  var campaign = start(half_hour_plan())
-  mug = win(edit campaign, "a1", clock(16, 0))
-  campaign.advance(clock(16, 40))
-  expect restarted(campaign).record == campaign.record
-
-  var steps = copy campaign.record
-  miss = Miss { entry_id: "a1", prize: mug, deadline: clock(16, 30), new_moment: clock(16, 30) }
-  expect steps[2].changes == [:missed_deadline(miss)]
-  match each(0..4) {
-    0 => steps[2].changes.clear()
-    1 => steps[2].changes = [:missed_deadline(Miss { ..miss, deadline: clock(16, 29) })]
-    2 => steps[2].changes = [:missed_deadline(Miss { ..miss, new_moment: none })]
-    else => steps[2] = Step {
-      position: 2,
-      action: :collected("a1", clock(16, 30), mug),
-      changes: [],
-    }
-  }
-
-  expect giveaway.replay(steps, sample_secret) fails :differs(2)
 }

@@ -2,8 +2,8 @@
 
 import giveaway { Campaign, Disqualification, Entry, Miss, Plan, Slot, TakenBack }
 import ./helpers {
-  clock, collect, drawn_ids, enter, entry_by, owner_of, restarted, sample_plan, sample_secret,
-  secret_for, start, tally, two_wins_plan, win,
+  clock, collect, drawn_ids, enter, entry_by, owner_of, restarted, sample_plan, secret_for, start,
+  tally, two_wins_plan, win,
 }
 
 fn after_three_wins() -> Campaign {
@@ -14,7 +14,7 @@ fn after_three_wins() -> Campaign {
   campaign
 }
 
-fn after_ann_is_out() -> Campaign {
+pub fn after_ann_is_out() -> Campaign {
   var campaign = after_three_wins()
   _ = campaign.disqualify("ann", clock(16, 10))
   campaign
@@ -124,35 +124,6 @@ test "the prizes get the same new moments as if they were forfeited one by one" 
   expect disqualified.record.flat_map(step => copy step.changes)
     == by_hand.record.flat_map(step => copy step.changes)
   expect disqualified.uncollected() == by_hand.uncollected()
-}
-
-test "a record is refused if a disqualification's person, time or prizes were changed" {
-  var steps = copy after_ann_is_out().record
-  :disqualified(_, now, taken_back) = steps[4].action else panic("that's Ann's disqualification")
-  steps[4].action = each(
-    :disqualified("bob", now, taken_back),
-    :disqualified("cy", now, taken_back),
-    :disqualified("ann", now + 1m, taken_back),
-    :disqualified("ann", now, taken_back.reversed()),
-    :disqualified("ann", now, []),
-  )
-  expect giveaway.replay(steps, sample_secret) fails :differs(4)
-}
-
-test "a record is refused if a disqualification was dropped or repeated" {
-  var campaign = start(two_wins_plan())
-  _ = campaign.disqualify("cy", clock(8, 0))
-  expect enter(edit campaign, "c1", clock(9, 0)) == :disqualified
-  expect restarted(campaign).record == campaign.record
-
-  // An older record has no positions, so there it's the decisions that give it away.
-  var steps = copy campaign.record
-  if each(false, true) {
-    for edit step in steps { step.position = none }
-  }
-
-  expect giveaway.replay([steps[0], steps[2]], sample_secret) fails :differs(1)
-  expect giveaway.replay([steps[0], steps[1], steps[1]], sample_secret) fails :differs(2)
 }
 
 // At 16:40 all four mugs are won, and at 16:50 Ed, Flo and Gus lose.

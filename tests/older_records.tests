@@ -1,6 +1,6 @@
 // Records that older versions wrote have to replay, and their campaigns have to carry on.
 
-import giveaway { Entry, Prize, Tally }
+import giveaway { Prize, Tally }
 import ./helpers {
   at, clock, drawn_ids, enter, json_lines, restarted, restore, sample_secret, start, steps_of,
   tally,
@@ -46,25 +46,6 @@ test "a closing entry's record replays if nothing was left to expire" {
   expect enter(edit campaign, "c1", at(0, 16)) == :closed
 }
 
-test "a closing entry's step is refused if it's altered or repeated" {
-  var steps = steps_of(closed_by_entry)
-  :entered(entry, _) = steps[2].action else panic("that's Cy's entry")
-  var refused_at = 2
-  match each(0..6) {
-    0 => _ = steps[2].changes.pop()
-    1 => steps[2].changes.push(:expired(Prize { number: 3, name: "mug" }))
-    2 => steps[2].action = :entered(entry, :nothing_due)
-    3 => steps[2].action = :entered(Entry { ..entry, at: entry.at - 1us }, :closed)
-    4 => steps[2].action = :entered(Entry { ..entry, id: "b1", person: each("bob", "cy") }, :closed)
-    else => {
-      steps.push(steps[2])
-      refused_at = 3
-    }
-  }
-
-  expect giveaway.replay(steps, sample_secret) fails :differs(position) and position == refused_at
-}
-
 test "a record from before prizes could be collected replays, and is written as it was" {
   campaign = restore(before_collecting)
   expect campaign.tally() == Tally { awarded: 1, waiting: 3, expired: 0 }
@@ -79,11 +60,6 @@ test "an older record has no deadline, and its prizes can be drawn and collected
   expect campaign.collect("b1", "bob", next_year + 12h)
     == :collected(Prize { number: 3, name: "mug" })
   expect giveaway.replay(campaign.record, sample_secret).uncollected().size == 1
-}
-
-test "a closing entry's step is refused on a plan with a deadline, which that version didn't have" {
-  steps = steps_of(closed_by_entry.replace(`"last_call"`, `"time_to_collect":86400,"last_call"`))
-  expect giveaway.replay(steps, sample_secret) fails :differs(2)
 }
 
 // A change to how the entrants are ordered or chosen would strand a campaign between two draws.
@@ -117,16 +93,7 @@ test "a campaign that was started with too little room carries on, but can't be 
   expect start(campaign.plan) fails :daily_limits_below_stock
 }
 
-test "what only an earlier version did is refused in steps that have their positions" {
-  var crowded = steps_of(too_little_room), closed = steps_of(closed_by_entry)
-  for position in 0..crowded.size { crowded[position].position = position }
-  expect giveaway.replay(crowded, sample_secret) fails :cannot_start(:daily_limits_below_stock)
-
-  closed[2].position = 2
-  expect giveaway.replay(closed, sample_secret) fails :differs(2)
-}
-
-test "an older record carries on, and is refused if it loses a step that was added since" {
+test "an older record carries on, and the steps that are added are saved after its own" {
   var campaign = restore(before_positions)
   expect campaign.collect("a1", "ann", clock(16, 6))
     == :already_collected(Prize { number: 3, name: "mug" }, clock(16, 1))
@@ -135,7 +102,6 @@ test "an older record carries on, and is refused if it loses a step that was add
 
   steps = steps_of(before_positions) + campaign.steps_after(5)
   expect steps == campaign.record and restarted(campaign).tally() == tally(3, 1, 0)
-  expect restore(json_lines(steps[..5] + steps[6..])) fails :differs(5)
 }
 
 test "a record without positions replays, and only the step that's added to it has one" {

@@ -2,8 +2,8 @@
 
 import giveaway { Award, Campaign, Plan, Prize, SecondChanceWin }
 import ./helpers {
-  at, clock, collect, drawn_ids, enter, half_hour_plan, restarted, sample_plan, sample_secret,
-  secret_for, start, tally, two_wins_plan, win,
+  at, clock, collect, drawn_ids, enter, half_hour_plan, restarted, sample_plan, secret_for, start,
+  tally, two_wins_plan, win,
 }
 
 // Ann, Bob, Cy and Di win at 16:40, and some of them collect.
@@ -27,13 +27,13 @@ fn before_eds_draw() -> Campaign {
   campaign
 }
 
-fn after_eds_draw() -> Campaign {
+pub fn after_eds_draw() -> Campaign {
   var campaign = before_eds_draw()
   _ = campaign.draw_second_chance(clock(17, 10))
   campaign
 }
 
-fn eds_win(campaign: Campaign) -> SecondChanceWin {
+pub fn eds_win(campaign: Campaign) -> SecondChanceWin {
   number = min(campaign.wins()[2].prize.number, campaign.wins()[3].prize.number)
   SecondChanceWin {
     entry_id: "e1",
@@ -87,21 +87,6 @@ test "a second chance is replayed, listed apart, and collected, missed or forfei
   expect campaign.draw_second_chance(clock(18, 0)).is_empty()
   expect campaign.record.last()?.action == :advanced(clock(18, 0))
   expect campaign.tally() == expected and campaign.second_chance_wins() == [eds]
-}
-
-test "a record is refused if a draw's winners or its time were changed" {
-  campaign = after_eds_draw()
-  eds = eds_win(campaign)
-  var steps = copy campaign.record
-  last = steps.size - 1
-  steps[last].action = each(
-    :drew_second_chance(eds.at, [SecondChanceWin { ..eds, entry_id: "e2" }]),
-    :drew_second_chance(eds.at, [SecondChanceWin { ..eds, entry_id: "c2", person: "cy" }]),
-    :drew_second_chance(eds.at, [eds, eds]),
-    :drew_second_chance(eds.at, []),
-    :drew_second_chance(clock(16, 59), [eds]),
-  )
-  expect giveaway.replay(steps, sample_secret) fails :differs(position) and position == last
 }
 
 test "each person has the same chance, however often they entered, and only one second chance" {
