@@ -1,38 +1,18 @@
 // Runs a large campaign in which half of the people are disqualified, some while it's open and the
 // rest between draws, and replays its record from JSON.
 
-import giveaway { Calendar, Campaign, Entry, Hours, Lot, Plan, Step }
-import json
-import time
-import zone
+import giveaway { Entry }
+import ./common/large_campaign {
+  entries, large_plan, prizes, replayed_from_json, start, time_of_entry,
+}
 
-const prizes = 100_000
-const entries = 1_000_000
 const people = 500_000
 
 fn main() {
-  calendar = Calendar {
-    zone: zone.Zone.new_utc(),
-    first: time.Date { year: 2027, month: 3, day: 1 },
-    last: time.Date { year: 2027, month: 3, day: 28 },
-    hours: [Hours { opens: 0h, closes: 24h, traffic: 1 }],
-    max_wins_per_day: none,
-  }
-
-  plan = Plan {
-    lots: [Lot { name: "voucher", quantity: prizes }],
-    days: calendar.days(),
-    max_wins_per_person: none,
-    stale_after: 6h,
-    last_call: 2h,
-  }
-
-  secret = "a secret for a large campaign"
-  var campaign = Campaign.new(plan, secret)
-  first_entry = calendar.first.start_of_day()
-  gap = (plan.closes() - first_entry) / entries
+  plan = large_plan(weeks: 4, traffic: [1], max_wins_per_day: none)
+  var campaign = start(plan)
   for number in 0..entries {
-    at = first_entry + gap * number
+    at = time_of_entry(number, plan)
 
     // A bot makes a fifth of the entries.
     person = if number % 5 == 0 { "bot" } else { "person {number % people}" }
@@ -53,6 +33,5 @@ fn main() {
     panic("the other people don't hold all the prizes")
   }
 
-  saved = campaign.record.map(step => json.decode<Step>(json.encode(step)))
-  if giveaway.replay(saved, secret).uncollected() != held { panic("the replay has other holders") }
+  if replayed_from_json(campaign).uncollected() != held { panic("the replay has other holders") }
 }
