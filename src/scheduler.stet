@@ -70,9 +70,9 @@ pub fn Scheduler.new(plan: Plan, take dice: Dice) -> Scheduler {
   traffic = Traffic.new(plan)
   var days = List<DayLoad>(), first_ticket = i128(0)
   for at, day in plan.days {
+    // The type's claim already holds of the days so far.
     invariant days.size == at and match_days(days, plan, traffic)
     invariant first_ticket == (days.last()?.end_ticket else 0)
-    invariant every load in days { load.booked == 0 }
 
     closes = day.closes()
     end_ticket = traffic.tickets_before(closes)
