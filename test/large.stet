@@ -2,7 +2,7 @@
 
 import giveaway { Entry, Plan }
 import ./common/large_campaign {
-  entries, large_plan, prizes, replayed_from_json, start, time_of_entry,
+  entries, large_plan, prizes, replayed, start, through_json, time_of_entry,
 }
 
 fn main() {
@@ -23,5 +23,7 @@ fn main() {
   }
 
   if campaign.tally().awarded != prizes { panic("some prizes weren't awarded") }
-  if replayed_from_json(campaign).wins() != campaign.wins() { panic("the replay has other wins") }
+
+  saved = through_json(campaign.record)
+  if replayed(saved).wins() != campaign.wins() { panic("the replay has other wins") }
 }

@@ -3,7 +3,7 @@
 
 import giveaway { Entry }
 import ./common/large_campaign {
-  entries, large_plan, prizes, replayed_from_json, start, time_of_entry,
+  entries, large_plan, prizes, replayed, start, through_json, time_of_entry,
 }
 
 const people = 500_000
@@ -33,5 +33,6 @@ fn main() {
     panic("the other people don't hold all the prizes")
   }
 
-  if replayed_from_json(campaign).uncollected() != held { panic("the replay has other holders") }
+  saved = through_json(campaign.record)
+  if replayed(saved).uncollected() != held { panic("the replay has other holders") }
 }

@@ -3,7 +3,7 @@
 
 import giveaway { Entry, Plan }
 import ./common/large_campaign {
-  entries, large_plan, prizes, replayed_from_json, start, time_of_entry,
+  entries, large_plan, prizes, replayed, start, through_json, time_of_entry,
 }
 
 const people = 500_000
@@ -30,7 +30,8 @@ fn main() {
     panic("not everyone had exactly one win")
   }
 
-  if replayed_from_json(campaign).second_chance_wins() != campaign.second_chance_wins() {
+  saved = through_json(campaign.record)
+  if replayed(saved).second_chance_wins() != campaign.second_chance_wins() {
     panic("the replay has other second chances")
   }
 }

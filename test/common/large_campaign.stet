@@ -44,6 +44,9 @@ pub fn time_of_entry(number: Int, plan: Plan, first_day: Size = 0) -> Moment {
   first + (plan.closes() - first) / entries * number
 }
 
-pub fn replayed_from_json(campaign: Campaign) -> Campaign {
-  giveaway.replay(campaign.record.map(step => json.decode<Step>(json.encode(step))), secret)
+pub fn through_json(record: [Step]) -> List<Step> {
+  record.map(step => json.decode<Step>(json.encode(step)))
 }
+
+// It doesn't take the campaign, so that a run which is done with that can free it first.
+pub fn replayed(saved: [Step]) -> Campaign { giveaway.replay(saved, secret) }
